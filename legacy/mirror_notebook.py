@@ -1,0 +1,210 @@
+"""Saves and reads notebooks of Foucault tests. README.md describes the format.
+
+Run it with a notebook's name to get the old report. The old reader takes the dial's digits at face
+value, so it's only right about a session that uses one mask and never passes the dial's zero.
+"""
+
+import datetime
+import os
+import re
+import sys
+from dataclasses import dataclass, field
+
+
+class NotebookError(ValueError):
+    pass
+
+
+@dataclass
+class Pass:
+    mask: str
+    direction: str  # "outward" runs from the center to the edge, and "inward" runs back.
+    readings: list[int]  # In the order in which they were taken.
+
+
+@dataclass
+class Session:
+    date: datetime.date
+    note: str = ""
+    passes: list[Pass] = field(default_factory=list)
+    expect: int | None = None  # A percentage of a parabola's correction.
+
+
+@dataclass
+class Notebook:
+    """All lengths are in millimeters."""
+
+    name: str
+    diameter: float
+    radius: float
+    source: str  # "fixed", or "moving" if the light travels with the knife.
+    divisions: int
+    turn: float
+    masks: dict[str, list[float]] = field(default_factory=dict)
+    sessions: list[Session] = field(default_factory=list)
+
+
+def dumps(notebook):
+    """Returns the notebook's text. Refuses a notebook that wouldn't read back the same."""
+    lines = [
+        f"mirror {notebook.name}",
+        f"diameter {_format_length(notebook.diameter)}",
+        f"radius {_format_length(notebook.radius)}",
+        f"source {notebook.source}",
+        f"dial {notebook.divisions} {_format_length(notebook.turn)}",
+    ]
+    for name, edges in notebook.masks.items():
+        lines.append(" ".join(["mask", name, *map(_format_length, edges)]))
+    for session in notebook.sessions:
+        lines += ["", f"session {session.date} {session.note}".rstrip(" ")]
+        if session.expect is not None:
+            lines.append(f"expect {session.expect}")
+        for each in session.passes:
+            lines.append(" ".join(["pass", each.mask, each.direction, *map(str, each.readings)]))
+
+    text = "\n".join(lines) + "\n"
+    if loads(text) != notebook:
+        raise NotebookError("a name, a note or a length can't be saved exactly")
+    return text
+
+
+def loads(text):
+    lines = []
+    for number, line in enumerate(text.removeprefix("\ufeff").split("\n"), 1):
+        words = re.findall(r"\S+", line, re.ASCII)
+        if words and not words[0].startswith("#"):
+            lines.append((number, words))
+
+    match [words for _, words in lines[:5]]:
+        case [
+            ["mirror", *name],
+            ["diameter", diameter],
+            ["radius", radius],
+            ["source", "fixed" | "moving" as source],
+            ["dial", divisions, turn],
+        ] if name:
+            notebook = Notebook(
+                " ".join(name), _length(diameter), _length(radius), source,
+                _integer(divisions, 2, 100_000), _length(turn),
+            )
+        case _:
+            raise NotebookError("a notebook begins with mirror, diameter, radius, source and dial")
+    if not 0 < notebook.diameter <= 2 * notebook.radius or notebook.turn == 0:
+        raise NotebookError("the mirror or the dial has an impossible size")
+
+    for number, words in lines[5:]:
+        try:
+            _add_line(notebook, words)
+        except ValueError as error:
+            raise NotebookError(f"line {number}: {error}") from None
+    return notebook
+
+
+def save(notebook, path):
+    """Replaces the file in one step, so that a crash can't leave half a notebook."""
+    text = dumps(notebook)
+    temporary = f"{path}.{os.getpid()}.new"
+    with open(temporary, "w", encoding="utf-8") as file:
+        file.write(text)
+        file.flush()
+        os.fsync(file.fileno())
+    os.replace(temporary, path)
+
+
+def load(path):
+    with open(path, encoding="utf-8", newline="") as file:
+        return loads(file.read())
+
+
+def _add_line(notebook, words):
+    session = notebook.sessions[-1] if notebook.sessions else None
+    match words:
+        case ["mask", name, *edges] if name not in notebook.masks:
+            edges = [_length(edge) for edge in edges]
+            if len(edges) < 3 or edges != sorted(set(edges)) or edges[-1] > notebook.diameter / 2:
+                raise NotebookError("a mask needs three or more rising edges, all on the mirror")
+            notebook.masks[name] = edges
+        case ["session", date, *note] if re.fullmatch(r"\d{4}-\d\d-\d\d", date):
+            notebook.sessions.append(Session(datetime.date.fromisoformat(date), " ".join(note)))
+        case ["expect", percent] if session and session.expect is None:
+            session.expect = _integer(percent, -1000, 1000)
+        case ["pass", mask, "inward" | "outward" as direction, *readings] if session:
+            if mask not in notebook.masks or len(readings) != len(notebook.masks[mask]) - 1:
+                raise NotebookError("a pass needs a known mask, and one reading for each ring")
+            readings = [_integer(reading, 0, notebook.divisions - 1) for reading in readings]
+            session.passes.append(Pass(mask, direction, readings))
+        case _:
+            raise NotebookError("this line is malformed, repeated or out of place")
+
+
+def _integer(word, low, high):
+    if not re.fullmatch(r"[+-]?[0-9]+", word) or not low <= int(word) <= high:
+        raise NotebookError(f"{word!r} isn't a whole number from {low} to {high}")
+    return int(word)
+
+
+def _length(word):
+    if not re.fullmatch(r"[0-9]+\.?|[0-9]*\.[0-9]{1,4}0*", word) or float(word) > 1_000_000:
+        raise NotebookError(f"{word!r} isn't a length in millimeters")
+    return float(word)
+
+
+def _format_length(length):
+    return f"{length:.4f}".rstrip("0").rstrip(".")
+
+
+def focus_positions(notebook, session):
+    """Returns how far beyond the innermost ring each ring focuses, in millimeters."""
+    if len({each.mask for each in session.passes}) != 1:
+        raise NotebookError("a session has to use exactly one mask")
+    rows = [each.readings[:: 1 if each.direction == "outward" else -1] for each in session.passes]
+    totals = [sum(column) for column in zip(*rows)]
+    return [(total - totals[0]) / len(rows) * notebook.turn / notebook.divisions for total in totals]
+
+
+def surface_heights(notebook, session):
+    """Returns the height of each ring's edges above the best parabola, in nanometers.
+
+    The lowest edge is at 0.
+    """
+    positions = focus_positions(notebook, session)
+    edges, radius = notebook.masks[session.passes[0].mask], notebook.radius
+    heights, weights = [0.0], [0.0]
+    for inner, outer, position in zip(edges, edges[1:], positions):
+        middle, area = (inner + outer) / 2, outer**2 - inner**2
+        if notebook.source == "moving":
+            error = position - middle**2 / (2 * radius)
+        else:
+            error = (position - middle**2 / radius - middle**4 / (2 * radius**3)) / 2
+        heights.append(heights[-1] - error * area / (2 * radius**2) * 1e6)
+        weights[-1] += area
+        weights.append(area)
+
+    # Refocusing adds a multiple of r squared, so take out the multiple that fits best.
+    squares = [edge**2 for edge in edges]
+    center = sum(w * s for w, s in zip(weights, squares)) / sum(weights)
+    spread = sum(w * (s - center) ** 2 for w, s in zip(weights, squares))
+    refocus = sum(w * (s - center) * h for w, s, h in zip(weights, squares, heights)) / spread
+    heights = [h - refocus * s for h, s in zip(heights, squares)]
+    lowest = min(heights)
+    return [height - lowest for height in heights]
+
+
+def main(path):
+    notebook = load(path)
+    for session in notebook.sessions:
+        print(session.date, session.note)
+        try:
+            print("  focus mm: ", *(f"{x:.3f}" for x in focus_positions(notebook, session)))
+            print("  height nm:", *(f"{x:.0f}" for x in surface_heights(notebook, session)))
+        except NotebookError as error:
+            print(f"  skipped: {error}")
+
+
+if __name__ == "__main__":
+    if len(sys.argv) != 2:
+        sys.exit("usage: mirror_notebook.py NOTEBOOK")
+    try:
+        main(sys.argv[1])
+    except (OSError, ValueError) as error:
+        sys.exit(f"mirror_notebook.py: {error}")

@@ -1,0 +1,52 @@
+#!/usr/bin/env python3
+"""Tests the Python module by itself. It runs in an empty folder."""
+
+import datetime
+import os
+import sys
+import unittest
+from pathlib import Path
+
+sys.path.insert(0, str(Path(__file__).resolve().parent.parent / "legacy"))
+import mirror_notebook as old
+
+
+def sample(*passes, note="first light #1"):
+    session = old.Session(datetime.date(2026, 11, 2), note, list(passes), expect=0)
+    masks = {"a": [0, 20, 60, 100], "b": [10, 50.5, 100]}
+    return old.Notebook("Eight inch", 200, 2000, "moving", 1000, 10, masks, [session])
+
+
+class Saving(unittest.TestCase):
+    def test_a_saved_notebook_reads_back(self):
+        notebook = sample(old.Pass("a", "inward", [3, 999, 0]), old.Pass("b", "outward", [1, 2]))
+        old.save(notebook, "saved.txt")
+        self.assertEqual(old.load("saved.txt"), notebook)
+
+    def test_a_notebook_that_would_not_read_back_is_not_saved(self):
+        for notebook in [
+            sample(old.Pass("a", "inward", [1, 2])),
+            sample(old.Pass("a", "inward", [1, 2, 1000])),
+            sample(old.Pass("c", "inward", [1, 2, 3])),
+            sample(note="two lines\npass b inward 1 2"),
+        ]:
+            self.assertRaises(old.NotebookError, old.save, notebook, "refused.txt")
+            self.assertFalse(os.path.exists("refused.txt"))
+
+
+class Reading(unittest.TestCase):
+    def test_passes_are_averaged_ring_by_ring(self):
+        notebook = sample(old.Pass("a", "outward", [10, 20, 50]), old.Pass("a", "inward", [75, 35, 15]))
+        self.assertEqual(old.focus_positions(notebook, notebook.sessions[0]), [0, 0.15, 0.5])
+
+    def test_a_parabola_is_level(self):
+        # The rings' middles are at 10, 40 and 80 mm, and focus at 0.025, 0.4 and 1.6 mm.
+        notebook = sample(old.Pass("a", "outward", [2, 40, 160]), old.Pass("a", "outward", [3, 40, 160]))
+        self.assertLess(max(old.surface_heights(notebook, notebook.sessions[0])), 1e-9)
+
+    def test_two_masks_are_refused(self):
+        notebook = sample(old.Pass("a", "inward", [1, 2, 3]), old.Pass("b", "outward", [1, 2]))
+        self.assertRaises(old.NotebookError, old.focus_positions, notebook, notebook.sessions[0])
+
+
+unittest.main()
