@@ -1,0 +1,188 @@
+// What a notebook holds, and the reader of its text. README.md describes the format.
+import time
+
+pub type Millimeters = Decimal(4)
+
+// These ranges are far beyond any real test. They keep a position, in divisions, inside an Int.
+pub type Length = Millimeters where 0 <= it <= 1_000_000
+pub type Divisions = Int where 2 <= it <= 100_000
+pub type Digits = Int where 0 <= it < 100_000
+pub type Percent = Int where -1000 <= it <= 1000
+
+// Whether the light stays still or travels with the knife.
+pub type Source = fixed | moving
+
+// `radius` is the radius of curvature, which is twice the focal length.
+pub data Mirror { name: Text, diameter: Length, radius: Length, source: Source }
+
+// `turn` is how far the knife travels in one turn.
+pub data Dial { divisions: Divisions, turn: Length }
+
+// Each ring lies between two neighboring edges, which are distances from the center.
+pub data Mask { name: Text, edges: List<Length> }
+
+// An outward pass begins at the innermost ring, and an inward one at the outermost.
+pub type Direction = outward | inward
+
+// The readings are in the order in which they were taken.
+pub data Pass { line: Int, mask: Mask, direction: Direction, readings: List<Digits> }
+
+pub data Session {
+  date: time.Date,
+  note: Text,
+  expected_correction: Percent? = none,
+  passes: List<Pass> = [],
+}
+
+pub data Notebook { mirror: Mirror, dial: Dial, sessions: List<Session> }
+
+pub data BadLine { line: Int, message: Text }
+
+pub fn Mask.ring_count(self) -> Int { @edges.size - 1 }
+
+// Returns the ring of the pass's reading number `at`. Both count from 0.
+pub fn Pass.ring_at(self, at: Int) -> Int {
+  match @direction {
+    :outward => at
+    :inward => @readings.size - 1 - at
+  }
+}
+
+type Line { number: Int, words: List<Text> }
+
+fn Line.error(self, message: Str) -> BadLine { BadLine { line: @number, message } }
+
+fn Line.length(self, word: Str) -> Length {
+  if word.bytes.all(c => c is '0'..='9' | '.') and Millimeters.read(word) is some(value) {
+    if Length.of(value) is some(length) { return length }
+  }
+
+  fail @error("\"{word}\" isn't a length from 0 to 1000000 mm, with up to 4 decimal places")
+}
+
+fn Line.integer(self, word: Str, low: Int, high: Int) -> Int {
+  if word.to_int() is some(number) and low <= number <= high { return number }
+  fail @error("\"{word}\" isn't a whole number from {low} to {high}")
+}
+
+// Leaves out blank lines and comments.
+fn meaningful_lines(text: Str) -> List<Line> {
+  var lines = List<Line>()
+  for at, line in text.trim_prefix("\u{feff}").lines() {
+    if line.is_blank() or line.trim_start().starts_with("#") { continue }
+    lines.push(Line { number: at + 1, words: line.words().map(word => Text(word)) })
+  }
+
+  lines
+}
+
+const header_lines = 5
+
+fn parse_header(lines: [Line]) -> (Mirror, Dial) {
+  [title, width, curve, light, scale, ..] = lines else fail BadLine {
+    line: lines.last()?.number else 1,
+    message: "a notebook begins with the lines mirror, diameter, radius, source and dial",
+  }
+
+  ["mirror", _, ..] = title.words else fail title.error("expected: mirror NAME")
+  ["diameter", diameter] = width.words else fail width.error("expected: diameter MM")
+  ["radius", radius] = curve.words else fail curve.error("expected: radius MM")
+  source: Source = match light.words {
+    ["source", "fixed"] => :fixed
+    ["source", "moving"] => :moving
+    else => fail light.error("expected: source fixed, or source moving")
+  }
+
+  mirror = Mirror {
+    name: title.words[1..].join(" "),
+    diameter: width.length(diameter),
+    radius: curve.length(radius),
+    source,
+  }
+
+  if mirror.diameter == 0 { fail width.error("the diameter can't be 0") }
+  if mirror.radius * 2 < mirror.diameter {
+    fail curve.error("the radius of curvature can't be less than half the diameter")
+  }
+
+  (mirror, parse_dial(scale))
+}
+
+fn parse_dial(line: Line) -> Dial {
+  ["dial", divisions, turn] = line.words else fail line.error("expected: dial DIVISIONS MM")
+  dial = Dial { divisions: line.integer(divisions, 2, 100_000), turn: line.length(turn) }
+  if dial.turn == 0 { fail line.error("a turn can't be 0 mm") }
+  dial
+}
+
+fn parse_mask(line: Line, mirror: Mirror) -> Mask {
+  [_, name, _, _, _, ..] =
+    line.words else fail line.error("expected: mask NAME EDGE EDGE EDGE..., for two rings or more")
+
+  var edges = List<Length>()
+  for word in line.words[2..] {
+    edge = line.length(word)
+    if edges.last() is some(inner) and edge <= inner {
+      fail line.error("each edge has to be farther out than the one before it")
+    }
+
+    if edge * 2 > mirror.diameter {
+      fail line.error("the edge at {word} mm from the center is off the mirror")
+    }
+
+    edges.push(edge)
+  }
+
+  Mask { name, edges }
+}
+
+fn parse_session(line: Line) -> Session {
+  [_, day, ..] = line.words else fail line.error("expected: session YYYY-MM-DD NOTE")
+  date = time.Date.parse(day) else fail line.error("\"{day}\" isn't a date such as 2026-11-02")
+  Session { date, note: line.words[2..].join(" ") }
+}
+
+fn parse_pass(line: Line, masks: Map<Text, Mask>, dial: Dial) -> Pass {
+  [_, name, way, ..] = line.words else fail line.error("expected: pass MASK DIRECTION READING...")
+  mask = masks.get(name) else fail line.error("no mask named \"{name}\" comes before this line")
+  direction = Direction.from_name(way) else fail line.error("\"{way}\" isn't inward or outward")
+
+  var readings = List<Digits>()
+  for word in line.words[3..] { readings.push(line.integer(word, 0, dial.divisions - 1)) }
+  if readings.size != mask.ring_count() {
+    fail line.error("expected {mask.ring_count()} readings, but found {readings.size}")
+  }
+
+  Pass { line: line.number, mask, direction, readings }
+}
+
+fn Session.add_expectation(edit self, line: Line) {
+  [_, percent] = line.words else fail line.error("expected: expect PERCENT")
+  if @expected_correction is not none { fail line.error("this session already has an expect line") }
+  @expected_correction = line.integer(percent, -1000, 1000)
+}
+
+pub fn parse(text: Str) -> Notebook {
+  lines = meaningful_lines(text)
+  (mirror, dial) = parse_header(lines)
+  var masks = Map<Text, Mask>(), sessions = List<Session>()
+  for line in lines[header_lines..] {
+    match line.words[0] {
+      "mask" => {
+        mask = parse_mask(line, mirror)
+        if masks.has(mask.name) {
+          fail line.error("there's already a mask named \"{mask.name}\"")
+        }
+
+        masks[mask.name] = mask
+      }
+      "session" => sessions.push(parse_session(line))
+      "expect" | "pass" if sessions.is_empty() => fail line.error("expected a session line first")
+      "expect" => sessions[sessions.size - 1].add_expectation(line)
+      "pass" => sessions[sessions.size - 1].passes.push(parse_pass(line, masks, dial))
+      else => fail line.error("expected mask, session, expect or pass")
+    }
+  }
+
+  Notebook { mirror, dial, sessions }
+}
