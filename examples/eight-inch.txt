@@ -19,7 +19,7 @@ pass couder inward 56 42 27 05 76
 
 session 2026-11-16 10 minutes more, with a narrower W
 pass couder outward 15 60 96 27 51
-pass couder inward 55 32 50 63 19
+pass couder inward 55 32 40 63 19
 pass couder outward 14 60 94 27 49
 pass coarse outward 40 14 66
 

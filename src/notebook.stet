@@ -38,6 +38,9 @@ pub data Notebook { mirror: Mirror, dial: Dial, sessions: List<Session> }
 
 pub data BadLine { line: Int, message: Text }
 
+// Returns how many millimeters one division is.
+pub fn Dial.step(self) -> F64 { F64(@turn) / F64(@divisions) }
+
 pub fn Mask.ring_count(self) -> Int { @edges.size - 1 }
 
 // Returns the ring of the pass's reading number `at`. Both count from 0.
