@@ -1,0 +1,115 @@
+// Combines repeated passes into one focus position for each ring.
+import ./notebook { Mask, Pass }
+
+// Passes that may be averaged together. Only `by_mask` makes one.
+pub type Series { pub readonly mask: Mask, pub readonly passes: List<Pass> }
+
+// Returns a series for each mask, in the order of first use.
+pub fn by_mask(passes: [Pass]) -> List<Series> {
+  var masks = List<Mask>()
+  for pass in passes { masks.push_unique(pass.mask) }
+  masks.map(mask => Series { mask, passes: passes.filter(pass => pass.mask == mask) })
+}
+
+// One ring's position, in divisions beyond the innermost ring that has one. `spread` is how far
+// apart its readings are, once their passes are lined up.
+pub data Average { position: F64, spread: F64, readings: Int }
+
+// A row has one pass's position for each ring, from the center out, or none for a flagged reading.
+type Row = List<Int?>
+
+fn kept(row: Row) -> List<(Int, F64)> {
+  var readings = List<(Int, F64)>()
+  for ring, position in row {
+    if position is some(value) { readings.push((ring, F64(value))) }
+  }
+
+  readings
+}
+
+// Returns whether every pass can be lined up with every other, through rings that they share.
+fn are_linked(passes: [List<(Int, F64)>]) -> Bool {
+  var reached = Set.of(passes[0].map(((ring, _)) => ring))
+  loop {
+    size_before = reached.size
+    for pass in passes {
+      if pass.any(((ring, _)) => reached.has(ring)) {
+        reached.extend(pass.map(((ring, _)) => ring))
+      }
+    }
+
+    if reached.size == size_before { break }
+  }
+
+  passes.all(pass => reached.has(pass[0].0))
+}
+
+// Solves linear equations, each of which has its right-hand side last. Their matrix has to be
+// positive definite, which is why no rows need swapping.
+fn solve(take equations: List<List<F64>>) -> List<F64> {
+  size = equations.size
+  for pivot in 0..size {
+    known = copy equations[pivot]
+    for other in 0..size {
+      if other == pivot { continue }
+      edit equation = equations[other]
+      factor = equation[pivot] / known[pivot]
+      for column in pivot..=size { equation[column] -= factor * known[column] }
+    }
+  }
+
+  List.filled_by(size, at => equations[at][size] / equations[at][at])
+}
+
+// Finds the ring positions that fit best by least squares, when each pass may have its own zero. If
+// no reading is missing, that's the plain mean. A plain mean of what's left would be bent by
+// backlash wherever one is.
+fn best_positions(passes: [List<(Int, F64)>], is_measured: [Bool]) -> List<F64> {
+  rings = is_measured.size
+  var equations = List.filled(rings, List.filled(rings + 1, 0.0))
+  for pass in passes {
+    share = 1.0 / F64(pass.size)
+    mean = pass.sum(((_, position)) => position) * share
+    for (ring, position) in pass {
+      edit equation = equations[ring]
+      equation[ring] += 1.0
+      for (other, _) in pass { equation[other] -= share }
+      equation[rings] += position - mean
+    }
+  }
+
+  // Nothing says where zero is, so put the innermost measured ring there, and any unmeasured ones.
+  innermost = is_measured.find(true)
+  for ring in 0..rings {
+    if ring == innermost or not is_measured[ring] { equations[ring][ring] += 1.0 }
+  }
+
+  solve(equations)
+}
+
+// Returns each ring's average, which is none if no pass measured it. The whole result is none if
+// the readings that were kept can't be compared with each other.
+pub fn average(rows: [List<Int?>]) -> List<Average?>? {
+  // A reading means nothing without another in its pass to compare it with.
+  passes = rows.map(row => kept(row)).filter(pass => pass.size >= 2)
+  if passes.is_empty() or not are_linked(passes) { return none }
+
+  rings = rows[0].size
+  var is_measured = List.filled(rings, false)
+  for pass in passes {
+    for (ring, _) in pass { is_measured[ring] = true }
+  }
+
+  positions = best_positions(passes, is_measured)
+  var lined_up = List.filled(rings, List<F64>())
+  for pass in passes {
+    zero = pass.sum(((ring, position)) => position - positions[ring]) / F64(pass.size)
+    for (ring, position) in pass { lined_up[ring].push(position - zero) }
+  }
+
+  some(List.filled_by(rings, ring => {
+    readings = lined_up[ring]
+    spread = (try readings.max()) - (try readings.min())
+    some(Average { position: positions[ring], spread, readings: readings.size })
+  }))
+}
