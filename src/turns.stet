@@ -47,3 +47,12 @@ pub fn restore(mirror: Mirror, dial: Dial, correction: Percent, pass: Pass) -> L
   expected = expected_positions(mirror, dial, correction, pass)
   unwrap(zeroed(pass.readings, dial.divisions), expected, dial.divisions)
 }
+
+// Returns the same positions as `restore`, from the center out.
+pub fn by_ring(mirror: Mirror, dial: Dial, correction: Percent, pass: Pass) -> List<Int?> {
+  positions = restore(mirror, dial, correction, pass)
+  match pass.direction {
+    :outward => positions
+    :inward => positions.reversed()
+  }
+}

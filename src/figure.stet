@@ -1,0 +1,114 @@
+// Works out the mirror's shape, which opticians call its figure, by comparing it with a parabola.
+import ./combine { Average, Series }
+import ./notebook { Dial, Mask, Mirror, Percent }
+import ./parabola
+import ./turns
+
+// `focus` and `ideal` are in millimeters beyond the innermost measured ring, and `spread` is in
+// turns of the dial.
+pub data Measured { focus: F64, ideal: F64, spread: F64, readings: Int }
+
+pub data Ring {
+  measured: Measured?,
+  slope: F64,   // microradians by which the glass climbs toward the edge, against the best parabola
+  height: Int,  // nanometers by which the ring's higher edge stands above the lowest glass
+}
+
+pub data Figure {
+  rings: List<Ring>,
+  profile: List<F64>,  // the height at each of the mask's edges, in nanometers
+  correction: F64,     // a percentage, which is 0 for a sphere and 100 for a parabola
+}
+
+// Returns the peak-to-valley error of the surface, in nanometers.
+pub fn Figure.peak(self) -> Int {
+  @rings.map(ring => ring.height).max() else panic("a mask has rings")
+}
+
+data Point { x: F64, y: F64, weight: F64 = 1.0 }
+
+// Returns the gradient of the least-squares line through the points.
+fn gradient(points: [Point]) -> F64 {
+  total = points.sum(p => p.weight)
+  x = points.sum(p => p.weight * p.x) / total
+  y = points.sum(p => p.weight * p.y) / total
+  points.sum(p => p.weight * (p.x - x) * (p.y - y)) / points.sum(p => p.weight * (p.x - x).powi(2))
+}
+
+// Returns how much too far each ring focuses. An unmeasured ring takes after its neighbors, only so
+// that the profile can cross it.
+fn focus_errors(mask: Mask, rings: [Measured?]) -> List<F64> {
+  var known = List<Point>()
+  for at, ring in rings {
+    if ring is some(measured) {
+      known.push(Point { x: parabola.ring_middle(mask, at), y: measured.focus - measured.ideal })
+    }
+  }
+
+  List.filled_by(rings.size, at => interpolate(known, parabola.ring_middle(mask, at)))
+}
+
+// The points are in order of x. Beyond either end, the line is level.
+fn interpolate(points: [Point], x: F64) -> F64 {
+  next = points.partition_point(point => point.x <= x)
+  if next == 0 { return points[0].y }
+  inner = points[next - 1]
+  outer = points.get(next) else return inner.y
+  inner.y + (outer.y - inner.y) * (x - inner.x) / (outer.x - inner.x)
+}
+
+// Adds up the slope errors to give the height at each edge, in nanometers above the lowest.
+fn profile(mirror: Mirror, mask: Mask, errors: [F64]) -> List<F64> {
+  // With a fixed source, the knife moves twice as far as the center of curvature does.
+  travel = match mirror.source {
+    :fixed => 2.0
+    :moving => 1.0
+  }
+
+  radius = F64(mirror.radius)
+
+  // Each x is an edge's radius squared, and each weight is the area of the rings beside it.
+  var points = mask.edges.map(edge => Point { x: F64(edge).powi(2), y: 0.0, weight: 0.0 })
+  for ring, error in errors {
+    // A ring that focuses too far is too flat, so it falls away from the parabola going outward.
+    area = points[ring + 1].x - points[ring].x
+    points[ring + 1].y = points[ring].y - error / travel * area / (2.0 * radius * radius) * 1e6
+    points[ring].weight += area
+    points[ring + 1].weight += area
+  }
+
+  // A multiple of x only changes the focal length, so take out the one that fits best.
+  refocus = gradient(points)
+  heights = points.map(point => point.y - refocus * point.x)
+  lowest = heights.min() else panic("a mask has edges")
+  heights.map(height => height - lowest)
+}
+
+fn from_averages(mirror: Mirror, dial: Dial, mask: Mask, averages: [Average?]) -> Figure {
+  innermost = averages.find_where(ring => ring is not none) else panic("two rings were measured")
+  measured = List.filled_by(averages.size, at => averages[at].map(average => Measured {
+    focus: average.position * dial.step(),
+    ideal: parabola.focus(mirror, mask, at) - parabola.focus(mirror, mask, innermost),
+    spread: average.spread / F64(dial.divisions),
+    readings: average.readings,
+  }))
+
+  heights = profile(mirror, mask, focus_errors(mask, measured))
+  rings = List.filled_by(measured.size, at => {
+    higher = max(heights[at], heights[at + 1])
+    Ring {
+      measured: measured[at],
+      slope: (heights[at + 1] - heights[at]) / F64(mask.edges[at + 1] - mask.edges[at]),
+      height: higher.round().to_int() else panic("the notebook's ranges keep this in an Int"),
+    }
+  })
+
+  points = measured.filter_map(ring => ring.map(each => Point { x: each.ideal, y: each.focus }))
+  Figure { rings, profile: heights, correction: 100.0 * gradient(points) }
+}
+
+// Returns none if too many readings were left out to compare any rings.
+pub fn measure(mirror: Mirror, dial: Dial, expected: Percent, series: Series) -> Figure? {
+  rows = series.passes.map(pass => turns.by_ring(mirror, dial, expected, pass))
+  from_averages(mirror, dial, series.mask, try combine.average(rows))
+}
