@@ -18,11 +18,13 @@ pass couder outward 72 02 22 38 51
 pass couder inward 56 42 27 05 76
 
 session 2026-11-16 10 minutes more, with a narrower W
+expect 80
 pass couder outward 15 60 96 27 51
-pass couder inward 55 32 40 63 19
+pass couder inward 55 32 49 63 19
 pass couder outward 14 60 94 27 49
 pass coarse outward 40 14 66
 
 session 2026-11-23 5 minutes on the outer rings
-pass couder outward 88 39 80 17 47
-pass couder inward 52 21 83 43 91
+expect 95
+pass couder outward 88 39 80 17 39
+pass couder inward 44 21 83 43 91

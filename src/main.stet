@@ -7,14 +7,23 @@ import printf
 import system
 import ./listing
 import ./notebook { Notebook }
+import ./report
+import ./survey
+import ./verdict { Wave }
 
 // Reads a notebook of telescope mirror tests.
 data Options { command: Command }
 
 type Command =
-  | readings(notebook: cli.File)  // list each reading, with its turns restored
+  | report(notebook: cli.File, Goal)  // show which rings still need polishing
+  | readings(notebook: cli.File)      // list each reading, with its turns restored
+
+data Goal {
+  wave: Wave = 8,  // aim for a wavefront within 1/N wave
+}
 
 Options is cli.Cli { command as "COMMAND" }
+Goal is cli.Cli { wave as "--wave N" }
 
 type Failure { exit_code: u8, message: Text }
 
@@ -38,6 +47,10 @@ fn print(text: Str) {
 
 fn run(command: Command) {
   match command {
+    :report(file, goal) => {
+      book = parse(read_text(file))
+      print(report.text(book.mirror, survey.findings(book), goal.wave))
+    }
     :readings(file) => print(listing.text(parse(read_text(file))))
   }
 }

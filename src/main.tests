@@ -56,3 +56,82 @@ test "a notebook that can't be read exits with 2" with scenarios {
       == CommandResult { exit_code: 2, stderr: "mirror: \"x\": no such file or folder\n" }
   })
 }
+
+fn report_on(sessions: Str, options: Str = "") -> Text {
+  var output = ""
+  with_notebook(sessions, () => {
+    result = run_command("report book {options}".trim())
+    expect result.exit_code == 0 and result.stderr == ""
+    output = result.stdout
+  })
+
+  output
+}
+
+const sphere = "session 2026-11-02 sphere\nexpect 0\npass m outward 5 5 5 5\n"
+const parabola = "session 2026-11-09 parabola\nexpect 100\npass m outward 10 40 90 60\n"
+
+test "the report charts the high rings" with scenarios {
+  expected = """
+    Test: 200 mm, radius of curvature 2000 mm, moving source
+    Goal: 1/8 wave, so no ring more than 34 nm above the lowest glass
+
+    Session 1: 2026-11-02 sphere
+    Mask m, 1 pass: 0% corrected, 285 nm peak to valley
+    ring  radius  used  focus  parabola  slope  height
+              mm           mm        mm  nm/mm      nm
+       1   10-30     1  0.000     0.000  -4.88     285  #################### high
+       2   30-50     1  0.000     0.300  -6.75     188  ############## high
+       3   50-70     1  0.000     0.800  -2.63      53  #### high
+       4   70-90     1  0.000     1.500  10.50     210  ############### high
+    Polish rings 1, 2, 3, 4.
+
+    """
+
+  expect report_on(sphere) == expected
+}
+
+test "the goal can be changed" with scenarios {
+  half_corrected = "session 2026-11-02\nexpect 50\npass m outward 5 20 45 80"
+  expect report_on(half_corrected, "--wave 2").contains("Polish ring 1.")
+  expect report_on(half_corrected, "--wave 1").contains("Every ring of this mask meets the goal.")
+}
+
+test "sessions are numbered by date" with scenarios {
+  titles = report_on(parabola + sphere).lines().filter(line => line.starts_with("Session"))
+  expect titles == ["Session 1: 2026-11-02 sphere", "Session 2: 2026-11-09 parabola"]
+}
+
+test "a second mask gets its own shape, and leaves the first one's alone" with scenarios {
+  both = report_on("{sphere}mask n 10 30 50 70 91\npass n outward 10 40 90 60")
+  expect both.contains("Mask m, 1 pass: 0% corrected") and both.contains("Mask n, 1 pass")
+}
+
+test "a tie is reported, and another pass makes up for it" with scenarios {
+  output = report_on("{parabola}pass m inward 60 40 40 10")
+  expect output.contains("Left out: 40 for ring 3 on line 10, since two turn counts are equally")
+  expect output.contains("2 passes: 100% corrected, 0 nm") and output.contains("meets the goal")
+}
+
+test "a ring with nothing left is to be measured again" with scenarios {
+  output = report_on("session 2026-11-02\npass m inward 60 40 40 10")
+  expect output.contains("not measured") and output.contains("Measure ring 3 again")
+}
+
+test "passes that differ by a turn are to be measured again" with scenarios {
+  output = report_on("session 2026-11-02\npass m outward 10 40 39 9\npass m outward 10 40 41 11")
+  expect output.contains("passes disagree") and not output.contains("Polish")
+}
+
+test "a session with no shape says so" with scenarios {
+  output = report_on("session 2026-11-02\npass m outward 10 90 40 10")
+  expect output.count("Left out") == 3 and output.contains("too few readings are left")
+}
+
+test "a sphere that could pass for a parabola gets a warning" with scenarios {
+  expect report_on(sphere.replace("expect 0\n", "")).contains("add an expect line")
+}
+
+test "an empty notebook says so" with scenarios {
+  expect report_on(each("", "session 2026-11-02")).ends_with("There are no passes yet.\n")
+}

@@ -5,3 +5,6 @@ cp "$(dirname "$0")/../examples/eight-inch.txt" book
 
 "$PROGRAM" readings book > out
 test "$(grep -c 'left out' out)" = 1
+
+"$PROGRAM" report book > out
+grep -qx 'Polish ring 5.' out

@@ -1,0 +1,104 @@
+// The report in text, with a bar chart of the rings for each session.
+import unicode
+import ./figure { Figure, Ring }
+import ./notebook { Length, Mirror }
+import ./survey { Finding }
+import ./verdict { Wave }
+
+const bar_width = 20
+
+pub fn length(value: Length) -> Text { value.text().without_trailing_zeros() }
+
+// Adding 0 turns a negative zero into a plain one.
+pub fn fixed(value: F64, places: Int) -> Text { (value.round_to(places) + 0.0).to_fixed(places) }
+
+fn bar(value: Int, longest: Int) -> Text {
+  "#".repeat(value.mul_div(bar_width, longest, :up) else panic("no bar is beyond the longest"))
+}
+
+pub fn describe_mirror(mirror: Mirror) -> Text {
+  "{length(mirror.diameter)} mm, radius of curvature {length(mirror.radius)} mm, "
+    + "{mirror.source.name} source"
+}
+
+pub fn describe_goal(wave: Wave) -> Text {
+  "Goal: 1/{wave} wave, so no ring more than {verdict.allowance(wave)} nm above the lowest glass"
+}
+
+fn ring_names(rings: [Int]) -> Text {
+  noun = if rings.size == 1 { "ring" } else { "rings" }
+  "{noun} {rings.map(ring => "{ring + 1}").join(", ")}"
+}
+
+pub fn advice(finding: Finding, wave: Wave) -> Text {
+  figure = finding.figure else return "Measure again: too few readings are left to give a shape."
+  match verdict.decide(figure, wave) {
+    :finished => "Every ring of this mask meets the goal."
+    :polish(rings) => "Polish {ring_names(rings)}."
+    :measure_again(rings) => "Measure {ring_names(rings)} again before trusting this shape."
+  }
+}
+
+fn remark(ring: Ring, wave: Wave) -> Str {
+  if verdict.is_disputed(ring) { return "passes disagree" }
+  if verdict.is_high(ring, wave) { "high" } else { "" }
+}
+
+fn ring_table(finding: Finding, figure: Figure, wave: Wave, tallest: Int) -> Text {
+  var rows: List<List<Text>> = [
+    ["ring", "radius", "used", "focus", "parabola", "slope", "height"],
+    ["", "mm", "", "mm", "mm", "nm/mm", "nm"],
+  ]
+
+  for at, ring in figure.rings {
+    edges = finding.mask.edges
+    var row: List<Text> = ["{at + 1}", "{length(edges[at])}-{length(edges[at + 1])}"]
+    if ring.measured is some(measured) {
+      row += ["{measured.readings}", fixed(measured.focus, 3), fixed(measured.ideal, 3)]
+      row += [fixed(ring.slope, 2), "{ring.height}"]
+      row.push("{bar(ring.height, tallest)} {remark(ring, wave)}".trim())
+    } else {
+      row += ["0", "?", "?", "?", "?", "not measured"]
+    }
+
+    rows.push(row)
+  }
+
+  unicode.format_table(rows, [:right, :right, :right, :right, :right, :right, :right])
+}
+
+fn section(finding: Finding, wave: Wave, tallest: Int) -> Text {
+  var out = "Session {finding.session}: {finding.title}\n"
+  out.add("Mask {finding.mask.name}, {finding.pass_count.with_noun("pass", "passes")}")
+  if finding.figure is some(figure) {
+    out.add(": {fixed(figure.correction, 0)}% corrected, {figure.peak()} nm peak to valley\n")
+    out.add(ring_table(finding, figure, wave, tallest))
+  } else {
+    out.add("\n")
+  }
+
+  for flag in finding.flags {
+    out.add("Left out: {flag.digits} for ring {flag.ring + 1} on line {flag.line}, ")
+    out.add("since two turn counts are equally plausible.\n")
+  }
+
+  if finding.assumes_parabola {
+    out.add("The turn counts assume a near parabola. If it isn't one yet, add an expect line.\n")
+  }
+
+  out + advice(finding, wave) + "\n"
+}
+
+// Returns the top of the scale that all sessions share, so that they can be compared by eye.
+pub fn tallest(findings: [Finding], wave: Wave) -> Int {
+  peaks = findings.filter_map(finding => finding.figure?.peak())
+  (peaks + [verdict.allowance(wave)]).max() else panic("the list has the allowance")
+}
+
+pub fn text(mirror: Mirror, findings: [Finding], wave: Wave) -> Text {
+  var blocks: List<Text> = ["{mirror.name}: {describe_mirror(mirror)}\n{describe_goal(wave)}\n"]
+  if findings.is_empty() { blocks.push("There are no passes yet.\n") }
+  scale = tallest(findings, wave)
+  for finding in findings { blocks.push(section(finding, wave, scale)) }
+  blocks.join("\n")
+}

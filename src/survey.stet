@@ -1,0 +1,59 @@
+// Works through a whole notebook, to give one finding for each mask in each session.
+import ./combine { Series }
+import ./figure { Figure }
+import ./notebook { Mask, Notebook, Session }
+import ./turns
+
+// A reading that was left out. The ring counts from 0.
+pub data Flag { line: Int, ring: Int, digits: Int }
+
+pub data Finding {
+  session: Int,  // counts from 1, in order of date
+  title: Text,
+  mask: Mask,
+  pass_count: Int,
+  flags: List<Flag>,
+  assumes_parabola: Bool,
+  figure: Figure?,
+}
+
+fn flags(book: Notebook, session: Session, series: Series) -> List<Flag> {
+  var found = List<Flag>()
+  for pass in series.passes {
+    positions = turns.restore(book.mirror, book.dial, turns.expected_correction(session), pass)
+    for at, position in positions {
+      if position is none {
+        found.push(Flag { line: pass.line, ring: pass.ring_at(at), digits: pass.readings[at] })
+      }
+    }
+  }
+
+  found
+}
+
+// Returns whether the session doesn't say what to expect, though it matters to the turn counts.
+fn assumes_parabola(book: Notebook, session: Session, series: Series) -> Bool {
+  session.expected_correction is none and series.passes.any(pass => {
+    turns.restore(book.mirror, book.dial, 0, pass)
+      != turns.restore(book.mirror, book.dial, 100, pass)
+  })
+}
+
+pub fn findings(book: Notebook) -> List<Finding> {
+  var found = List<Finding>()
+  for at, session in book.sessions.sorted_by(each => each.date) {
+    for series in combine.by_mask(session.passes) {
+      found.push(Finding {
+        session: at + 1,
+        title: "{session.date} {session.note}".trim_end(),
+        mask: series.mask,
+        pass_count: series.passes.size,
+        flags: flags(book, session, series),
+        assumes_parabola: assumes_parabola(book, session, series),
+        figure: figure.measure(book.mirror, book.dial, turns.expected_correction(session), series),
+      })
+    }
+  }
+
+  found
+}

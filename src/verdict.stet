@@ -1,0 +1,47 @@
+// Decides which rings still need polishing.
+import ./figure { Figure, Ring }
+
+// The goal is a wavefront that's right to within 1/Wave of a wave of green light.
+pub type Wave = Int where 1 <= it <= 275
+
+const wavelength_nm = 550
+
+// Returns the height that a ring may have, in nanometers. Reflection doubles a fault in the glass.
+pub fn allowance(wave: Wave) -> Int { wavelength_nm / (2 * wave) }
+
+pub fn is_high(ring: Ring, wave: Wave) -> Bool {
+  ring.measured is not none and ring.height > allowance(wave)
+}
+
+// A pass that slips by a whole turn is about half a turn or more from the others at some ring. A
+// quarter turn is far beyond ordinary scatter, and also catches a badly misread dial.
+pub fn is_disputed(ring: Ring) -> Bool {
+  ring.measured is some(measured) and measured.spread > 0.25
+}
+
+pub fn is_doubtful(ring: Ring) -> Bool { ring.measured is none or is_disputed(ring) }
+
+// One doubtful ring tilts all the others.
+pub fn is_sound(figure: Figure) -> Bool { not figure.rings.any(ring => is_doubtful(ring)) }
+
+// The lists hold rings, counting from 0.
+pub type Verdict = finished | polish(List<Int>) | measure_again(List<Int>)
+
+fn rings_where(rings: [Ring], is_wanted: fn(Ring) -> Bool) -> List<Int> {
+  var found = List<Int>()
+  for at, ring in rings {
+    if is_wanted(ring) { found.push(at) }
+  }
+
+  found
+}
+
+// Glass can't be put back, so a doubt comes before any advice to polish.
+pub fn decide(figure: Figure, wave: Wave) -> Verdict {
+  if not is_sound(figure) {
+    return :measure_again(rings_where(figure.rings, ring => is_doubtful(ring)))
+  }
+
+  high = rings_where(figure.rings, ring => is_high(ring, wave))
+  if high.is_empty() { :finished } else { :polish(high) }
+}
