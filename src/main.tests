@@ -135,3 +135,26 @@ test "a sphere that could pass for a parabola gets a warning" with scenarios {
 test "an empty notebook says so" with scenarios {
   expect report_on(each("", "session 2026-11-02")).ends_with("There are no passes yet.\n")
 }
+
+test "a session's effect is charted ring by ring" with scenarios {
+  improved = """
+    Since session 1: 285 to 0 nm peak to valley, better
+    ring    nm                 lower|higher
+       1  -285  ####################|
+       2  -188        ##############|
+       3   -53                  ####|
+       4  -210       ###############|
+    """
+
+  expect report_on(sphere + parabola).contains(improved)
+
+  spoiled = report_on(sphere + parabola.replace("11-09", "11-01"))
+  expect spoiled.contains("0 to 285 nm peak to valley, worse")
+  expect spoiled.contains("   3   +53                      |####\n")
+}
+
+test "an effect skips sessions with another mask or a doubtful shape" with scenarios {
+  between = each("mask n 10 30 50 70 90\npass n outward 10 40 90 60", "pass m inward 60 40 40 10")
+  output = report_on("{sphere}session 2026-11-05\n{between}\n{parabola}")
+  expect output.count("Since") == 1 and output.contains("Since session 1: 285 to 0")
+}

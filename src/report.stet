@@ -2,7 +2,7 @@
 import unicode
 import ./figure { Figure, Ring }
 import ./notebook { Length, Mirror }
-import ./survey { Finding }
+import ./survey { Effect, Finding }
 import ./verdict { Wave }
 
 const bar_width = 20
@@ -67,12 +67,36 @@ fn ring_table(finding: Finding, figure: Figure, wave: Wave, tallest: Int) -> Tex
   unicode.format_table(rows, [:right, :right, :right, :right, :right, :right, :right])
 }
 
+pub fn signed(change: Int) -> Text {
+  if change > 0 { "+{change}" } else { "{change}" }
+}
+
+pub fn describe_effect(effect: Effect, now: Figure) -> Text {
+  gain = effect.peak_before - now.peak()
+  outcome = if gain > 0 { "better" } else if gain < 0 { "worse" } else { "no different" }
+  "Since session {effect.since}: {effect.peak_before} to {now.peak()} nm peak to valley, {outcome}"
+}
+
+// A ring that came down has its bar on the left, and one that stands higher has it on the right.
+fn effect_table(effect: Effect, tallest: Int) -> Text {
+  var rows: List<List<Text>> = [["ring", "nm", "{"lower".pad_start(bar_width)}|higher"]]
+  for at, change in effect.changes {
+    lower = bar(max(-change, 0), tallest).pad_start(bar_width)
+    rows.push(["{at + 1}", signed(change), "{lower}|{bar(max(change, 0), tallest)}"])
+  }
+
+  unicode.format_table(rows, [:right, :right])
+}
+
 fn section(finding: Finding, wave: Wave, tallest: Int) -> Text {
   var out = "Session {finding.session}: {finding.title}\n"
   out.add("Mask {finding.mask.name}, {finding.pass_count.with_noun("pass", "passes")}")
   if finding.figure is some(figure) {
     out.add(": {fixed(figure.correction, 0)}% corrected, {figure.peak()} nm peak to valley\n")
     out.add(ring_table(finding, figure, wave, tallest))
+    if finding.effect is some(effect) {
+      out.add("{describe_effect(effect, figure)}\n{effect_table(effect, tallest)}")
+    }
   } else {
     out.add("\n")
   }

@@ -3,9 +3,13 @@ import ./combine { Series }
 import ./figure { Figure }
 import ./notebook { Mask, Notebook, Session }
 import ./turns
+import ./verdict
 
 // A reading that was left out. The ring counts from 0.
 pub data Flag { line: Int, ring: Int, digits: Int }
+
+// What polishing did since an earlier session. Each change is in one ring's height, in nanometers.
+pub data Effect { since: Int, peak_before: Int, changes: List<Int> }
 
 pub data Finding {
   session: Int,  // counts from 1, in order of date
@@ -15,6 +19,7 @@ pub data Finding {
   flags: List<Flag>,
   assumes_parabola: Bool,
   figure: Figure?,
+  effect: Effect?,
 }
 
 fn flags(book: Notebook, session: Session, series: Series) -> List<Flag> {
@@ -39,10 +44,25 @@ fn assumes_parabola(book: Notebook, session: Session, series: Series) -> Bool {
   })
 }
 
+// Compares with the last sound figure from the same mask. Another mask's rings are other glass.
+fn effect(earlier: [Finding], mask: Mask, now: Figure) -> Effect? {
+  if not verdict.is_sound(now) { return none }
+  for finding in reverse earlier {
+    if finding.mask == mask and finding.figure is some(before) and verdict.is_sound(before) {
+      changes = List.filled_by(now.rings.size, at => now.rings[at].height - before.rings[at].height)
+      return Effect { since: finding.session, peak_before: before.peak(), changes }
+    }
+  }
+
+  none
+}
+
 pub fn findings(book: Notebook) -> List<Finding> {
   var found = List<Finding>()
   for at, session in book.sessions.sorted_by(each => each.date) {
     for series in combine.by_mask(session.passes) {
+      shape = figure.measure(book.mirror, book.dial, turns.expected_correction(session), series)
+      change = if shape is some(now) { effect(found, series.mask, now) } else { none }
       found.push(Finding {
         session: at + 1,
         title: "{session.date} {session.note}".trim_end(),
@@ -50,7 +70,8 @@ pub fn findings(book: Notebook) -> List<Finding> {
         pass_count: series.passes.size,
         flags: flags(book, session, series),
         assumes_parabola: assumes_parabola(book, session, series),
-        figure: figure.measure(book.mirror, book.dial, turns.expected_correction(session), series),
+        figure: shape,
+        effect: change,
       })
     }
   }
