@@ -5,6 +5,7 @@ import cli
 import io
 import printf
 import system
+import ./chart
 import ./listing
 import ./notebook { Notebook }
 import ./report
@@ -16,6 +17,7 @@ data Options { command: Command }
 
 type Command =
   | report(notebook: cli.File, Goal)  // show which rings still need polishing
+  | chart(notebook: cli.File, Goal)   // print the same as an SVG picture
   | readings(notebook: cli.File)      // list each reading, with its turns restored
 
 data Goal {
@@ -50,6 +52,10 @@ fn run(command: Command) {
     :report(file, goal) => {
       book = parse(read_text(file))
       print(report.text(book.mirror, survey.findings(book), goal.wave))
+    }
+    :chart(file, goal) => {
+      book = parse(read_text(file))
+      print(chart.svg(book.mirror, survey.findings(book), goal.wave))
     }
     :readings(file) => print(listing.text(parse(read_text(file))))
   }

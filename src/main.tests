@@ -158,3 +158,12 @@ test "an effect skips sessions with another mask or a doubtful shape" with scena
   output = report_on("{sphere}session 2026-11-05\n{between}\n{parabola}")
   expect output.count("Since") == 1 and output.contains("Since session 1: 285 to 0")
 }
+
+test "the picture colors the high rings, and shows the effect" with scenarios {
+  with_notebook(sphere + parabola.replace("parabola", "<b> & co"), () => {
+    picture = run_command("chart book").stdout
+    expect picture.count("fill='#e08a3c'") == 4 and picture.count("fill='#a9c7dd'") == 4
+    expect picture.count("<polyline") == 1 and picture.contains(">-285</text>")
+    expect picture.contains("&lt;b&gt; &amp; co")
+  })
+}

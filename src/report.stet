@@ -7,6 +7,9 @@ import ./verdict { Wave }
 
 const bar_width = 20
 
+pub const parabola_warning =
+  "The turn counts assume a near parabola. If it isn't one yet, add an expect line."
+
 pub fn length(value: Length) -> Text { value.text().without_trailing_zeros() }
 
 // Adding 0 turns a negative zero into a plain one.
@@ -23,6 +26,12 @@ pub fn describe_mirror(mirror: Mirror) -> Text {
 
 pub fn describe_goal(wave: Wave) -> Text {
   "Goal: 1/{wave} wave, so no ring more than {verdict.allowance(wave)} nm above the lowest glass"
+}
+
+pub fn describe_finding(finding: Finding) -> Text {
+  passes = "Mask {finding.mask.name}, {finding.pass_count.with_noun("pass", "passes")}"
+  figure = finding.figure else return passes
+  "{passes}: {fixed(figure.correction, 0)}% corrected, {figure.peak()} nm peak to valley"
 }
 
 fn ring_names(rings: [Int]) -> Text {
@@ -72,9 +81,9 @@ pub fn signed(change: Int) -> Text {
 }
 
 pub fn describe_effect(effect: Effect, now: Figure) -> Text {
-  gain = effect.peak_before - now.peak()
-  outcome = if gain > 0 { "better" } else if gain < 0 { "worse" } else { "no different" }
-  "Since session {effect.since}: {effect.peak_before} to {now.peak()} nm peak to valley, {outcome}"
+  (was, peak) = (effect.before.peak(), now.peak())
+  outcome = if peak < was { "better" } else if peak > was { "worse" } else { "no different" }
+  "Since session {effect.since}: {was} to {peak} nm peak to valley, {outcome}"
 }
 
 // A ring that came down has its bar on the left, and one that stands higher has it on the right.
@@ -90,15 +99,12 @@ fn effect_table(effect: Effect, tallest: Int) -> Text {
 
 fn section(finding: Finding, wave: Wave, tallest: Int) -> Text {
   var out = "Session {finding.session}: {finding.title}\n"
-  out.add("Mask {finding.mask.name}, {finding.pass_count.with_noun("pass", "passes")}")
+  out.add("{describe_finding(finding)}\n")
   if finding.figure is some(figure) {
-    out.add(": {fixed(figure.correction, 0)}% corrected, {figure.peak()} nm peak to valley\n")
     out.add(ring_table(finding, figure, wave, tallest))
     if finding.effect is some(effect) {
       out.add("{describe_effect(effect, figure)}\n{effect_table(effect, tallest)}")
     }
-  } else {
-    out.add("\n")
   }
 
   for flag in finding.flags {
@@ -106,10 +112,7 @@ fn section(finding: Finding, wave: Wave, tallest: Int) -> Text {
     out.add("since two turn counts are equally plausible.\n")
   }
 
-  if finding.assumes_parabola {
-    out.add("The turn counts assume a near parabola. If it isn't one yet, add an expect line.\n")
-  }
-
+  if finding.assumes_parabola { out.add("{parabola_warning}\n") }
   out + advice(finding, wave) + "\n"
 }
 

@@ -9,7 +9,7 @@ import ./verdict
 pub data Flag { line: Int, ring: Int, digits: Int }
 
 // What polishing did since an earlier session. Each change is in one ring's height, in nanometers.
-pub data Effect { since: Int, peak_before: Int, changes: List<Int> }
+pub data Effect { since: Int, before: Figure, changes: List<Int> }
 
 pub data Finding {
   session: Int,  // counts from 1, in order of date
@@ -50,7 +50,7 @@ fn effect(earlier: [Finding], mask: Mask, now: Figure) -> Effect? {
   for finding in reverse earlier {
     if finding.mask == mask and finding.figure is some(before) and verdict.is_sound(before) {
       changes = List.filled_by(now.rings.size, at => now.rings[at].height - before.rings[at].height)
-      return Effect { since: finding.session, peak_before: before.peak(), changes }
+      return Effect { since: finding.session, before, changes }
     }
   }
 

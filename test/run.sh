@@ -8,3 +8,8 @@ test "$(grep -c 'left out' out)" = 1
 
 "$PROGRAM" report book > out
 grep -qx 'Polish ring 5.' out
+
+# The picture has to be well-formed XML, whatever a note holds.
+printf 'session 2026-12-01 <&\001\357\277\277\npass coarse inward 1 2 3\n' | cat book - > odd
+"$PROGRAM" chart odd > chart.svg
+python3 -c 'import xml.dom.minidom; xml.dom.minidom.parse("chart.svg")'
