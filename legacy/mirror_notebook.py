@@ -71,7 +71,7 @@ def dumps(notebook):
 def loads(text):
     lines = []
     for number, line in enumerate(text.removeprefix("\ufeff").split("\n"), 1):
-        words = re.findall(r"\S+", line, re.ASCII)
+        words = re.findall(r"[^ \t\r\f]+", line)
         if words and not words[0].startswith("#"):
             lines.append((number, words))
 

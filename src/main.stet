@@ -6,8 +6,10 @@ import io
 import printf
 import system
 import ./chart
+import ./check
 import ./listing
 import ./notebook { Notebook }
+import ./old_reader { OldReader }
 import ./report
 import ./survey
 import ./verdict { Wave }
@@ -19,6 +21,7 @@ type Command =
   | report(notebook: cli.File, Goal)  // show which rings still need polishing
   | chart(notebook: cli.File, Goal)   // print the same as an SVG picture
   | readings(notebook: cli.File)      // list each reading, with its turns restored
+  | check(notebook: cli.File)         // compare simple sessions with the old Python reader
 
 data Goal {
   wave: Wave = 8,  // aim for a wavefront within 1/N wave
@@ -47,6 +50,19 @@ fn print(text: Str) {
   }
 }
 
+fn check_with_old_reader(text: Str) {
+  book = parse(text)
+  theirs = OldReader.read(text) catch e {
+    fail Failure { exit_code: 1, message: "the old reader refuses this notebook: {e.message}" }
+  }
+
+  comparison = check.compare_all(book, theirs)
+  print(comparison.text)
+  if not comparison.all_agree {
+    fail Failure { exit_code: 1, message: "the two readers disagree" }
+  }
+}
+
 fn run(command: Command) {
   match command {
     :report(file, goal) => {
@@ -58,6 +74,7 @@ fn run(command: Command) {
       print(chart.svg(book.mirror, survey.findings(book), goal.wave))
     }
     :readings(file) => print(listing.text(parse(read_text(file))))
+    :check(file) => check_with_old_reader(read_text(file))
   }
 }
 

@@ -167,3 +167,40 @@ test "the picture colors the high rings, and shows the effect" with scenarios {
     expect picture.contains("&lt;b&gt; &amp; co")
   })
 }
+
+test "check compares the simple sessions, and says why it skips the others" with scenarios {
+  others = """
+    session 2026-11-10
+    session 2026-11-11
+    pass m inward 60 40 40 10
+    session 2026-11-12
+    mask n 0 1 2
+    pass m inward 5 5 5 5
+    pass n inward 5 5
+    """
+
+  expected = """
+    2026-11-02 agrees
+    2026-11-09 skipped, since the dial passed zero
+    2026-11-10 skipped, since it has no passes
+    2026-11-11 skipped, since a reading was left out
+    2026-11-12 skipped, since it uses more than one mask
+    1 agreed, 0 differed, 4 skipped
+
+    """
+
+  with_notebook(sphere + parabola + others, () => {
+    expect run_command("check book") == CommandResult { stdout: expected }
+  })
+}
+
+test "check exits with 1 if the old reader disagrees" with scenarios {
+  with_notebook(sphere, () => {
+    OldReader.read.answer_next([])
+    expect run_command("check book") == CommandResult {
+      exit_code: 1,
+      stdout: "The old reader found 0 sessions, and not 1.\n",
+      stderr: "mirror: the two readers disagree\n",
+    }
+  })
+}

@@ -13,3 +13,6 @@ grep -qx 'Polish ring 5.' out
 printf 'session 2026-12-01 <&\001\357\277\277\npass coarse inward 1 2 3\n' | cat book - > odd
 "$PROGRAM" chart odd > chart.svg
 python3 -c 'import xml.dom.minidom; xml.dom.minidom.parse("chart.svg")'
+
+"$PROGRAM" check book > out
+grep -qx '1 agreed, 0 differed, 3 skipped' out

@@ -1,0 +1,1 @@
+# files: legacy/mirror_notebook.py

@@ -1,0 +1,85 @@
+// Checks this program against the old reader, on the sessions that are simple enough for it.
+import ./combine
+import ./figure
+import ./notebook { Notebook, Session }
+import ./old_reader { OldSession }
+import ./turns
+
+pub table Skip | reason: Str {
+  no_passes    | "it has no passes"
+  mixed_masks  | "it uses more than one mask"
+  flagged      | "a reading was left out"
+  turned       | "the dial passed zero"
+}
+
+// The old reader takes the digits at face value, so that has to be right for every one of them.
+fn why_not_simple(book: Notebook, session: Session) -> Skip? {
+  first = session.passes.first() else return :no_passes
+  if session.passes.any(pass => pass.mask != first.mask) { return :mixed_masks }
+  for pass in session.passes {
+    positions = turns.restore(book.mirror, book.dial, turns.expected_correction(session), pass)
+    for at, position in positions {
+      from_first = position else return :flagged
+      if pass.readings[0] + from_first != pass.readings[at] { return :turned }
+    }
+  }
+
+  none
+}
+
+// The two readers round differently, so they only have to agree to a millionth of the largest
+// value.
+fn are_close(ours: [F64], theirs: [F64]) -> Bool {
+  if ours.size != theirs.size { return false }
+  var largest = 1.0
+  for value in ours { largest = max(largest, value.abs()) }
+  every at in 0..ours.size { (ours[at] - theirs[at]).abs() <= largest * 1e-6 }
+}
+
+pub type Outcome = agrees | skipped(Skip) | differs(Text)
+
+fn compare(book: Notebook, session: Session, theirs: OldSession) -> Outcome {
+  if theirs.date != "{session.date}" { return :differs("the old reader's date is {theirs.date}") }
+  if why_not_simple(book, session) is some(skip) { return :skipped(skip) }
+
+  series = combine.by_mask(session.passes)[0]
+  ours = figure.measure(book.mirror, book.dial, turns.expected_correction(session), series)
+    else panic("whole passes always give a shape")
+
+  focus = ours.rings.filter_map(ring => ring.measured?.focus)
+  if not are_close(focus, theirs.focus) {
+    return :differs("focus is {focus} mm, but the old reader has {theirs.focus}")
+  }
+
+  if not are_close(ours.profile, theirs.profile) {
+    return :differs("heights are {ours.profile} nm, but the old reader has {theirs.profile}")
+  }
+
+  :agrees
+}
+
+pub data Comparison { text: Text, all_agree: Bool }
+
+pub fn compare_all(book: Notebook, theirs: [OldSession]) -> Comparison {
+  if theirs.size != book.sessions.size {
+    text = "The old reader found {theirs.size} sessions, and not {book.sessions.size}.\n"
+    return Comparison { text, all_agree: false }
+  }
+
+  outcomes = List.filled_by(theirs.size, at => compare(book, book.sessions[at], theirs[at]))
+  var out = ""
+  for at, outcome in outcomes {
+    words: Text = match outcome {
+      :agrees => "agrees"
+      :skipped(skip) => "skipped, since {skip.reason}"
+      :differs(how) => "DIFFERS: {how}"
+    }
+
+    out.add("{book.sessions[at].date} {words}\n")
+  }
+
+  agreed = outcomes.count(outcome => outcome is :agrees)
+  differed = outcomes.count(outcome => outcome is :differs(_))
+  out.add("{agreed} agreed, {differed} differed, {outcomes.size - agreed - differed} skipped\n")
+  Comparison { text: out, all_agree: differed == 0 }
+}
