@@ -3,9 +3,16 @@ import ./notebook { Mask, Pass }
 
 // Passes that may be averaged together. Only `by_mask` makes one.
 pub type Series { pub readonly mask: Mask, pub readonly passes: List<Pass> }
+  claim every pass in @passes { pass.mask == @mask }
 
 // Returns a series for each mask, in the order of first use.
 pub fn by_mask(passes: [Pass]) -> List<Series> {
+  // Every pass is used, and it's combined with all the others that have its mask.
+  claim every pass in passes { result.count(series => series.mask == pass.mask) == 1 }
+  claim every series in result {
+    series.passes == passes.filter(pass => pass.mask == series.mask)
+  }
+
   var masks = List<Mask>()
   for pass in passes { masks.push_unique(pass.mask) }
   masks.map(mask => Series { mask, passes: passes.filter(pass => pass.mask == mask) })

@@ -1,16 +1,59 @@
 // Restores the whole turns that the dial's last digits leave out. Positions are in divisions.
+part proofs/turns
+
 import ./notebook { Dial, Digits, Divisions, Mirror, Pass, Percent, Session }
 import ./parabola
 
 pub fn expected_correction(session: Session) -> Percent { session.expected_correction else 100 }
 
+spec fn shows(position: Int, digits: Int, divisions: Int) -> Bool {
+  (position - digits).floor_mod(divisions) == 0
+}
+
+// The position fits the digits, and any other that does is over a division farther from the guess.
+spec fn is_most_plausible(position: Int, digits: Int, guess: Int, divisions: Int) -> Bool {
+  shows(position, digits, divisions) and every other: Int {
+    if other != position and shows(other, digits, divisions) {
+      (other - guess).abs() > (position - guess).abs() + 1
+    }
+  }
+}
+
 // Returns the position nearest to `guess` at which the dial shows `digits`. Returns none if the
 // next nearest is just as near, to within the one division that the dial can show.
 fn nearest_position(digits: Int, guess: Int, divisions: Divisions) -> Int? {
+  claim every position: Int {
+    (result is some(found) and found == position)
+      == is_most_plausible(position, digits, guess, divisions)
+  }
+
+  claim every real: Int {
+    if shows(real, digits, divisions) and 2 * (real - guess).abs() + 1 < divisions {
+      result is some(found) and found == real
+    }
+  }
+
   ahead = (digits - guess).floor_mod(divisions)
   behind = divisions - ahead
-  if ahead + 1 < behind { return guess + ahead }
-  if behind + 1 < ahead { return guess - behind }
+  (above, below) = (guess + ahead, guess - behind)
+
+  // No other position that fits the digits is as near as these two.
+  prove shows(above, digits, divisions) and shows(below, digits, divisions)
+  prove every other: Int {
+    if shows(other, digits, divisions) { other >= above or other <= below }
+  } by {
+    a_turn_apart(other, above, digits, divisions)
+  }
+
+  prove every other: Int {
+    if is_most_plausible(other, digits, guess, divisions) { other == above or other == below }
+  }
+
+  if ahead + 1 < behind { return above }
+  if behind + 1 < ahead { return below }
+
+  proof rival_rules_out(above, below, digits, guess, divisions)
+  proof rival_rules_out(below, above, digits, guess, divisions)
   none
 }
 
@@ -19,12 +62,67 @@ fn zeroed(readings: [Digits], divisions: Divisions) -> List<Int> {
   readings.map(digits => (digits - readings[0]).floor_mod(divisions))
 }
 
+// How far the last reading that was kept is from its expected place.
+spec fn drift_after(kept: [Int?], expected: [Int], start: Int) -> Int {
+  if kept.size == 0 or kept.size > expected.size { return start }
+  last = kept.size - 1
+  if kept[last] is some(position) {
+    position - expected[last]
+  } else {
+    drift_after(kept[..last], expected, start)
+  }
+}
+
+// The knife could really have been at these positions, and no step was near half a turn from the
+// expected one.
+spec fn is_gentle(real: [Int], digits: [Int], expected: [Int], divisions: Int) -> Bool {
+  real.size == digits.size == expected.size
+    and real.size > 0
+    and real[0] == digits[0]
+    and (every at in 0..real.size { shows(real[at], digits[at], divisions) })
+    and every at in 1..real.size {
+      2 * ((real[at] - real[at - 1]) - (expected[at] - expected[at - 1])).abs() + 1 < divisions
+    }
+}
+
 // Each guess starts from the last reading that was kept, so a flagged one can't mislead the rest.
 fn unwrap(digits: [Int], expected: [Int], divisions: Divisions) -> List<Int?> {
   require digits.size == expected.size > 0
 
+  claim result.size == digits.size
+  claim every at in 0..digits.size {
+    result[at] == nearest_position(
+      digits[at],
+      expected[at] + drift_after(result[..at], expected, digits[0] - expected[0]),
+      divisions,
+    )
+  }
+
+  claim every real: [Int] {
+    if is_gentle(real, digits, expected, divisions) {
+      every at in 0..real.size { result[at] is some(found) and found == real[at] }
+    }
+  }
+
   var positions = List<Int?>(), drift = digits[0] - expected[0]
   for at, shown in digits {
+    invariant positions.size == at
+    invariant drift == drift_after(positions, expected, digits[0] - expected[0])
+    invariant every done in 0..at {
+      positions[done] == nearest_position(
+        digits[done],
+        expected[done] + drift_after(positions[..done], expected, digits[0] - expected[0]),
+        divisions,
+      )
+    }
+
+    invariant every real: [Int] {
+      if is_gentle(real, digits, expected, divisions) {
+        drift == real[max(at - 1, 0)] - expected[max(at - 1, 0)]
+          and every done in 0..at { positions[done] is some(found) and found == real[done] }
+      }
+    }
+
     position = nearest_position(shown, expected[at] + drift, divisions)
     if position is some(kept) { drift = kept - expected[at] }
     positions.push(position)

@@ -38,6 +38,23 @@ fn rings_where(rings: [Ring], is_wanted: fn(Ring) -> Bool) -> List<Int> {
 
 // Glass can't be put back, so a doubt comes before any advice to polish.
 pub fn decide(figure: Figure, wave: Wave) -> Verdict {
+  // The mirror is finished just when every ring was measured, with no dispute, and meets the goal.
+  claim (result is :finished) == every ring in figure.rings {
+    ring.measured is not none and not is_disputed(ring) and 2 * ring.height * wave <= 550
+  }
+
+  // Polishing is only advised if nothing is in doubt, and then for just the rings that miss the
+  // goal.
+  claim if result is :polish(high) {
+    (every ring in figure.rings { ring.measured is not none and not is_disputed(ring) })
+      and every at: Int {
+        high.has(at) == (0 <= at < figure.rings.size and 2 * figure.rings[at].height * wave > 550)
+      }
+  }
+
+  claim (result is :measure_again(_))
+    == any ring in figure.rings { ring.measured is none or is_disputed(ring) }
+
   if not is_sound(figure) {
     return :measure_again(rings_where(figure.rings, ring => is_doubtful(ring)))
   }
