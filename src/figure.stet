@@ -107,8 +107,49 @@ fn from_averages(mirror: Mirror, dial: Dial, mask: Mask, averages: [Average?]) -
   Figure { rings, profile: heights, correction: 100.0 * gradient(points) }
 }
 
+fn restored(mirror: Mirror, dial: Dial, expected: Percent, series: Series) -> List<List<Int?>> {
+  series.passes.map(pass => turns.by_ring(mirror, dial, expected, pass))
+}
+
 // Returns none if too many readings were left out to compare any rings.
 pub fn measure(mirror: Mirror, dial: Dial, expected: Percent, series: Series) -> Figure? {
-  rows = series.passes.map(pass => turns.by_ring(mirror, dial, expected, pass))
-  from_averages(mirror, dial, series.mask, try combine.average(rows))
+  averages = try combine.average(restored(mirror, dial, expected, series))
+  from_averages(mirror, dial, series.mask, averages)
+}
+
+// Adding the same offset to every reading never changes the shape. Each pass may even have its own.
+pub proof fn offsets_are_ignored(
+  mirror: Mirror,
+  dial: Dial,
+  expected: Percent,
+  series: Series,
+  moved: Series,
+  offsets: [Int],
+) {
+  require moved.mask == series.mask, moved.passes.size == series.passes.size == offsets.size
+  require every at in 0..offsets.size {
+    turns.is_offset(series.passes[at], moved.passes[at], offsets[at], dial.divisions)
+  }
+
+  // The proof says nothing of a call that panics.
+  require restored(mirror, dial, expected, series) returns _
+  require restored(mirror, dial, expected, moved) returns _
+
+  claim identical(measure(mirror, dial, expected, moved), measure(mirror, dial, expected, series))
+
+  prove every at in 0..offsets.size {
+    turns.by_ring(mirror, dial, expected, moved.passes[at])
+      == turns.by_ring(mirror, dial, expected, series.passes[at])
+  } by {
+    turns.offset_is_ignored(
+      mirror,
+      dial,
+      expected,
+      series.passes[at],
+      moved.passes[at],
+      offsets[at],
+    )
+  }
+
+  prove restored(mirror, dial, expected, moved) == restored(mirror, dial, expected, series)
 }

@@ -14,18 +14,20 @@ pub type Source = fixed | moving
 
 // `radius` is the radius of curvature, which is twice the focal length.
 pub data Mirror { name: Text, diameter: Length, radius: Length, source: Source }
+  where 0 < diameter <= radius * 2
 
 // `turn` is how far the knife travels in one turn.
-pub data Dial { divisions: Divisions, turn: Length }
+pub data Dial { divisions: Divisions, turn: Length } where turn > 0
 
 // Each ring lies between two neighboring edges, which are distances from the center.
-pub data Mask { name: Text, edges: List<Length> }
+pub data Mask { name: Text, edges: List<Length> } where edges.size >= 3
 
 // An outward pass begins at the innermost ring, and an inward one at the outermost.
 pub type Direction = outward | inward
 
 // The readings are in the order in which they were taken.
 pub data Pass { line: Int, mask: Mask, direction: Direction, readings: List<Digits> }
+  where readings.size == mask.edges.size - 1
 
 pub data Session {
   date: time.Date,
@@ -42,6 +44,12 @@ pub data BadLine { line: Int, message: Text }
 pub fn Dial.step(self) -> F64 { F64(@turn) / F64(@divisions) }
 
 pub fn Mask.ring_count(self) -> Int { @edges.size - 1 }
+
+// Puts values for the rings in the order in which a pass takes them, or puts them back.
+pub fn Direction.reorder<T: Copy>(self, take values: List<T>) -> List<T> {
+  if self is :inward { values.reverse() }
+  values
+}
 
 // Returns the ring of the pass's reading number `at`. Both count from 0.
 pub fn Pass.ring_at(self, at: Int) -> Int {
@@ -88,34 +96,28 @@ fn parse_header(lines: [Line]) -> (Mirror, Dial) {
   }
 
   ["mirror", _, ..] = title.words else fail title.error("expected: mirror NAME")
-  ["diameter", diameter] = width.words else fail width.error("expected: diameter MM")
-  ["radius", radius] = curve.words else fail curve.error("expected: radius MM")
+  ["diameter", diameter_word] = width.words else fail width.error("expected: diameter MM")
+  ["radius", radius_word] = curve.words else fail curve.error("expected: radius MM")
   source: Source = match light.words {
     ["source", "fixed"] => :fixed
     ["source", "moving"] => :moving
     else => fail light.error("expected: source fixed, or source moving")
   }
 
-  mirror = Mirror {
-    name: title.words[1..].join(" "),
-    diameter: width.length(diameter),
-    radius: curve.length(radius),
-    source,
-  }
-
-  if mirror.diameter == 0 { fail width.error("the diameter can't be 0") }
-  if mirror.radius * 2 < mirror.diameter {
+  (diameter, radius) = (width.length(diameter_word), curve.length(radius_word))
+  if diameter == 0 { fail width.error("the diameter can't be 0") }
+  if radius * 2 < diameter {
     fail curve.error("the radius of curvature can't be less than half the diameter")
   }
 
-  (mirror, parse_dial(scale))
+  (Mirror { name: title.words[1..].join(" "), diameter, radius, source }, parse_dial(scale))
 }
 
 fn parse_dial(line: Line) -> Dial {
-  ["dial", divisions, turn] = line.words else fail line.error("expected: dial DIVISIONS MM")
-  dial = Dial { divisions: line.integer(divisions, 2, 100_000), turn: line.length(turn) }
-  if dial.turn == 0 { fail line.error("a turn can't be 0 mm") }
-  dial
+  ["dial", divisions, travel] = line.words else fail line.error("expected: dial DIVISIONS MM")
+  turn = line.length(travel)
+  if turn == 0 { fail line.error("a turn can't be 0 mm") }
+  Dial { divisions: line.integer(divisions, 2, 100_000), turn }
 }
 
 fn parse_mask(line: Line, mirror: Mirror) -> Mask {

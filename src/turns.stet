@@ -1,7 +1,7 @@
 // Restores the whole turns that the dial's last digits leave out. Positions are in divisions.
 part proofs/turns
 
-import ./notebook { Dial, Digits, Divisions, Mirror, Pass, Percent, Session }
+import ./notebook { Dial, Digits, Direction, Divisions, Mask, Mirror, Pass, Percent, Session }
 import ./parabola
 
 pub fn expected_correction(session: Session) -> Percent { session.expected_correction else 100 }
@@ -131,26 +131,59 @@ fn unwrap(digits: [Int], expected: [Int], divisions: Divisions) -> List<Int?> {
   positions
 }
 
-// Returns where each of the pass's readings would be on a mirror with this much correction.
-fn expected_positions(mirror: Mirror, dial: Dial, correction: Percent, pass: Pass) -> List<Int> {
-  List.filled_by(pass.readings.size, at => {
-    focus = parabola.focus(mirror, pass.mask, pass.ring_at(at)) * F64(correction) / 100.0
+// Returns where each reading of a pass would be, on a mirror with this much correction.
+fn expected_positions(
+  mirror: Mirror,
+  dial: Dial,
+  correction: Percent,
+  mask: Mask,
+  direction: Direction,
+) -> List<Int> {
+  direction.reorder(List.filled_by(mask.ring_count(), ring => {
+    focus = parabola.focus(mirror, mask, ring) * F64(correction) / 100.0
     (focus / dial.step()).round().to_int() else panic("the notebook's ranges keep this in an Int")
-  })
+  }))
 }
 
 // Returns the position of each reading, in the order taken and counting from the first. A flagged
 // reading has none.
 pub fn restore(mirror: Mirror, dial: Dial, correction: Percent, pass: Pass) -> List<Int?> {
-  expected = expected_positions(mirror, dial, correction, pass)
+  expected = expected_positions(mirror, dial, correction, pass.mask, pass.direction)
   unwrap(zeroed(pass.readings, dial.divisions), expected, dial.divisions)
 }
 
 // Returns the same positions as `restore`, from the center out.
 pub fn by_ring(mirror: Mirror, dial: Dial, correction: Percent, pass: Pass) -> List<Int?> {
-  positions = restore(mirror, dial, correction, pass)
-  match pass.direction {
-    :outward => positions
-    :inward => positions.reversed()
+  pass.direction.reorder(restore(mirror, dial, correction, pass))
+}
+
+// `moved` is the same pass with `offset` added to every reading, as the dial would show it.
+pub spec fn is_offset(pass: Pass, moved: Pass, offset: Int, divisions: Int) -> Bool {
+  moved.mask == pass.mask
+    and moved.direction == pass.direction
+    and moved.readings.size == pass.readings.size
+    and every at in 0..pass.readings.size {
+      moved.readings[at] == (pass.readings[at] + offset).floor_mod(divisions)
+    }
+}
+
+pub proof fn offset_is_ignored(
+  mirror: Mirror,
+  dial: Dial,
+  correction: Percent,
+  pass: Pass,
+  moved: Pass,
+  offset: Int,
+) {
+  require is_offset(pass, moved, offset, dial.divisions)
+  claim by_ring(mirror, dial, correction, moved) == by_ring(mirror, dial, correction, pass)
+
+  prove every at in 0..pass.readings.size {
+    (moved.readings[at] - moved.readings[0]).floor_mod(dial.divisions)
+      == (pass.readings[at] - pass.readings[0]).floor_mod(dial.divisions)
+  } by {
+    offsets_cancel(pass.readings[at], pass.readings[0], offset, dial.divisions)
   }
+
+  prove zeroed(moved.readings, dial.divisions) == zeroed(pass.readings, dial.divisions)
 }

@@ -11,3 +11,9 @@ proof fn rival_rules_out(position: Int, rival: Int, digits: Int, guess: Int, div
   require (rival - guess).abs() <= (position - guess).abs() + 1
   claim not is_most_plausible(position, digits, guess, divisions)
 }
+
+proof fn offsets_cancel(a: Int, b: Int, offset: Int, divisions: Int) {
+  require divisions > 0
+  claim ((a + offset).floor_mod(divisions) - (b + offset).floor_mod(divisions)).floor_mod(divisions)
+    == (a - b).floor_mod(divisions)
+}
