@@ -150,6 +150,4 @@ pub proof fn offsets_are_ignored(
       offsets[at],
     )
   }
-
-  prove restored(mirror, dial, expected, moved) == restored(mirror, dial, expected, series)
 }

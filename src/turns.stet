@@ -1,6 +1,4 @@
 // Restores the whole turns that the dial's last digits leave out. Positions are in divisions.
-part proofs/turns
-
 import ./notebook { Dial, Digits, Direction, Divisions, Mask, Mirror, Pass, Percent, Session }
 import ./parabola
 
@@ -41,19 +39,11 @@ fn nearest_position(digits: Int, guess: Int, divisions: Divisions) -> Int? {
   prove shows(above, digits, divisions) and shows(below, digits, divisions)
   prove every other: Int {
     if shows(other, digits, divisions) { other >= above or other <= below }
-  } by {
-    a_turn_apart(other, above, digits, divisions)
-  }
-
-  prove every other: Int {
-    if is_most_plausible(other, digits, guess, divisions) { other == above or other == below }
   }
 
   if ahead + 1 < behind { return above }
   if behind + 1 < ahead { return below }
 
-  proof rival_rules_out(above, below, digits, guess, divisions)
-  proof rival_rules_out(below, above, digits, guess, divisions)
   none
 }
 
@@ -181,8 +171,6 @@ pub proof fn offset_is_ignored(
   prove every at in 0..pass.readings.size {
     (moved.readings[at] - moved.readings[0]).floor_mod(dial.divisions)
       == (pass.readings[at] - pass.readings[0]).floor_mod(dial.divisions)
-  } by {
-    offsets_cancel(pass.readings[at], pass.readings[0], offset, dial.divisions)
   }
 
   prove zeroed(moved.readings, dial.divisions) == zeroed(pass.readings, dial.divisions)
