@@ -204,3 +204,50 @@ test "check exits with 1 if the old reader disagrees" with scenarios {
     }
   })
 }
+
+fn run_every_command(text: Str) {
+  book = notebook.parse(text) catch _ { return }
+  findings = survey.findings(book)
+  _ = listing.text(book)
+  for output in [report.text(book.mirror, findings, 8), chart.svg(book.mirror, findings, 275)] {
+    expect not output.contains("NaN") and not output.contains("Infinity")
+  }
+}
+
+const example: [u8] = embed "../examples/eight-inch.txt"
+
+test "a damaged notebook is read or refused" (changes: List<(u16, u8?)>) {
+  var bytes = copy example
+  for (position, new_byte) in changes.first_items(3) {
+    at = Int(position) % bytes.size
+    if new_byte is some(byte) { bytes[at] = byte } else { _ = bytes.remove(at) }
+  }
+
+  run_every_command(bytes.utf8_lossy())
+}
+
+test "the ends of every range give numbers" {
+  (diameter, radius, edges) = each(
+    ("0.0006", "0.0003", "0 0.0001 0.0002 0.0003"),
+    ("1000000", "1000000", "0 0.0001 0.0002 0.0003"),
+    ("1000000", "500000", "0 0.0001 499999.9999 500000"),
+    ("1000000", "500000", "499999.9997 499999.9998 499999.9999 500000"),
+  )
+
+  text = """
+    mirror Extreme
+    diameter {diameter}
+    radius {radius}
+    source {each("fixed", "moving")}
+    dial 100000 {each("0.0001", "1000000")}
+    mask m {edges}
+    session 0001-01-01
+    expect {each(-1000, 1000)}
+    pass m inward 0 49998 99996
+    session 9999-12-31
+    pass m outward 99999 0 49998
+    """
+
+  expect notebook.parse(text).sessions.size == 2
+  run_every_command(text)
+}
