@@ -24,3 +24,28 @@ SPEC.md is a short brief. These are the choices that its owner may want to chang
 5. I'm never told to polish a ring that's low or that wasn't measured, and never told that the mirror
    is finished while a ring is high or unmeasured.
 6. On a simple session, the command gives the same answer as the Python reader.
+
+## Other rules
+- A pass's first reading is always kept, and counts as turn 0.
+- Each pass has its own zero, so backlash or a reset dial between passes does no harm. Passes are
+  lined up on the rings that they share. One with a single reading left isn't used, and if the rest
+  can't all be lined up, the session has no shape.
+- Masks with different names are different masks, even with the same edges. A name can't be reused.
+- A ring is in doubt if it has no reading left, or if its passes differ by over a quarter of a turn.
+  The shape is still shown, but the only advice is to measure again. A ring with no reading takes
+  after its neighbors, so that the profile can cross it.
+- If a session has no `expect` line, and a sphere would give other turn counts than a parabola, the
+  report and the chart warn of it.
+- A ring's reading belongs to the radius midway between its edges. Heights are against the parabola
+  that fits best by area, and a wave is 550 nm. Glass outside the mask isn't judged.
+- A session's effect is the change in each ring's height since the last session with the same mask.
+  Shapes in doubt are passed over. Heights count from the lowest glass, so a ring can rise.
+- `report` and `chart` number sessions by date, and those of one day in the notebook's order. A
+  session with no passes keeps its number, but isn't shown.
+- A session is simple if it uses one mask, has no flagged reading, and never passes the dial's zero.
+  `check` skips the others. Focus positions and heights have to agree to a millionth of the largest
+  one, or of 1 mm or 1 nm if that's more.
+- A mistake anywhere in a notebook refuses all of it, and names the line.
+- So that the arithmetic can't overflow, a length is at most 1,000,000 mm with four decimal places,
+  a dial has 2 to 100,000 divisions, and `expect` is from -1000 to 1000. `--wave` is from 1 to 275,
+  where the allowance reaches 1 nm.
