@@ -19,7 +19,7 @@ data Options { command: Command }
 
 type Command =
   | report(notebook: cli.File, Goal)  // show which rings still need polishing
-  | chart(notebook: cli.File, Goal)   // print the same as an SVG picture
+  | chart(notebook: cli.File, Goal)   // print the report as an SVG picture
   | readings(notebook: cli.File)      // list each reading, with its turns restored
   | check(notebook: cli.File)         // compare simple sessions with the old Python reader
 
