@@ -40,6 +40,11 @@ fn ring_names(rings: [Int]) -> Text {
 }
 
 pub fn advice(finding: Finding, wave: Wave) -> Text {
+  // Turn counts that were only assumed never tell anyone to polish, or to stop.
+  claim if finding.assumes_parabola {
+    result.starts_with("Measure") or result == "Add an expect line before trusting this shape."
+  }
+
   figure = finding.figure else return "Measure again: too few readings are left to give a shape."
   match verdict.decide(figure, wave) {
     :finished => "Every ring of this mask meets the goal."

@@ -58,6 +58,17 @@ fn effect(earlier: [Finding], mask: Mask, now: Figure) -> Effect? {
 }
 
 pub fn findings(book: Notebook) -> List<Finding> {
+  // Neither end of an effect rests on turn counts that were only assumed.
+  claim every finding in result {
+    if finding.effect is some(change) {
+      not finding.assumes_parabola and any earlier in result {
+        earlier.session == change.since
+          and earlier.mask == finding.mask
+          and not earlier.assumes_parabola
+      }
+    }
+  }
+
   var found = List<Finding>()
   for at, session in book.sessions.sorted_by(each => each.date) {
     for series in combine.by_mask(session.passes) {
