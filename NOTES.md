@@ -24,6 +24,8 @@ SPEC.md is a short brief. These are the choices that its owner may want to chang
 5. I'm never told to polish a ring that's low or that wasn't measured, and never told that the mirror
    is finished while a ring is high or unmeasured.
 6. On a simple session, the command gives the same answer as the Python reader.
+7. Without an `expect` line, I'm never told to polish, that I'm finished, or what a session did,
+   from turn counts that a sphere and a parabola disagree on.
 
 ## Other rules
 - A pass's first reading is always kept, and counts as turn 0.
@@ -34,8 +36,9 @@ SPEC.md is a short brief. These are the choices that its owner may want to chang
 - A ring is in doubt if it has no reading left, or if its passes differ by over a quarter of a turn.
   The shape is still shown, but the only advice is to measure again. A ring with no reading takes
   after its neighbors, so that the profile can cross it.
-- If a session has no `expect` line, and a sphere would give other turn counts than a parabola, the
-  report and the chart warn of it.
+- A sphere and a parabola disagree on a mask in a session if, in any of its passes, they give a
+  reading different turn counts, or just one of them leaves it out. Where no shape is left, the
+  report still warns of that, but the chart doesn't.
 - A ring's reading belongs to the radius midway between its edges. Heights are against the parabola
   that fits best by area, and a wave is 550 nm. Glass outside the mask isn't judged.
 - A session's effect is the change in each ring's height since the last session with the same mask.

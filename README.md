@@ -64,7 +64,7 @@ Any number of these follow:
 |-|-|
 | `mask couder 0 45 63 77 89 100` | A mask's name, and the edges of its rings, as distances from the center. |
 | `session 2026-11-09 20 minutes of W strokes` | Begins a session. The note is optional, and says what polishing came before it. |
-| `expect 50` | Roughly how corrected the mirror is in this session: 0 for a sphere, and 100, the default, for a parabola. It's only used to count turns. |
+| `expect 50` | Roughly how corrected the mirror is in this session: 0 for a sphere, and 100 for a parabola. It's used to [count turns](#counting-turns). |
 | `pass couder outward 72 02 22 38 51` | One whole number from the dial for each ring, in the order taken. `outward` starts at the center, and `inward` at the edge. The numbers have to rise as the knife moves away from the mirror. |
 
 To write one from Python, run this with `PYTHONPATH=legacy`:
@@ -76,6 +76,21 @@ To write one from Python, run this with `PYTHONPATH=legacy`:
     m.save(book, "tmp/eight-inch.txt")
 
 Saving rewrites the file without its comments.
+
+## Counting turns
+
+The digits alone can't say how many turns lie between two rings, so a sphere can read just like a
+parabola. With no `expect` line, turns are counted for a parabola. If a sphere would give other
+counts, that mask's shape in that session is in doubt:
+
+- It's still shown, with a warning, but the advice is "Add an expect line before trusting this
+  shape." Any advice to measure again is given instead.
+- It shows no effect since an earlier session, and later sessions pass over it.
+- The chart draws all of its rings gray.
+
+**An `expect` line is always believed.** If it puts a step between rings about half a turn or more
+from the real one, the shape can be wrong with no warning. So can a shape with no `expect` line, if
+a real step is that far from both a sphere's and a parabola's.
 
 ## What's proved
 
@@ -90,12 +105,17 @@ These hold for any run that doesn't stop with an internal error.
 - A restored position fits the digits, counting from the pass's first reading. It's the real one if
   every step was within half a turn, less half a division, of the expected step. Working out the
   expected steps is only tested.
-- A shape meets the goal just when every ring is measured, undisputed and low enough. Polishing is
-  advised only when no ring is in doubt, and then for just the rings that are too high. Finding the
-  heights and the disputes is only tested.
+- A shape meets the goal just when its turn counts aren't in doubt, and every ring is measured,
+  undisputed and low enough. Polishing is advised only when neither the turn counts nor any ring is
+  in doubt, and then for just the rings that are too high. Finding the heights and the disputes is
+  only tested.
+- Where turn counts are in doubt, the only advice is to measure again or to add an `expect` line.
+  That shape has no effect, and no effect is said to be since it. Finding which turn counts are in
+  doubt is only tested, and so are the chart's gray rings.
 
 ## What's only tested
 
-Reading the notebook, averaging, the optics, the sessions' effects, all the output and the Python
-module. The optics are tested against a sphere's textbook error, a simulated raised zone and the
-Python reader. The largest notebooks tried have 3,000 sessions, or 1,000 rings in a mask.
+Reading the notebook, averaging, the optics, the size of each effect, the rest of the output and the
+Python module. The optics are tested against a sphere's textbook error, a simulated raised zone and
+the Python reader, and the advice on simulated mirrors from a sphere to a parabola. The largest
+notebooks in the tests have 3,000 sessions, or 1,000 rings in a mask.

@@ -36,8 +36,8 @@ fn label(x: F64, y: F64, anchor: Str, text: Str) -> Html {
   "<text x='{pixel(x)}' y='{pixel(y)}' text-anchor='{anchor}'>{text}</text>"
 }
 
-fn ring_color(ring: Ring, wave: Wave) -> Str {
-  if verdict.is_doubtful(ring) { return doubtful_color }
+fn ring_color(finding: Finding, ring: Ring, wave: Wave) -> Str {
+  if finding.assumes_parabola or verdict.is_doubtful(ring) { return doubtful_color }
   if verdict.is_high(ring, wave) { high_color } else { level_color }
 }
 
@@ -65,7 +65,8 @@ fn cross_section(scale: Scale, finding: Finding, figure: Figure, wave: Wave) -> 
   for at, ring in figure.rings {
     (left, right) = (scale.x(finding.mask.edges[at]), scale.x(finding.mask.edges[at + 1]))
     points = "{pixel(left)},{floor} {tops[at]} {tops[at + 1]} {pixel(right)},{floor}"
-    parts.push("<polygon points='{points}' fill='{ring_color(ring, wave)}' stroke='white'/>")
+    color = ring_color(finding, ring, wave)
+    parts.push("<polygon points='{points}' fill='{color}' stroke='white'/>")
     parts.push(label((left + right) / 2.0, plot_bottom + 15.0, "middle", "{at + 1}"))
   }
 

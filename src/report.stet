@@ -46,10 +46,11 @@ pub fn advice(finding: Finding, wave: Wave) -> Text {
   }
 
   figure = finding.figure else return "Measure again: too few readings are left to give a shape."
-  match verdict.decide(figure, wave) {
+  match verdict.decide(figure, finding.assumes_parabola, wave) {
     :finished => "Every ring of this mask meets the goal."
     :polish(rings) => "Polish {ring_names(rings)}."
     :measure_again(rings) => "Measure {ring_names(rings)} again before trusting this shape."
+    :add_expect_line => "Add an expect line before trusting this shape."
   }
 }
 

@@ -44,11 +44,16 @@ fn assumes_parabola(book: Notebook, session: Session, series: Series) -> Bool {
   })
 }
 
+fn Finding.sound_figure(self) -> Figure? {
+  shape = try @figure
+  if verdict.is_sound(shape, @assumes_parabola) { shape } else { none }
+}
+
 // Compares with the last sound figure from the same mask. Another mask's rings are other glass.
-fn effect(earlier: [Finding], mask: Mask, now: Figure) -> Effect? {
-  if not verdict.is_sound(now) { return none }
+fn effect(earlier: [Finding], latest: Finding) -> Effect? {
+  now = try latest.sound_figure()
   for finding in reverse earlier {
-    if finding.mask == mask and finding.figure is some(before) and verdict.is_sound(before) {
+    if finding.mask == latest.mask and finding.sound_figure() is some(before) {
       changes = List.filled_by(now.rings.size, at => now.rings[at].height - before.rings[at].height)
       return Effect { since: finding.session, before, changes }
     }
@@ -72,18 +77,18 @@ pub fn findings(book: Notebook) -> List<Finding> {
   var found = List<Finding>()
   for at, session in book.sessions.sorted_by(each => each.date) {
     for series in combine.by_mask(session.passes) {
-      shape = figure.measure(book.mirror, book.dial, turns.expected_correction(session), series)
-      change = if shape is some(now) { effect(found, series.mask, now) } else { none }
-      found.push(Finding {
+      finding = Finding {
         session: at + 1,
         title: "{session.date} {session.note}".trim_end(),
         mask: series.mask,
         pass_count: series.passes.size,
         flags: flags(book, session, series),
         assumes_parabola: assumes_parabola(book, session, series),
-        figure: shape,
-        effect: change,
-      })
+        figure: figure.measure(book.mirror, book.dial, turns.expected_correction(session), series),
+        effect: none,
+      }
+
+      found.push(Finding { ..finding, effect: effect(found, finding) })
     }
   }
 

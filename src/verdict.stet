@@ -21,11 +21,13 @@ pub fn is_disputed(ring: Ring) -> Bool {
 
 pub fn is_doubtful(ring: Ring) -> Bool { ring.measured is none or is_disputed(ring) }
 
-// One doubtful ring tilts all the others.
-pub fn is_sound(figure: Figure) -> Bool { not figure.rings.any(ring => is_doubtful(ring)) }
+// One doubtful ring tilts all the others, and turn counts that were only assumed may all be wrong.
+pub fn is_sound(figure: Figure, assumes_parabola: Bool) -> Bool {
+  not assumes_parabola and not figure.rings.any(ring => is_doubtful(ring))
+}
 
 // The lists hold rings, counting from 0.
-pub type Verdict = finished | polish(List<Int>) | measure_again(List<Int>)
+pub type Verdict = finished | polish(List<Int>) | measure_again(List<Int>) | add_expect_line
 
 fn rings_where(rings: [Ring], is_wanted: fn(Ring) -> Bool) -> List<Int> {
   var found = List<Int>()
@@ -37,16 +39,18 @@ fn rings_where(rings: [Ring], is_wanted: fn(Ring) -> Bool) -> List<Int> {
 }
 
 // Glass can't be put back, so a doubt comes before any advice to polish.
-pub fn decide(figure: Figure, wave: Wave) -> Verdict {
-  // The mirror is finished just when every ring was measured, with no dispute, and meets the goal.
-  claim (result is :finished) == every ring in figure.rings {
-    ring.measured is not none and not is_disputed(ring) and 2 * ring.height * wave <= 550
-  }
+pub fn decide(figure: Figure, assumes_parabola: Bool, wave: Wave) -> Verdict {
+  // The mirror is finished just when nothing is in doubt, and every ring meets the goal.
+  claim (result is :finished)
+    == (not assumes_parabola and every ring in figure.rings {
+      ring.measured is not none and not is_disputed(ring) and 2 * ring.height * wave <= 550
+    })
 
   // Polishing is only advised if nothing is in doubt, and then for just the rings that miss the
   // goal.
   claim if result is :polish(high) {
-    (every ring in figure.rings { ring.measured is not none and not is_disputed(ring) })
+    not assumes_parabola
+      and (every ring in figure.rings { ring.measured is not none and not is_disputed(ring) })
       and every at: Int {
         high.has(at) == (0 <= at < figure.rings.size and 2 * figure.rings[at].height * wave > 550)
       }
@@ -55,8 +59,9 @@ pub fn decide(figure: Figure, wave: Wave) -> Verdict {
   claim (result is :measure_again(_))
     == any ring in figure.rings { ring.measured is none or is_disputed(ring) }
 
-  if not is_sound(figure) {
-    return :measure_again(rings_where(figure.rings, ring => is_doubtful(ring)))
+  if not is_sound(figure, assumes_parabola) {
+    doubtful = rings_where(figure.rings, ring => is_doubtful(ring))
+    return if doubtful.is_empty() { :add_expect_line } else { :measure_again(doubtful) }
   }
 
   high = rings_where(figure.rings, ring => is_high(ring, wave))

@@ -5,7 +5,7 @@ fn ring(height: Int, spread: F64 = 0.0) -> Ring {
 }
 
 fn verdict_on(rings: [Ring], wave: Wave = 8) -> Verdict {
-  decide(Figure { rings, profile: [], correction: 100.0 }, wave)
+  decide(Figure { rings, profile: [], correction: 100.0 }, assumes_parabola: false, wave: wave)
 }
 
 test "an eighth of a wave allows 34 nm of glass" {
