@@ -1,18 +1,7 @@
 # Notes
 
 ## Open questions
-SPEC.md is a short brief. These are the choices that its owner may want to change.
-
-- **What makes a turn count plausible?** Here, it's how near it puts a reading to where the ring is
-  expected, counting from the last reading that was kept in the same pass. The expected place is a
-  parabola's, unless the session's `expect` line gives another correction. The digits alone can't
-  reveal a ring that's more than half a turn from there.
-- **How equal is "equally plausible"?** Here, the two counts miss the expected place by amounts that
-  differ by one division at most, since the dial shows nothing finer. A wider margin would flag more.
-- **What moves "inward and outward"?** Here, it's the order of the rings in a pass: outward goes from
-  the center to the edge. The knife may move either way between two rings.
-- **When does a ring still need polishing?** Here, when it stands high enough to spoil an eighth of a
-  wave. `--wave` sets another goal.
+None.
 
 ## Rules that must always hold
 1. Adding the same offset to every reading never changes the calculated shape.
@@ -28,6 +17,10 @@ SPEC.md is a short brief. These are the choices that its owner may want to chang
    from turn counts that a sphere and a parabola disagree on.
 
 ## Other rules
+- A turn count is judged by how near it puts a reading to where the ring is expected, counting from
+  the last reading that was kept in the same pass.
+- Two turn counts are equally plausible if they miss the expected place by amounts that differ by
+  one division at most.
 - A pass's first reading is always kept, and counts as turn 0.
 - Each pass has its own zero, so backlash or a reset dial between passes does no harm. Passes are
   lined up on the rings that they share. One with a single reading left isn't used, and if the rest
