@@ -116,7 +116,10 @@ pub fn average(rows: [List<Int?>]) -> List<Average?>? {
 
   some(List.filled_by(rings, ring => {
     readings = lined_up[ring]
-    spread = (try readings.max()) - (try readings.min())
+
+    // Without this rounding, the float error from lining up can push a spread that's exactly at
+    // its limit over it.
+    spread = ((try readings.max()) - (try readings.min())).round_to(6)
     some(Average { position: positions[ring], spread, readings: readings.size })
   }))
 }

@@ -92,3 +92,71 @@ test "advice and effects are those of the real glass, or else are withheld" (
     }
   }
 }
+
+// Writes a session from where the knife really was. Each pass has a position for each ring.
+fn session_of(divisions: Int, passes: [List<Int>]) -> Notebook {
+  edges = List.filled_by(passes[0].size + 1, at => "{10 + 10 * at}")
+  var text = "mirror M\ndiameter 200\nradius 2000\nsource moving\ndial {divisions} 1\n"
+  text.add("mask m {edges.join(" ")}\nsession 2026-11-02\nexpect 0\n")
+  for pass in passes {
+    digits = pass.map(position => "{position.floor_mod(divisions)}")
+    text.add("pass m outward {digits.join(" ")}\n")
+  }
+
+  notebook.parse(text)
+}
+
+// Returns the rings that the report marks as disputed, counting from 1.
+fn disputed_rings(divisions: Int, passes: [List<Int>]) -> List<Int> {
+  book = session_of(divisions, passes)
+  page = report.text(book.mirror, findings(book), 8)
+  rings = page.lines()
+    .filter(line => line.ends_with("passes disagree"))
+    .map(line => line.words().first()?.to_int() else panic("a row begins with its ring"))
+
+  expect last_line(page).starts_with("Measure") == not rings.is_empty()
+  rings
+}
+
+test "passes may differ by a quarter of a turn, and no more" {
+  // Once they're lined up, these differ by 25 at ring 2. Rounding used to make that too much.
+  expect disputed_rings(100, [[0, 3, 25], [0, 44, 32]]) == []
+  expect disputed_rings(100, [[0, 3, 25], [0, 45, 32]]) == [2]
+
+  // A hair over the limit still counts, on the finest dial.
+  expect disputed_rings(100_000, [[0, 3, 25], [0, 37_503, 25]]) == []
+  expect disputed_rings(100_000, [[0, 3, 25], [0, 37_504, 26]]) == [2]
+}
+
+// On a dial of 12 divisions, none of these is flagged, and passes often differ by exactly 3.
+type Step = Int where -5 <= it <= 5
+type RingCount = Int where 2 <= it <= 6
+
+test "disputes are those that exact arithmetic finds" (
+  rings: RingCount,
+  first: [[Step; 5]; 2],
+  others: List<[Step; 5]>,
+) {
+  all_steps = [first[0], first[1]] + others.first_items(2)
+  passes = all_steps.map(steps => List.filled_by(rings, ring => steps[..ring].sum(each => each)))
+
+  var expected = List<Int>()
+  for ring in 0..rings {
+    // Whole passes line up on their means. Multiplying by the ring count keeps those whole.
+    lined_up = passes.map(pass => rings * pass[ring] - pass.sum()).sorted()
+    if lined_up[passes.size - 1] - lined_up[0] > 3 * rings { expected.push(ring + 1) }
+  }
+
+  expect disputed_rings(12, passes) == expected
+}
+
+test "a pass that slips by a turn is disputed, wherever it slips" {
+  (rings, slip) = (each(2..9), each(1..8))
+  if slip < rings {
+    // The step is 48 in the good passes and 52 in the bad one, which is then taken for -48.
+    var passes =
+      List.filled(each(1..4), List.filled_by(rings, at => if at < slip { 0 } else { 48 }))
+    passes.push(List.filled_by(rings, at => if at < slip { 0 } else { 52 }))
+    expect not disputed_rings(100, passes).is_empty()
+  }
+}
