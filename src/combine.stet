@@ -25,13 +25,44 @@ pub data Average { position: F64, spread: F64, readings: Int }
 // A row has one pass's position for each ring, from the center out, or none for a flagged reading.
 type Row = List<Int?>
 
+// The row has a reading for the ring, and another to compare it with.
+pub spec fn counts_toward(row: [Int?], ring: Int) -> Bool {
+  0 <= ring < row.size
+    and row[ring] is not none
+    and row.count(position => position is not none) >= 2
+}
+
 fn kept(row: Row) -> List<(Int, F64)> {
+  // These are all the readings that weren't flagged, once each, and nothing else.
+  claim every (ring, position) in result {
+    0 <= ring < row.size and row[ring] is some(value) and identical(position, F64(value))
+  }
+
+  claim result.size == row.count(position => position is not none)
+  claim every ring: Int {
+    result.count(reading => reading.0 == ring)
+      == if 0 <= ring < row.size and row[ring] is not none { 1 } else { 0 }
+  }
+
   var readings = List<(Int, F64)>()
   for ring, position in row {
     if position is some(value) { readings.push((ring, F64(value))) }
   }
 
   readings
+}
+
+spec fn reading_count(passes: [List<(Int, F64)>], ring: Int) -> Int {
+  passes.sum(pass => pass.count(reading => reading.0 == ring))
+}
+
+// A reading means nothing without another in its pass to compare it with.
+fn usable(rows: [Row]) -> List<List<(Int, F64)>> {
+  claim every ring: Int {
+    reading_count(result, ring) == rows.count(row => counts_toward(row, ring))
+  }
+
+  rows.map(row => kept(row)).filter(pass => pass.size >= 2)
 }
 
 // Returns whether every pass can be lined up with every other, through rings that they share.
@@ -94,11 +125,43 @@ fn best_positions(passes: [List<(Int, F64)>], is_measured: [Bool]) -> List<F64> 
   solve(equations)
 }
 
+// Returns each ring's readings, with each pass moved to the zero that fits the positions best.
+fn line_up(passes: [List<(Int, F64)>], positions: [F64]) -> List<List<F64>> {
+  claim result.size == positions.size
+  claim every ring, readings in result { readings.size == reading_count(passes, ring) }
+
+  var lined_up = List.filled(positions.size, List<F64>())
+  for done, pass in passes {
+    invariant lined_up.size == positions.size
+    invariant every at, readings in lined_up { readings.size == reading_count(passes[..done], at) }
+
+    zero = pass.sum(((ring, position)) => position - positions[ring]) / F64(pass.size)
+    for next, (ring, position) in pass {
+      invariant lined_up.size == positions.size
+      invariant every at, readings in lined_up {
+        readings.size
+          == reading_count(passes[..done], at) + pass[..next].count(reading => reading.0 == at)
+      }
+
+      lined_up[ring].push(position - zero)
+    }
+  }
+
+  lined_up
+}
+
 // Returns each ring's average, which is none if no pass measured it. The whole result is none if
 // the readings that were kept can't be compared with each other.
 pub fn average(rows: [List<Int?>]) -> List<Average?>? {
-  // A reading means nothing without another in its pass to compare it with.
-  passes = rows.map(row => kept(row)).filter(pass => pass.size >= 2)
+  // Each ring's average takes in the readings that count, and never a flagged one.
+  claim if result is some(averages) {
+    averages.size == rows[0].size and every ring, average in averages {
+      (average?.readings else 0) == rows.count(row => counts_toward(row, ring))
+        and (average is none) == not rows.any(row => counts_toward(row, ring))
+    }
+  }
+
+  passes = usable(rows)
   if passes.is_empty() or not are_linked(passes) { return none }
 
   rings = rows[0].size
@@ -108,12 +171,7 @@ pub fn average(rows: [List<Int?>]) -> List<Average?>? {
   }
 
   positions = best_positions(passes, is_measured)
-  var lined_up = List.filled(rings, List<F64>())
-  for pass in passes {
-    zero = pass.sum(((ring, position)) => position - positions[ring]) / F64(pass.size)
-    for (ring, position) in pass { lined_up[ring].push(position - zero) }
-  }
-
+  lined_up = line_up(passes, positions)
   some(List.filled_by(rings, ring => {
     readings = lined_up[ring]
 

@@ -41,6 +41,43 @@ test "exact passes give the real positions" (real: [i16; 4], passes: List<(i16, 
   expect positions(rows) == real.map(position => "{Int(position) - real[0]}.00").join(" ")
 }
 
+// This checks what least squares has to achieve, so it solves no equations of its own.
+test "scattered passes with gaps get the best fit to what was kept" (drawn: List<[i8?; 4]>) {
+  rows = drawn.first_items(5).map(row => row.map(reading => reading.map(value => Int(value))))
+  passes = rows.filter(row => row.count(reading => reading is not none) >= 2)
+
+  // Each pass as a set of rings, in bits. They can't be compared if some set of rings parts them.
+  sets = passes.map(row => [0, 1, 2, 3].sum(ring => if row[ring] is none { 0 } else { 1 << ring }))
+  is_parted = any side in 1..15 {
+    inside = sets.count(set => (set & side) == set)
+    0 < inside < sets.size and inside + sets.count(set => (set & side) == 0) == sets.size
+  }
+
+  found = average(rows)
+  expect (found is none) == (passes.is_empty() or is_parted)
+  averages = found else return
+  expect (averages.filter_map(each => each)[0].position).abs() < 1e-9
+
+  var misses = List.filled(4, List<F64>())
+  for row in passes {
+    var gaps = List<(Int, F64)>()
+    for ring, reading in row {
+      value = reading else continue
+      gaps.push((ring, F64(value) - (averages[ring]?.position else panic("it was measured"))))
+    }
+
+    zero = gaps.sum(((_, gap)) => gap) / F64(gaps.size)
+    for (ring, gap) in gaps { misses[ring].push(gap - zero) }
+  }
+
+  for ring, each in averages {
+    fit = each else continue
+    sorted = misses[ring].sorted_by(miss => miss)
+    expect sorted.size == fit.readings and sorted.sum().abs() < 1e-9
+    expect (sorted[sorted.size - 1] - sorted[0] - fit.spread).abs() < 1e-6
+  }
+}
+
 test "masks are kept apart, even if they have the same rings" {
   masks = [
     Mask { name: "a", edges: [0, 1, 2] },

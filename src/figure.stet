@@ -113,6 +113,17 @@ fn restored(mirror: Mirror, dial: Dial, expected: Percent, series: Series) -> Li
 
 // Returns none if too many readings were left out to compare any rings.
 pub fn measure(mirror: Mirror, dial: Dial, expected: Percent, series: Series) -> Figure? {
+  // Each ring is made from the readings that count, and never from a flagged one.
+  claim if result is some(figure) {
+    figure.rings.size == series.mask.ring_count() and every at, ring in figure.rings {
+      used = series.passes.count(pass => {
+        combine.counts_toward(turns.by_ring(mirror, dial, expected, pass), at)
+      })
+
+      (ring.measured?.readings else 0) == used and (ring.measured is none) == (used == 0)
+    }
+  }
+
   averages = try combine.average(restored(mirror, dial, expected, series))
   from_averages(mirror, dial, series.mask, averages)
 }

@@ -17,6 +17,13 @@ spec fn is_most_plausible(position: Int, digits: Int, guess: Int, divisions: Int
   }
 }
 
+// Whole turns make no difference to what the dial shows.
+proof fn turns_are_hidden(digits: Int, divisions: Divisions) {
+  claim every position: Int {
+    shows(position, digits.floor_mod(divisions), divisions) == shows(position, digits, divisions)
+  }
+}
+
 // Returns the position nearest to `guess` at which the dial shows `digits`. Returns none if the
 // next nearest is just as near, to within the one division that the dial can show.
 fn nearest_position(digits: Int, guess: Int, divisions: Divisions) -> Int? {
@@ -49,6 +56,9 @@ fn nearest_position(digits: Int, guess: Int, divisions: Divisions) -> Int? {
 
 // Returns what the dial would have shown if it had been set to 0 at the first reading.
 fn zeroed(readings: [Digits], divisions: Divisions) -> List<Int> {
+  claim result.size == readings.size
+  claim every at, digits in result { shows(digits, readings[at] - readings[0], divisions) }
+
   readings.map(digits => (digits - readings[0]).floor_mod(divisions))
 }
 
@@ -138,12 +148,50 @@ fn expected_positions(
 // Returns the position of each reading, in the order taken and counting from the first. A flagged
 // reading has none.
 pub fn restore(mirror: Mirror, dial: Dial, correction: Percent, pass: Pass) -> List<Int?> {
+  spec steps = expected_positions(mirror, dial, correction, pass.mask, pass.direction)
+  claim result.size == pass.readings.size and result[0] == 0
+
+  // A reading gets its most plausible position, and is flagged just when it has none.
+  claim every at, digits in pass.readings {
+    every position: Int {
+      (result[at] is some(found) and found == position) == is_most_plausible(
+        position,
+        digits - pass.readings[0],
+        steps[at] + drift_after(result[..at], steps, -steps[0]),
+        dial.divisions,
+      )
+    }
+  }
+
+  claim every real: [Int] {
+    if is_gentle(real, zeroed(pass.readings, dial.divisions), steps, dial.divisions) {
+      every at in 0..real.size { result[at] is some(found) and found == real[at] }
+    }
+  }
+
   expected = expected_positions(mirror, dial, correction, pass.mask, pass.direction)
-  unwrap(zeroed(pass.readings, dial.divisions), expected, dial.divisions)
+  from_first = zeroed(pass.readings, dial.divisions)
+  prove every at, digits in pass.readings {
+    every position: Int {
+      every guess: Int {
+        is_most_plausible(position, from_first[at], guess, dial.divisions)
+          == is_most_plausible(position, digits - pass.readings[0], guess, dial.divisions)
+      }
+    }
+  } by {
+    turns_are_hidden(digits - pass.readings[0], dial.divisions)
+  }
+
+  unwrap(from_first, expected, dial.divisions)
 }
 
 // Returns the same positions as `restore`, from the center out.
 pub fn by_ring(mirror: Mirror, dial: Dial, correction: Percent, pass: Pass) -> List<Int?> {
+  claim result.size == pass.readings.size
+  claim every at, position in restore(mirror, dial, correction, pass) {
+    result[pass.ring_at(at)] == position
+  }
+
   pass.direction.reorder(restore(mirror, dial, correction, pass))
 }
 
