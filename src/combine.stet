@@ -1,9 +1,26 @@
 // Combines repeated passes into one focus position for each ring.
 import ./notebook { Mask, Pass }
 
-// Passes that may be averaged together. Only `by_mask` makes one.
+// Passes that may be averaged together. Only `with_mask` makes one.
 pub type Series { pub readonly mask: Mask, pub readonly passes: List<Pass> }
   claim every pass in @passes { pass.mask == @mask }
+
+pub fn with_mask(passes: [Pass], mask: Mask) -> Series {
+  claim result.mask == mask and result.passes == passes.filter(pass => pass.mask == mask)
+
+  Series { mask, passes: passes.filter(pass => pass.mask == mask) }
+}
+
+// The masks that the passes use, once each and in the order of first use.
+pub spec fn masks_used(passes: [Pass]) -> [Mask] {
+  claim every mask: Mask {
+    result.count_of(mask) == if passes.any(pass => pass.mask == mask) { 1 } else { 0 }
+  }
+
+  last = passes.last() else return []
+  before = masks_used(passes[..passes.size - 1])
+  if before.has(last.mask) { before } else { before + [last.mask] }
+}
 
 // Returns a series for each mask, in the order of first use.
 pub fn by_mask(passes: [Pass]) -> List<Series> {
@@ -13,9 +30,16 @@ pub fn by_mask(passes: [Pass]) -> List<Series> {
     series.passes == passes.filter(pass => pass.mask == series.mask)
   }
 
+  claim result.map(series => series.mask) == masks_used(passes)
+
   var masks = List<Mask>()
-  for pass in passes { masks.push_unique(pass.mask) }
-  masks.map(mask => Series { mask, passes: passes.filter(pass => pass.mask == mask) })
+  for at, pass in passes {
+    invariant masks == masks_used(passes[..at])
+
+    masks.push_unique(pass.mask)
+  }
+
+  masks.map(mask => with_mask(passes, mask))
 }
 
 // One ring's position, in divisions beyond the innermost ring that has one. `spread` is how far

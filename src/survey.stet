@@ -44,6 +44,29 @@ fn assumes_parabola(book: Notebook, session: Session, series: Series) -> Bool {
   })
 }
 
+// Returns all that a series shows by itself, which leaves out only its effect.
+fn examine(book: Notebook, number: Int, session: Session, series: Series) -> Finding {
+  claim result.session == number and result.effect is none
+  claim result.mask == series.mask and result.pass_count == series.passes.size
+  claim result.flags == flags(book, session, series)
+  claim result.assumes_parabola == assumes_parabola(book, session, series)
+  claim identical(
+    result.figure,
+    figure.measure(book.mirror, book.dial, session.expected_correction else 100, series),
+  )
+
+  Finding {
+    session: number,
+    title: "{session.date} {session.note}".trim_end(),
+    mask: series.mask,
+    pass_count: series.passes.size,
+    flags: flags(book, session, series),
+    assumes_parabola: assumes_parabola(book, session, series),
+    figure: figure.measure(book.mirror, book.dial, turns.expected_correction(session), series),
+    effect: none,
+  }
+}
+
 fn Finding.sound_figure(self) -> Figure? {
   shape = try @figure
   if verdict.is_sound(shape, @assumes_parabola) { shape } else { none }
@@ -62,7 +85,33 @@ fn effect(earlier: [Finding], latest: Finding) -> Effect? {
   none
 }
 
+fn by_date(sessions: [Session]) -> List<Session> {
+  claim every at in 1..result.size { result[at - 1].date <= result[at].date }
+  claim keeps_ties(result, sessions, (a, b) => a.date < b.date)
+
+  sessions.sorted_by(session => session.date)
+}
+
+// Each session's number, with each mask that it uses.
+spec fn headings(sessions: [Session]) -> [(Int, Mask)] {
+  last = sessions.last() else return []
+  headings(sessions[..sessions.size - 1])
+    + combine.masks_used(last.passes).map(mask => (sessions.size, mask))
+}
+
+// Apart from its effect, the finding comes from just the passes with its mask in its session.
+spec fn has_own_passes(finding: Finding, book: Notebook, sessions: [Session]) -> Bool {
+  if not (1 <= finding.session <= sessions.size) { return false }
+  session = sessions[finding.session - 1]
+  series = combine.with_mask(session.passes, finding.mask)
+  identical(Finding { ..finding, effect: none }, examine(book, finding.session, session, series))
+}
+
 pub fn findings(book: Notebook) -> List<Finding> {
+  // Each mask in each session has one finding, and no other pass has any part in it.
+  claim result.map(finding => (finding.session, finding.mask)) == headings(by_date(book.sessions))
+  claim every finding in result { has_own_passes(finding, book, by_date(book.sessions)) }
+
   // Neither end of an effect rests on turn counts that were only assumed.
   claim every finding in result {
     if finding.effect is some(change) {
@@ -74,20 +123,19 @@ pub fn findings(book: Notebook) -> List<Finding> {
     }
   }
 
+  sessions = by_date(book.sessions)
   var found = List<Finding>()
-  for at, session in book.sessions.sorted_by(each => each.date) {
-    for series in combine.by_mask(session.passes) {
-      finding = Finding {
-        session: at + 1,
-        title: "{session.date} {session.note}".trim_end(),
-        mask: series.mask,
-        pass_count: series.passes.size,
-        flags: flags(book, session, series),
-        assumes_parabola: assumes_parabola(book, session, series),
-        figure: figure.measure(book.mirror, book.dial, turns.expected_correction(session), series),
-        effect: none,
-      }
+  for at, session in sessions {
+    invariant found.map(each => (each.session, each.mask)) == headings(sessions[..at])
+    invariant every each in found { has_own_passes(each, book, sessions) }
 
+    for next, series in combine.by_mask(session.passes) {
+      invariant found.map(each => (each.session, each.mask))
+        == headings(sessions[..at])
+          + combine.masks_used(session.passes)[..next].map(mask => (at + 1, mask))
+      invariant every each in found { has_own_passes(each, book, sessions) }
+
+      finding = examine(book, at + 1, session, series)
       found.push(Finding { ..finding, effect: effect(found, finding) })
     }
   }
