@@ -128,6 +128,34 @@ pub fn measure(mirror: Mirror, dial: Dial, expected: Percent, series: Series) ->
   from_averages(mirror, dial, series.mask, averages)
 }
 
+// The shape depends only on the positions that were kept, and so never on a flagged reading's
+// digits.
+pub proof fn only_positions_matter(
+  mirror: Mirror,
+  dial: Dial,
+  expected: Percent,
+  series: Series,
+  other_expected: Percent,
+  other: Series,
+) {
+  require other.mask == series.mask, other.passes.size == series.passes.size
+  require every at in 0..series.passes.size {
+    turns.by_ring(mirror, dial, expected, series.passes[at])
+      == turns.by_ring(mirror, dial, other_expected, other.passes[at])
+  }
+
+  // The proof says nothing of a call that panics.
+  require measure(mirror, dial, expected, series) returns _
+  require measure(mirror, dial, other_expected, other) returns _
+
+  claim identical(
+    measure(mirror, dial, expected, series),
+    measure(mirror, dial, other_expected, other),
+  )
+
+  prove restored(mirror, dial, expected, series) == restored(mirror, dial, other_expected, other)
+}
+
 // Adding the same offset to every reading never changes the shape. Each pass may even have its own.
 pub proof fn offsets_are_ignored(
   mirror: Mirror,

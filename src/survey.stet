@@ -1,7 +1,7 @@
 // Works through a whole notebook, to give one finding for each mask in each session.
 import ./combine { Series }
 import ./figure { Figure }
-import ./notebook { Mask, Notebook, Session }
+import ./notebook { Mask, Notebook, Pass, Session }
 import ./turns
 import ./verdict
 
@@ -22,14 +22,29 @@ pub data Finding {
   effect: Effect?,
 }
 
-fn flags(book: Notebook, session: Session, series: Series) -> List<Flag> {
+// A flag for each of the pass's readings that has no position, in the order taken.
+spec fn left_out(pass: Pass, positions: [Int?]) -> [Flag] {
+  if positions.size == 0 or positions.size > pass.readings.size { return [] }
+  last = positions.size - 1
+  before = left_out(pass, positions[..last])
+  if positions[last] is not none { return before }
+  ring = if pass.direction is :outward { last } else { pass.readings.size - 1 - last }
+  before + [Flag { line: pass.line, ring, digits: pass.readings[last] }]
+}
+
+fn flags_in(book: Notebook, session: Session, pass: Pass) -> List<Flag> {
+  claim result == left_out(
+    pass,
+    turns.restore(book.mirror, book.dial, session.expected_correction else 100, pass),
+  )
+
   var found = List<Flag>()
-  for pass in series.passes {
-    positions = turns.restore(book.mirror, book.dial, turns.expected_correction(session), pass)
-    for at, position in positions {
-      if position is none {
-        found.push(Flag { line: pass.line, ring: pass.ring_at(at), digits: pass.readings[at] })
-      }
+  positions = turns.restore(book.mirror, book.dial, turns.expected_correction(session), pass)
+  for at, position in positions {
+    invariant found == left_out(pass, positions[..at])
+
+    if position is none {
+      found.push(Flag { line: pass.line, ring: pass.ring_at(at), digits: pass.readings[at] })
     }
   }
 
@@ -38,17 +53,39 @@ fn flags(book: Notebook, session: Session, series: Series) -> List<Flag> {
 
 // Returns whether the session doesn't say what to expect, though it matters to the turn counts.
 fn assumes_parabola(book: Notebook, session: Session, series: Series) -> Bool {
+  // A flagged reading has no position, so it also counts if just one of the two leaves it out.
+  claim result
+    == (session.expected_correction is none and any pass in series.passes {
+      as_sphere = turns.restore(book.mirror, book.dial, 0, pass)
+      as_parabola = turns.restore(book.mirror, book.dial, 100, pass)
+      any at in 0..pass.readings.size { as_sphere[at] != as_parabola[at] }
+    })
+
   session.expected_correction is none and series.passes.any(pass => {
     turns.restore(book.mirror, book.dial, 0, pass)
       != turns.restore(book.mirror, book.dial, 100, pass)
   })
 }
 
+// With neither an expect line nor a doubt, expecting a sphere would give the very same shape.
+pub proof fn guess_does_no_harm(book: Notebook, session: Session, series: Series) {
+  require session.expected_correction is none, not assumes_parabola(book, session, series)
+  require figure.measure(book.mirror, book.dial, 100, series) returns _
+  require figure.measure(book.mirror, book.dial, 0, series) returns _
+
+  claim identical(
+    figure.measure(book.mirror, book.dial, 100, series),
+    figure.measure(book.mirror, book.dial, 0, series),
+  )
+
+  figure.only_positions_matter(book.mirror, book.dial, 100, series, 0, series)
+}
+
 // Returns all that a series shows by itself, which leaves out only its effect.
 fn examine(book: Notebook, number: Int, session: Session, series: Series) -> Finding {
   claim result.session == number and result.effect is none
   claim result.mask == series.mask and result.pass_count == series.passes.size
-  claim result.flags == flags(book, session, series)
+  claim result.flags == series.passes.flat_map(pass => flags_in(book, session, pass))
   claim result.assumes_parabola == assumes_parabola(book, session, series)
   claim identical(
     result.figure,
@@ -60,7 +97,7 @@ fn examine(book: Notebook, number: Int, session: Session, series: Series) -> Fin
     title: "{session.date} {session.note}".trim_end(),
     mask: series.mask,
     pass_count: series.passes.size,
-    flags: flags(book, session, series),
+    flags: series.passes.flat_map(pass => flags_in(book, session, pass)),
     assumes_parabola: assumes_parabola(book, session, series),
     figure: figure.measure(book.mirror, book.dial, turns.expected_correction(session), series),
     effect: none,
