@@ -105,12 +105,45 @@ fn examine(book: Notebook, number: Int, session: Session, series: Series) -> Fin
 }
 
 fn Finding.sound_figure(self) -> Figure? {
+  claim identical(result, if is_trusted(self) { @figure } else { none })
+
   shape = try @figure
   if verdict.is_sound(shape, @assumes_parabola) { shape } else { none }
 }
 
+// The finding has a shape, and neither its turn counts nor any of its rings is in doubt.
+pub spec fn is_trusted(finding: Finding) -> Bool {
+  not finding.assumes_parabola
+    and finding.figure is some(shape)
+    and every ring in shape.rings { verdict.is_settled(ring) }
+}
+
+spec fn is_change(effect: Effect, from: Finding, to: Finding) -> Bool {
+  from.figure is some(before)
+    and to.figure is some(now)
+    and effect.since == from.session
+    and identical(effect.before, before)
+    and effect.changes.size == now.rings.size <= before.rings.size
+    and every at, change in effect.changes {
+      change == now.rings[at].height - before.rings[at].height
+    }
+}
+
+// A trusted shape's effect is the change since the last trusted one with its mask, if there is one.
+// No other shape has an effect.
+spec fn is_right_effect(effect: Effect?, earlier: [Finding], latest: Finding) -> Bool {
+  last = earlier.find_last_where(each => each.mask == latest.mask and is_trusted(each))
+  if is_trusted(latest) and last is some(at) {
+    effect is some(found) and is_change(found, earlier[at], latest)
+  } else {
+    effect is none
+  }
+}
+
 // Compares with the last sound figure from the same mask. Another mask's rings are other glass.
 fn effect(earlier: [Finding], latest: Finding) -> Effect? {
+  claim is_right_effect(result, earlier, latest)
+
   now = try latest.sound_figure()
   for finding in reverse earlier {
     if finding.mask == latest.mask and finding.sound_figure() is some(before) {
@@ -131,6 +164,13 @@ fn by_date(sessions: [Session]) -> List<Session> {
 
 // Each session's number, with each mask that it uses.
 spec fn headings(sessions: [Session]) -> [(Int, Mask)] {
+  claim every (number, _) in result { 1 <= number <= sessions.size }
+  claim every later in 0..result.size {
+    every at in 0..later {
+      result[at].0 <= result[later].0 and result[at] != result[later]
+    }
+  }
+
   last = sessions.last() else return []
   headings(sessions[..sessions.size - 1])
     + combine.masks_used(last.passes).map(mask => (sessions.size, mask))
@@ -149,6 +189,13 @@ pub fn findings(book: Notebook) -> List<Finding> {
   claim result.map(finding => (finding.session, finding.mask)) == headings(by_date(book.sessions))
   claim every finding in result { has_own_passes(finding, book, by_date(book.sessions)) }
 
+  claim every at, finding in result { is_right_effect(finding.effect, result[..at], finding) }
+
+  // Nobody is told that polishing did something before it was done.
+  claim every finding in result {
+    if finding.effect is some(change) { change.since < finding.session }
+  }
+
   // Neither end of an effect rests on turn counts that were only assumed.
   claim every finding in result {
     if finding.effect is some(change) {
@@ -165,12 +212,14 @@ pub fn findings(book: Notebook) -> List<Finding> {
   for at, session in sessions {
     invariant found.map(each => (each.session, each.mask)) == headings(sessions[..at])
     invariant every each in found { has_own_passes(each, book, sessions) }
+    invariant every done, each in found { is_right_effect(each.effect, found[..done], each) }
 
     for next, series in combine.by_mask(session.passes) {
       invariant found.map(each => (each.session, each.mask))
         == headings(sessions[..at])
           + combine.masks_used(session.passes)[..next].map(mask => (at + 1, mask))
       invariant every each in found { has_own_passes(each, book, sessions) }
+      invariant every done, each in found { is_right_effect(each.effect, found[..done], each) }
 
       finding = examine(book, at + 1, session, series)
       found.push(Finding { ..finding, effect: effect(found, finding) })

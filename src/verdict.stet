@@ -19,7 +19,16 @@ pub fn is_disputed(ring: Ring) -> Bool {
   ring.measured is some(measured) and measured.spread > 0.25
 }
 
-pub fn is_doubtful(ring: Ring) -> Bool { ring.measured is none or is_disputed(ring) }
+// The ring has a reading, and its passes don't differ by over a quarter of a turn.
+pub spec fn is_settled(ring: Ring) -> Bool {
+  ring.measured is some(measured) and not (measured.spread > 1.0 / 4.0)
+}
+
+pub fn is_doubtful(ring: Ring) -> Bool {
+  claim result == not is_settled(ring)
+
+  ring.measured is none or is_disputed(ring)
+}
 
 // One doubtful ring tilts all the others, and turn counts that were only assumed may all be wrong.
 pub fn is_sound(figure: Figure, assumes_parabola: Bool) -> Bool {
