@@ -1,9 +1,12 @@
 // Works through a whole notebook, to give one finding for each mask in each session.
+import time
 import ./combine { Series }
 import ./figure { Figure }
-import ./notebook { Mask, Notebook, Pass, Session }
+import ./notebook { Dial, Divisions, Mask, Mirror, Notebook, Pass, Percent, Session }
 import ./turns
 import ./verdict
+
+part offsets
 
 // A reading that was left out. The ring counts from 0.
 pub data Flag { line: Int, ring: Int, digits: Int }
@@ -32,19 +35,40 @@ spec fn left_out(pass: Pass, positions: [Int?]) -> [Flag] {
   before + [Flag { line: pass.line, ring, digits: pass.readings[last] }]
 }
 
-fn flags_in(book: Notebook, session: Session, pass: Pass) -> List<Flag> {
-  claim result == left_out(
-    pass,
-    turns.restore(book.mirror, book.dial, session.expected_correction else 100, pass),
-  )
+spec fn all_left_out(passes: [Pass], positions: [List<Int?>]) -> [Flag] {
+  if passes.size == 0 or passes.size > positions.size { return [] }
+  last = passes.size - 1
+  all_left_out(passes[..last], positions) + left_out(passes[last], positions[last])
+}
+
+// Returns each pass's positions, in the order taken.
+fn restored(book: Notebook, session: Session, series: Series) -> List<List<Int?>> {
+  claim result.size == series.passes.size
+  claim every at, pass in series.passes {
+    result[at] == turns.restore(book.mirror, book.dial, session.expected_correction else 100, pass)
+  }
+
+  series.passes.map(pass => {
+    turns.restore(book.mirror, book.dial, turns.expected_correction(session), pass)
+  })
+}
+
+fn flags(passes: [Pass], positions: [List<Int?>]) -> List<Flag> {
+  proved require positions.size == passes.size
+  proved require every at, pass in passes { positions[at].size == pass.readings.size }
+  claim result == all_left_out(passes, positions)
 
   var found = List<Flag>()
-  positions = turns.restore(book.mirror, book.dial, turns.expected_correction(session), pass)
-  for at, position in positions {
-    invariant found == left_out(pass, positions[..at])
+  for done, pass in passes {
+    invariant found == all_left_out(passes[..done], positions)
 
-    if position is none {
-      found.push(Flag { line: pass.line, ring: pass.ring_at(at), digits: pass.readings[at] })
+    for at, position in positions[done] {
+      invariant found
+        == all_left_out(passes[..done], positions) + left_out(pass, positions[done][..at])
+
+      if position is none {
+        found.push(Flag { line: pass.line, ring: pass.ring_at(at), digits: pass.readings[at] })
+      }
     }
   }
 
@@ -85,7 +109,7 @@ pub proof fn guess_does_no_harm(book: Notebook, session: Session, series: Series
 fn examine(book: Notebook, number: Int, session: Session, series: Series) -> Finding {
   claim result.session == number and result.effect is none
   claim result.mask == series.mask and result.pass_count == series.passes.size
-  claim result.flags == series.passes.flat_map(pass => flags_in(book, session, pass))
+  claim result.flags == all_left_out(series.passes, restored(book, session, series))
   claim result.assumes_parabola == assumes_parabola(book, session, series)
   claim identical(
     result.figure,
@@ -97,7 +121,7 @@ fn examine(book: Notebook, number: Int, session: Session, series: Series) -> Fin
     title: "{session.date} {session.note}".trim_end(),
     mask: series.mask,
     pass_count: series.passes.size,
-    flags: series.passes.flat_map(pass => flags_in(book, session, pass)),
+    flags: flags(series.passes, restored(book, session, series)),
     assumes_parabola: assumes_parabola(book, session, series),
     figure: figure.measure(book.mirror, book.dial, turns.expected_correction(session), series),
     effect: none,
@@ -155,11 +179,22 @@ fn effect(earlier: [Finding], latest: Finding) -> Effect? {
   none
 }
 
+// Returns the dates' indexes, earliest first. It sees only the dates, so no reading can sway it.
+fn date_order(dates: [time.Date]) -> List<Int> {
+  claim is_permutation(result, range_list(0, dates.size))
+  claim every at in 1..result.size {
+    (first, second) = (result[at - 1], result[at])
+    dates[first] < dates[second] or (dates[first] == dates[second] and first < second)
+  }
+
+  List.filled_by(dates.size, at => at).sorted_by(at => dates[at])
+}
+
 fn by_date(sessions: [Session]) -> List<Session> {
   claim every at in 1..result.size { result[at - 1].date <= result[at].date }
-  claim keeps_ties(result, sessions, (a, b) => a.date < b.date)
+  claim result == date_order(sessions.map(session => session.date)).map(at => sessions[at])
 
-  sessions.sorted_by(session => session.date)
+  date_order(sessions.map(session => session.date)).map(at => sessions[at])
 }
 
 // Each session's number, with each mask that it uses.
@@ -181,7 +216,11 @@ spec fn has_own_passes(finding: Finding, book: Notebook, sessions: [Session]) ->
   if not (1 <= finding.session <= sessions.size) { return false }
   session = sessions[finding.session - 1]
   series = combine.with_mask(session.passes, finding.mask)
-  identical(Finding { ..finding, effect: none }, examine(book, finding.session, session, series))
+  examine(book, finding.session, session, series) returns _
+    and identical(
+      Finding { ..finding, effect: none },
+      examine(book, finding.session, session, series),
+    )
 }
 
 pub fn findings(book: Notebook) -> List<Finding> {

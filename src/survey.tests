@@ -42,18 +42,22 @@ fn Evening.alone(self, radius: Radius, expected: Correction) -> Notebook {
   notebook.parse(opening(radius) + @written(radius, expected))
 }
 
+fn notebook_of(radius: Radius, evenings: [Evening]) -> Notebook {
+  var text = opening(radius)
+  for evening in evenings {
+    text.add(evening.written(radius, if evening.has_expect { evening.correction } else { none }))
+  }
+
+  notebook.parse(text)
+}
+
 fn last_line(text: Str) -> Text { text.lines().last() else panic("a section has lines") }
 
 test "advice and effects are those of the real glass, or else are withheld" (
   radius: Radius,
   evenings: List<Evening>,
 ) {
-  var text = opening(radius)
-  for evening in evenings {
-    text.add(evening.written(radius, if evening.has_expect { evening.correction } else { none }))
-  }
-
-  book = notebook.parse(text)
+  book = notebook_of(radius, evenings)
   found = findings(book)
   (page, picture) = (report.text(book.mirror, found, 8), chart.svg(book.mirror, found, 8))
   (sections, rows) = (page.split_text("\nSession "), picture.split_text(">Session "))
@@ -91,6 +95,28 @@ test "advice and effects are those of the real glass, or else are withheld" (
       }
     }
   }
+}
+
+// Returns the report and the chart, but for the digits that are quoted for readings left out.
+fn all_shown(radius: Radius, evenings: [Evening]) -> List<Text> {
+  book = notebook_of(radius, evenings)
+  found = findings(book)
+  var shown: List<Text> = [chart.svg(book.mirror, found, 8)]
+  for line in report.text(book.mirror, found, 8).lines() {
+    shown.push(if line.starts_with("Left out: ") { line.split_text(" for ring ")[1] } else { line })
+  }
+
+  shown
+}
+
+test "an offset changes neither the report nor the chart" (
+  radius: Radius,
+  evenings: List<Evening>,
+  offset: u8,
+) {
+  plain = evenings.first_items(4)
+  moved = plain.map(evening => Evening { ..evening, zero: evening.zero +% offset })
+  expect all_shown(radius, moved) == all_shown(radius, plain)
 }
 
 // Writes a session from where the knife really was. Each pass has a position for each ring.

@@ -214,6 +214,7 @@ pub proof fn offset_is_ignored(
   offset: Int,
 ) {
   require is_offset(pass, moved, offset, dial.divisions)
+  claim restore(mirror, dial, correction, moved) == restore(mirror, dial, correction, pass)
   claim by_ring(mirror, dial, correction, moved) == by_ring(mirror, dial, correction, pass)
 
   prove every at in 0..pass.readings.size {
