@@ -22,6 +22,8 @@ pub data Figure {
 
 // Returns the peak-to-valley error of the surface, in nanometers.
 pub fn Figure.peak(self) -> Int {
+  claim @rings.any(ring => ring.height == result) and @rings.all(ring => ring.height <= result)
+
   @rings.map(ring => ring.height).max() else panic("a mask has rings")
 }
 
@@ -57,8 +59,20 @@ fn interpolate(points: [Point], x: F64) -> F64 {
   inner.y + (outer.y - inner.y) * (x - inner.x) / (outer.x - inner.x)
 }
 
+// The lowest of the heights is 0, unless the arithmetic has overflowed.
+spec fn counts_from_lowest(heights: [F64]) -> Bool {
+  if heights.all(height => height.is_finite()) {
+    heights.all(height => height >= 0.0) and heights.any(height => height == 0.0)
+  } else {
+    true
+  }
+}
+
 // Adds up the slope errors to give the height at each edge, in nanometers above the lowest.
 fn profile(mirror: Mirror, mask: Mask, errors: [F64]) -> List<F64> {
+  claim result.size == mask.edges.size
+  claim counts_from_lowest(result)
+
   // With a fixed source, the knife moves twice as far as the center of curvature does.
   travel = match mirror.source {
     :fixed => 2.0
@@ -84,7 +98,26 @@ fn profile(mirror: Mirror, mask: Mask, errors: [F64]) -> List<F64> {
   heights.map(height => height - lowest)
 }
 
+// The ring is as high as the higher of its edges, to the nearest nanometer.
+spec fn is_height_of(ring: Ring, inner: F64, outer: F64) -> Bool {
+  max(inner, outer).round().to_int() == ring.height
+}
+
 fn from_averages(mirror: Mirror, dial: Dial, mask: Mask, averages: [Average?]) -> Figure {
+  claim result.rings.size == averages.size and result.profile.size == mask.edges.size
+  claim counts_from_lowest(result.profile)
+  claim every at, ring in result.rings {
+    (ring.measured is none) == (averages[at] is none)
+      and if ring.measured is some(measured) and averages[at] is some(average) {
+        measured.readings == average.readings
+          and identical(measured.spread, average.spread / F64(dial.divisions))
+      }
+  }
+
+  claim every at, ring in result.rings {
+    is_height_of(ring, result.profile[at], result.profile[at + 1])
+  }
+
   innermost = averages.find_where(ring => ring is not none) else panic("two rings were measured")
   measured = List.filled_by(averages.size, at => averages[at].map(average => Measured {
     focus: average.position * dial.step(),
@@ -123,6 +156,24 @@ pub fn measure(mirror: Mirror, dial: Dial, expected: Percent, series: Series) ->
       (ring.measured?.readings else 0) == used and (ring.measured is none) == (used == 0)
     }
   }
+
+  claim if result is some(figure) {
+    figure.profile.size == figure.rings.size + 1
+      and counts_from_lowest(figure.profile)
+      and every at, ring in figure.rings {
+        is_height_of(ring, figure.profile[at], figure.profile[at + 1])
+      }
+  }
+
+  // A ring's spread is that of its own readings, in turns of the dial.
+  claim if result is some(figure) {
+    combine.average(restored(mirror, dial, expected, series)) is some(fits)
+      and every at, ring in figure.rings {
+        identical(ring.measured?.spread, fits[at].map(fit => fit.spread / F64(dial.divisions)))
+      }
+  }
+
+  claim (result is none) == (combine.average(restored(mirror, dial, expected, series)) is none)
 
   averages = try combine.average(restored(mirror, dial, expected, series))
   from_averages(mirror, dial, series.mask, averages)

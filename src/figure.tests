@@ -67,6 +67,19 @@ test "the profile crosses an unmeasured ring" {
   expect figure.peak() == 0 and figure.rings.find_where(ring => ring.measured is none) == flagged
 }
 
+test "an unmeasured ring takes after its neighbors" {
+  // The first has errors of 0, 10, 20 and 30 divisions, and the second of 0, 10, 10 and 10.
+  (whole, gapped): ([Digits; 4], [Digits; 4]) =
+    each(([10, 50, 10, 90], [10, 90, 40, 90]), ([10, 50, 0, 70], [10, 50, 50, 20]))
+
+  full = figure_of(100, [(:outward, whole)]) else panic("it's measured")
+  bridged = figure_of(100, [(:outward, gapped)]) else panic("two rings are measured")
+  expect bridged.rings.count(ring => ring.measured is none) == 2
+  expect full.peak() > 0
+  expect bridged.profile.map(height => height.to_fixed(3))
+    == full.profile.map(height => height.to_fixed(3))
+}
+
 test "there's no shape if only one reading is left" {
   expect figure_of(100, [(:outward, [10, 90, 40, 10])]) is none
 }

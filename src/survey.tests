@@ -1,8 +1,9 @@
 // These tests start from the glass, so they know what the report and the chart ought to say of it.
 import ./chart
 import ./listing
-import ./notebook { Direction }
+import ./notebook { Direction, Source }
 import ./report
+import ./verdict { Wave }
 
 // Over these radii, a parabola's steps go from a small part of a turn to more than a whole one.
 type Radius = Int where 1000 <= it <= 6000
@@ -184,5 +185,80 @@ test "a pass that slips by a turn is disputed, wherever it slips" {
       List.filled(each(1..4), List.filled_by(rings, at => if at < slip { 0 } else { 48 }))
     passes.push(List.filled_by(rings, at => if at < slip { 0 } else { 52 }))
     expect not disputed_rings(100, passes).is_empty()
+  }
+}
+
+type Width = Int where 10 <= it <= 20
+type Excess = Int where 0 <= it <= 100
+
+// A parabola with a radius of 2000 mm, and `excess` nanometers of glass on it at each ring's edges.
+data Glass { source: Source, widths: [Width; 4], excess: [Excess; 5], way: Direction }
+
+fn Glass.edge(self, at: Int) -> Int { 20 + @widths[..at].sum() }
+
+// Follows a ray to where it crosses the axis, so it shares none of the code's formulas.
+fn Glass.focus(self, ring: Int) -> F64 {
+  r = F64(@edge(ring) + @edge(ring + 1)) / 2.0
+  z = r * r / 4000.0
+  normal = (r / 2000.0 + F64(@excess[ring + 1] - @excess[ring]) * 1e-6 / F64(@widths[ring])).atan()
+  incoming = if @source is :moving { normal } else { (r / (2000.0 - z)).atan() }
+  z + r / (2.0 * normal - incoming).tan()
+}
+
+fn Glass.tested(self) -> Notebook {
+  edges = List.filled_by(5, at => "{@edge(at)}")
+  digits = List.filled_by(4, ring => "{(@focus(ring) * 5000.0).round().floor_mod(100_000.0)}")
+  notebook.parse("""
+    mirror M
+    diameter 200
+    radius 2000
+    source {@source.name}
+    dial 100000 20
+    mask m {edges.join(" ")}
+    session 2026-11-02
+    expect 100
+    pass m {@way.name} {@way.reorder(digits).join(" ")}
+    """)
+}
+
+// Returns each edge's height above the lowest, once the best parabola by area is taken out.
+fn Glass.heights(self) -> List<F64> {
+  squares = List.filled_by(5, at => F64(@edge(at)).powi(2))
+  var n = 0.0, x = 0.0, y = 0.0, xx = 0.0, xy = 0.0
+  for at, square in squares {
+    area = squares[min(at + 1, 4)] - squares[max(at - 1, 0)]
+    n += area
+    x += area * square
+    y += area * F64(@excess[at])
+    xx += area * square * square
+    xy += area * square * F64(@excess[at])
+  }
+
+  left =
+    List.filled_by(5, at => F64(@excess[at]) - squares[at] * (n * xy - x * y) / (n * xx - x * x))
+  lowest = left.min() else panic("there are five")
+  left.map(height => height - lowest)
+}
+
+test "heights, slopes and advice are those of the glass" (glass: Glass, wave: Wave) {
+  [finding] = findings(glass.tested()) else panic("there's one series")
+  shape = finding.figure else panic("nothing is flagged")
+  to_polish = match verdict.decide(shape, finding.assumes_parabola, wave) {
+    :finished => List<Int>()
+    :polish(rings) => rings
+    :measure_again(_) | :add_expect_line => panic("nothing is in doubt")
+  }
+
+  heights = glass.heights()
+  for at, ring in shape.rings {
+    (inner, outer) = (heights[at], heights[at + 1])
+    real = max(inner, outer)
+    expect (shape.profile[at] - inner).abs() < 0.5 and (shape.profile[at + 1] - outer).abs() < 0.5
+    expect (F64(ring.height) - real).abs() < 1.0
+    expect (ring.slope - (outer - inner) / F64(glass.widths[at])).abs() < 0.05
+
+    // Heights are whole nanometers, so a ring that's within one of the goal may go either way.
+    beyond_goal = real - 550.0 / 2.0 / F64(wave)
+    if beyond_goal.abs() >= 1.0 { expect to_polish.has(at) == (beyond_goal > 0.0) }
   }
 }

@@ -16,6 +16,8 @@ pub fn is_high(ring: Ring, wave: Wave) -> Bool {
 // A pass that slips by a whole turn is about half a turn or more from the others at some ring. A
 // quarter turn is far beyond ordinary scatter, and also catches a badly misread dial.
 pub fn is_disputed(ring: Ring) -> Bool {
+  claim result == (ring.measured is not none and not is_settled(ring))
+
   ring.measured is some(measured) and measured.spread > 0.25
 }
 
@@ -37,6 +39,16 @@ pub fn is_sound(figure: Figure, assumes_parabola: Bool) -> Bool {
 
 // The lists hold rings, counting from 0.
 pub type Verdict = finished | polish(List<Int>) | measure_again(List<Int>) | add_expect_line
+
+pub spec fn misses_goal(ring: Ring, wave: Wave) -> Bool { 2 * ring.height * wave > 550 }
+
+pub spec fn high_rings(figure: Figure, wave: Wave) -> [Int] {
+  range_list(0, figure.rings.size).filter(at => misses_goal(figure.rings[at], wave))
+}
+
+pub spec fn unsettled_rings(figure: Figure) -> [Int] {
+  range_list(0, figure.rings.size).filter(at => not is_settled(figure.rings[at]))
+}
 
 fn rings_where(rings: [Ring], is_wanted: fn(Ring) -> Bool) -> List<Int> {
   var found = List<Int>()
@@ -67,6 +79,9 @@ pub fn decide(figure: Figure, assumes_parabola: Bool, wave: Wave) -> Verdict {
 
   claim (result is :measure_again(_))
     == any ring in figure.rings { ring.measured is none or is_disputed(ring) }
+
+  claim if result is :polish(rings) { rings == high_rings(figure, wave) and rings.size > 0 }
+  claim if result is :measure_again(rings) { rings == unsettled_rings(figure) }
 
   if not is_sound(figure, assumes_parabola) {
     doubtful = rings_where(figure.rings, ring => is_doubtful(ring))
