@@ -37,6 +37,11 @@ fn label(x: F64, y: F64, anchor: Str, text: Str) -> Html {
 }
 
 fn ring_color(finding: Finding, ring: Ring, wave: Wave) -> Str {
+  // The chart's heading says that gray rings are in doubt, and that orange ones are high.
+  spec is_known = not finding.assumes_parabola and verdict.is_settled(ring)
+  claim (result == "#d9d9d9") == not is_known
+  claim (result == "#e08a3c") == (is_known and verdict.misses_goal(ring, wave))
+
   if finding.assumes_parabola or verdict.is_doubtful(ring) { return doubtful_color }
   if verdict.is_high(ring, wave) { high_color } else { level_color }
 }

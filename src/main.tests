@@ -168,6 +168,21 @@ test "the picture colors the high rings, and shows the effect" with scenarios {
   })
 }
 
+test "the picture follows the goal" with scenarios {
+  with_notebook("session 2026-11-02\nexpect 50\npass m outward 5 20 45 80", () => {
+    picture = run_command("chart book --wave 2").stdout
+    expect picture.count("fill='#e08a3c'") == 1 and picture.contains("Polish ring 1.")
+  })
+}
+
+test "the picture draws no glass where there's no shape" with scenarios {
+  with_notebook("session 2026-11-02\npass m outward 10 90 40 10", () => {
+    picture = run_command("chart book").stdout
+    expect picture.contains("too few readings are left to give a shape. Left out 3 readings.")
+    expect not picture.contains("<polygon") and not picture.contains(warning)
+  })
+}
+
 // On this mirror, a parabola's rings focus about a turn apart, so its digits are a sphere's too.
 const f8_header = """
   mirror M

@@ -1,7 +1,7 @@
 // The report in text, with a bar chart of the rings for each session.
 import unicode
 import ./figure { Figure, Ring }
-import ./notebook { Length, Mirror }
+import ./notebook { Length, Mask, Mirror }
 import ./survey { Effect, Finding }
 import ./verdict { Wave }
 
@@ -34,12 +34,42 @@ pub fn describe_finding(finding: Finding) -> Text {
   "{passes}: {fixed(figure.correction, 0)}% corrected, {figure.peak()} nm peak to valley"
 }
 
+// The rings as they're written in advice, where they count from 1.
+spec fn named(rings: [Int]) -> [u8] {
+  (if rings.size == 1 { "ring " } else { "rings " }).bytes
+    + rings.map(ring => signed_decimal(ring + 1)).join(", ")
+}
+
 fn ring_names(rings: [Int]) -> Text {
+  claim result == named(rings)
+
   noun = if rings.size == 1 { "ring" } else { "rings" }
   "{noun} {rings.map(ring => "{ring + 1}").join(", ")}"
 }
 
+spec fn right_advice(finding: Finding, wave: Wave) -> [u8] {
+  figure = finding.figure else return "Measure again: too few readings are left to give a shape."
+  (unsettled, high) = (verdict.unsettled_rings(figure), verdict.high_rings(figure, wave))
+  if unsettled.size > 0 {
+    return "Measure ".bytes + named(unsettled) + " again before trusting this shape."
+  }
+
+  if finding.assumes_parabola { return "Add an expect line before trusting this shape." }
+  if high.size > 0 {
+    "Polish ".bytes + named(high) + "."
+  } else {
+    "Every ring of this mask meets the goal."
+  }
+}
+
 pub fn advice(finding: Finding, wave: Wave) -> Text {
+  claim result == right_advice(finding, wave)
+
+  // Nobody is told to polish, or to stop, by a shape that's in doubt.
+  claim if not survey.is_trusted(finding) {
+    result.starts_with("Measure") or result.starts_with("Add")
+  }
+
   // Turn counts that were only assumed never tell anyone to polish, or to stop.
   claim if finding.assumes_parabola {
     result.starts_with("Measure") or result == "Add an expect line before trusting this shape."
@@ -55,8 +85,31 @@ pub fn advice(finding: Finding, wave: Wave) -> Text {
 }
 
 fn remark(ring: Ring, wave: Wave) -> Str {
+  claim (result == "high") == (verdict.is_settled(ring) and verdict.misses_goal(ring, wave))
+  claim (result == "passes disagree")
+    == (ring.measured is not none and not verdict.is_settled(ring))
+
   if verdict.is_disputed(ring) { return "passes disagree" }
   if verdict.is_high(ring, wave) { "high" } else { "" }
+}
+
+fn ring_row(mask: Mask, at: Int, ring: Ring, wave: Wave, tallest: Int) -> List<Text> {
+  claim result.size == 8 and result[0] == signed_decimal(at + 1)
+  claim result[2] == signed_decimal(ring.measured?.readings else 0)
+  claim if ring.measured is not none { result[6] == signed_decimal(ring.height) }
+  claim result[7].ends_with("high")
+    == (verdict.is_settled(ring) and verdict.misses_goal(ring, wave))
+
+  var row: List<Text> = ["{at + 1}", "{length(mask.edges[at])}-{length(mask.edges[at + 1])}"]
+  if ring.measured is some(measured) {
+    row += ["{measured.readings}", fixed(measured.focus, 3), fixed(measured.ideal, 3)]
+    row += [fixed(ring.slope, 2), "{ring.height}"]
+    row.push("{bar(ring.height, tallest)} {remark(ring, wave)}".trim())
+  } else {
+    row += ["0", "?", "?", "?", "?", "not measured"]
+  }
+
+  row
 }
 
 fn ring_table(finding: Finding, figure: Figure, wave: Wave, tallest: Int) -> Text {
@@ -65,20 +118,7 @@ fn ring_table(finding: Finding, figure: Figure, wave: Wave, tallest: Int) -> Tex
     ["", "mm", "", "mm", "mm", "nm/mm", "nm"],
   ]
 
-  for at, ring in figure.rings {
-    edges = finding.mask.edges
-    var row: List<Text> = ["{at + 1}", "{length(edges[at])}-{length(edges[at + 1])}"]
-    if ring.measured is some(measured) {
-      row += ["{measured.readings}", fixed(measured.focus, 3), fixed(measured.ideal, 3)]
-      row += [fixed(ring.slope, 2), "{ring.height}"]
-      row.push("{bar(ring.height, tallest)} {remark(ring, wave)}".trim())
-    } else {
-      row += ["0", "?", "?", "?", "?", "not measured"]
-    }
-
-    rows.push(row)
-  }
-
+  for at, ring in figure.rings { rows.push(ring_row(finding.mask, at, ring, wave, tallest)) }
   unicode.format_table(rows, [:right, :right, :right, :right, :right, :right, :right])
 }
 
@@ -87,6 +127,9 @@ pub fn signed(change: Int) -> Text {
 }
 
 pub fn describe_effect(effect: Effect, now: Figure) -> Text {
+  claim result.ends_with("better") == (now.peak() < effect.before.peak())
+  claim result.ends_with("worse") == (now.peak() > effect.before.peak())
+
   (was, peak) = (effect.before.peak(), now.peak())
   outcome = if peak < was { "better" } else if peak > was { "worse" } else { "no different" }
   "Since session {effect.since}: {was} to {peak} nm peak to valley, {outcome}"
@@ -104,6 +147,8 @@ fn effect_table(effect: Effect, tallest: Int) -> Text {
 }
 
 fn section(finding: Finding, wave: Wave, tallest: Int) -> Text {
+  claim result.bytes.ends_with(right_advice(finding, wave) + "\n")
+
   var out = "Session {finding.session}: {finding.title}\n"
   out.add("{describe_finding(finding)}\n")
   if finding.figure is some(figure) {
@@ -128,8 +173,20 @@ pub fn tallest(findings: [Finding], wave: Wave) -> Int {
   (peaks + [verdict.allowance(wave)]).max() else panic("the list has the allowance")
 }
 
+fn heading(mirror: Mirror, wave: Wave) -> Text {
+  "{mirror.name}: {describe_mirror(mirror)}\n{describe_goal(wave)}\n"
+}
+
 pub fn text(mirror: Mirror, findings: [Finding], wave: Wave) -> Text {
-  var blocks: List<Text> = ["{mirror.name}: {describe_mirror(mirror)}\n{describe_goal(wave)}\n"]
+  // After the heading, the report is a section for each finding and nothing else.
+  claim if findings.size > 0 {
+    result
+      == heading(mirror, wave)
+        + "\n"
+        + findings.map(finding => section(finding, wave, tallest(findings, wave))).join("\n")
+  }
+
+  var blocks: List<Text> = [heading(mirror, wave)]
   if findings.is_empty() { blocks.push("There are no passes yet.\n") }
   scale = tallest(findings, wave)
   for finding in findings { blocks.push(section(finding, wave, scale)) }
