@@ -14,6 +14,15 @@ pub table Skip | reason: Str {
 
 // The old reader takes the digits at face value, so that has to be right for every one of them.
 fn why_not_simple(book: Notebook, session: Session) -> Skip? {
+  // No simple session escapes the comparison.
+  claim (result is none)
+    == (session.passes.size > 0 and every pass in session.passes {
+      positions = turns.restore(book.mirror, book.dial, session.expected_correction else 100, pass)
+      pass.mask == session.passes[0].mask and every at, digits in pass.readings {
+        positions[at] is some(from_first) and from_first == digits - pass.readings[0]
+      }
+    })
+
   first = session.passes.first() else return :no_passes
   if session.passes.any(pass => pass.mask != first.mask) { return :mixed_masks }
   for pass in session.passes {
@@ -39,6 +48,8 @@ fn are_close(ours: [F64], theirs: [F64]) -> Bool {
 pub type Outcome = agrees | skipped(Skip) | differs(Text)
 
 fn compare(book: Notebook, session: Session, theirs: OldSession) -> Outcome {
+  claim if result is :skipped(_) { why_not_simple(book, session) is not none }
+
   if theirs.date != "{session.date}" { return :differs("the old reader's date is {theirs.date}") }
   if why_not_simple(book, session) is some(skip) { return :skipped(skip) }
 
@@ -61,6 +72,11 @@ fn compare(book: Notebook, session: Session, theirs: OldSession) -> Outcome {
 pub data Comparison { text: Text, all_agree: Bool }
 
 pub fn compare_all(book: Notebook, theirs: [OldSession]) -> Comparison {
+  claim result.all_agree
+    == (theirs.size == book.sessions.size and every at, session in book.sessions {
+      compare(book, session, theirs[at]) is not :differs(_)
+    })
+
   if theirs.size != book.sessions.size {
     text = "The old reader found {theirs.size} sessions, and not {book.sessions.size}.\n"
     return Comparison { text, all_agree: false }

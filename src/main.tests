@@ -1,4 +1,5 @@
 // These tests run the real main on a simulated machine.
+import glue
 import server/scenarios { CommandResult, run_command }
 
 // On this mirror, a parabola's rings focus at 10, 40, 90 and 160 divisions.
@@ -446,6 +447,24 @@ test "check exits with 1 if the old reader disagrees" with scenarios {
       stdout: "The old reader found 0 sessions, and not 1.\n",
       stderr: "mirror: the two readers disagree\n",
     }
+  })
+}
+
+test "check exits with 1 if the old reader refuses the notebook" with scenarios {
+  with_notebook(sphere, () => {
+    OldReader.read.answer_next(glue.LibraryError { message: "line 3" })
+    expect run_command("check book") == CommandResult {
+      exit_code: 1,
+      stderr: "mirror: the old reader refuses this notebook: line 3\n",
+    }
+  })
+}
+
+test "a bad command line exits with 2" with scenarios {
+  arguments = each("report", "polish book", "report book --wave 0", "chart book --wave 276")
+  with_notebook(sphere, () => {
+    result = run_command(arguments)
+    expect result.exit_code == 2 and result.stdout == ""
   })
 }
 

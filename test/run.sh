@@ -16,3 +16,10 @@ python3 -c 'import xml.dom.minidom; xml.dom.minidom.parse("chart.svg")'
 
 "$PROGRAM" check book > out
 grep -qx '1 agreed, 0 differed, 3 skipped' out
+
+# Output that can't be written has its own exit code.
+if test -w /dev/full; then
+  status=0
+  "$PROGRAM" report book > /dev/full 2> err || status=$?
+  test "$status" = 3
+fi
