@@ -156,12 +156,8 @@ fn line_up(passes: [List<(Int, F64)>], positions: [F64]) -> List<List<F64>> {
 
   var lined_up = List.filled(positions.size, List<F64>())
   for done, pass in passes {
-    invariant lined_up.size == positions.size
-    invariant every at, readings in lined_up { readings.size == reading_count(passes[..done], at) }
-
     zero = pass.sum(((ring, position)) => position - positions[ring]) / F64(pass.size)
     for next, (ring, position) in pass {
-      invariant lined_up.size == positions.size
       invariant every at, readings in lined_up {
         readings.size
           == reading_count(passes[..done], at) + pass[..next].count(reading => reading.0 == at)

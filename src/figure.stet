@@ -203,8 +203,6 @@ pub proof fn only_positions_matter(
     measure(mirror, dial, expected, series),
     measure(mirror, dial, other_expected, other),
   )
-
-  prove restored(mirror, dial, expected, series) == restored(mirror, dial, other_expected, other)
 }
 
 // Adding the same offset to every reading never changes the shape. Each pass may even have its own.

@@ -35,11 +35,9 @@ pub proof fn offsets_change_no_finding(book: Notebook, moved: Notebook) {
 
   (sessions, others) = (by_date(book.sessions), by_date(moved.sessions))
   prove book.sessions.map(session => session.date) == moved.sessions.map(session => session.date)
-  prove are_offset_sessions(sessions, others, book.dial.divisions)
   same_headings(sessions, others, book.dial.divisions)
 
   (found, also) = (findings(book), findings(moved))
-  prove found.size == also.size
   prove every at, finding in found {
     are_alike(Finding { ..finding, effect: none }, Finding { ..also[at], effect: none })
   } by {
@@ -165,7 +163,6 @@ proof fn same_examination(
   prove positions == restored(moved, other, moved_series)
   same_flags(series.passes, moved_series.passes, positions, book.dial.divisions)
   prove a.assumes_parabola == b.assumes_parabola
-  prove places(a.flags) == places(b.flags)
   prove a.title == b.title
 }
 

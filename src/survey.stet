@@ -60,8 +60,6 @@ fn flags(passes: [Pass], positions: [List<Int?>]) -> List<Flag> {
 
   var found = List<Flag>()
   for done, pass in passes {
-    invariant found == all_left_out(passes[..done], positions)
-
     for at, position in positions[done] {
       invariant found
         == all_left_out(passes[..done], positions) + left_out(pass, positions[done][..at])
@@ -250,8 +248,6 @@ pub fn findings(book: Notebook) -> List<Finding> {
   var found = List<Finding>()
   for at, session in sessions {
     invariant found.map(each => (each.session, each.mask)) == headings(sessions[..at])
-    invariant every each in found { has_own_passes(each, book, sessions) }
-    invariant every done, each in found { is_right_effect(each.effect, found[..done], each) }
 
     for next, series in combine.by_mask(session.passes) {
       invariant found.map(each => (each.session, each.mask))
