@@ -44,3 +44,8 @@ test "any difference from the old reader is noticed" {
 
   expect not compare_all(book, theirs).all_agree
 }
+
+test "a difference of under a millionth is let pass" {
+  expect are_close([0.0, 200.0], [0.00019, 200.0]) and not are_close([0.0, 200.0], [0.00021, 200.0])
+  expect are_close([0.0, 0.1], [0.9e-6, 0.1]) and not are_close([0.0, 0.1], [1.1e-6, 0.1])
+}

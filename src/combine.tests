@@ -16,6 +16,14 @@ test "passes are lined up through the rings that they share" {
     == "0.00 5.00 6.00 -3.00"
 }
 
+test "a long chain of passes is lined up, even from its far end" {
+  rows = [0, 4, 3, 2, 1].map(first => {
+    List.filled_by(6, ring => if first <= ring <= first + 1 { some(ring - first) } else { none })
+  })
+
+  expect positions(rows) == "0.00 1.00 2.00 3.00 4.00 5.00"
+}
+
 test "a ring with no reading, or only a lone one, has no position" {
   expect positions([[0, none, 40]]) == "0.00 ? 40.00"
   expect positions([[0, none, none], [none, -7, 0]]) == "? 0.00 7.00"

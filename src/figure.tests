@@ -80,6 +80,16 @@ test "an unmeasured ring takes after its neighbors" {
     == full.profile.map(height => height.to_fixed(3))
 }
 
+test "if the innermost ring is unmeasured, the next stands in for it" {
+  // The errors are 0, 0, 0 and 20 divisions.
+  full = figure_of(100, [(:inward, [80, 90, 40, 10])]) else panic("it's measured")
+  bridged = figure_of(100, [(:inward, [80, 90, 40, 60])]) else panic("three rings are measured")
+  expect bridged.rings.map(ring => ring.measured?.ideal.to_fixed(2) else "?").join(" ")
+    == "? 0.00 0.50 1.20"
+  expect bridged.profile.map(height => height.to_fixed(3))
+    == full.profile.map(height => height.to_fixed(3))
+}
+
 test "there's no shape if only one reading is left" {
   expect figure_of(100, [(:outward, [10, 90, 40, 10])]) is none
 }
