@@ -26,7 +26,8 @@ None.
   lined up on the rings that they share. One with a single reading left isn't used, and if the rest
   can't all be lined up, the session has no shape.
 - Masks with different names are different masks, even with the same edges. A name can't be reused.
-- A ring is in doubt if it has no reading left, or if its passes differ by over a quarter of a turn.
+- A ring is in doubt if it has no reading left, or if its passes, once lined up, differ by over a
+  quarter of a turn. That's judged to a millionth of a division, so exactly a quarter is allowed.
   The shape is still shown, but the only advice is to measure again. A ring with no reading takes
   after its neighbors, so that the profile can cross it.
 - A sphere and a parabola disagree on a mask in a session if, in any of its passes, they give a
@@ -34,6 +35,7 @@ None.
   report still warns of that, but the chart doesn't.
 - A ring's reading belongs to the radius midway between its edges. Heights are against the parabola
   that fits best by area, and a wave is 550 nm. Glass outside the mask isn't judged.
+- A ring's height is rounded to a whole nanometer before it's compared with the goal.
 - A session's effect is the change in each ring's height since the last session with the same mask.
   Shapes in doubt are passed over. Heights count from the lowest glass, so a ring can rise.
 - `report` and `chart` number sessions by date, and those of one day in the notebook's order. A

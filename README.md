@@ -94,28 +94,58 @@ a real step is that far from both a sphere's and a parabola's.
 
 ## What's proved
 
-These hold for any run that doesn't stop with an internal error.
+These hold for any run that doesn't stop with an internal error. They begin with the notebook as it
+was read, and end before the output is laid out.
 
-- Adding an offset to every reading, or a different one to each pass, leaves the calculated shape
-  exactly the same.
-- A session's passes are grouped by mask. No group mixes two masks, and no pass is lost. That each
-  shape in the report comes from one group is only tested.
+**Offsets.** Adding an offset to every reading, or a different one to each pass, changes nothing
+that's found: the shapes, which readings are left out, the doubts and the effects. Only the digits
+that are quoted for a reading left out can differ.
+
+**Masks.** Each mask in each session has one section of the report, in order of date. Its shape
+comes from that session's passes with that mask, and from no others.
+
+**Turn counts.** Working out each reading's expected place is only tested. From there on:
+
 - A reading is flagged just when no turn count is nearer than all the others to its expected place,
-  by more than one division. That a flagged reading stays out of the averages is only tested.
+  by more than one division. The readings that are listed as left out are just those.
 - A restored position fits the digits, counting from the pass's first reading. It's the real one if
-  every step was within half a turn, less half a division, of the expected step. Working out the
-  expected steps is only tested.
-- A shape meets the goal just when its turn counts aren't in doubt, and every ring is measured,
-  undisputed and low enough. Polishing is advised only when neither the turn counts nor any ring is
-  in doubt, and then for just the rings that are too high. Finding the heights and the disputes is
-  only tested.
-- Where turn counts are in doubt, the only advice is to measure again or to add an `expect` line.
-  That shape has no effect, and no effect is said to be since it. Finding which turn counts are in
-  doubt is only tested, and so are the chart's gray rings.
+  every step was within half a turn, less half a division, of the expected step.
+- A shape depends only on the positions that were kept. A ring's `used` counts all of its readings
+  but the flagged ones, and any that's the only one left in its pass. The averaging itself is only
+  tested, and so is whether the passes can be lined up at all.
+- Turn counts are in doubt just when there's no `expect` line, and a sphere and a parabola disagree
+  on some reading. With neither the line nor the doubt, both give the very same shape.
+
+**Advice.** A ring's height is that of its higher edge above the lowest glass, and it's disputed
+just when its passes are spread over more than a quarter of a turn. Working out the edges' heights
+and the spread is only tested. From there on:
+
+- The advice's words are proved in every case, and each section of the report ends with them. If
+  there's no shape, it's to measure again. If rings are unmeasured or disputed, it's to measure just
+  those. Failing that, if turn counts are in doubt, it's to add an `expect` line. Otherwise it's to
+  polish just the rings that are too high, or, if there are none, that the goal is met.
+- A ring's row is marked `high` just when it's measured, undisputed and too high. Its color in the
+  chart is gray just when it or the turn counts are in doubt, and otherwise orange just when it's
+  too high. That each row and color is put in its ring's place is only tested.
+
+**Effects.** A shape has an effect just when nothing about it is in doubt, and an earlier session
+has such a shape with the same mask. The effect is since the last of those, and each change is the
+difference in that ring's height. It's called better or worse just when the peak fell or rose.
+
+**Checking.** `check` skips no simple session. That the two readers agree is only tested, and is
+checked on your own notebook when you run it.
 
 ## What's only tested
 
-Reading the notebook, averaging, the optics, the size of each effect, the rest of the output and the
-Python module. The optics are tested against a sphere's textbook error, a simulated raised zone and
-the Python reader, and the advice on simulated mirrors from a sphere to a parabola. The largest
-notebooks in the tests have 3,000 sessions, or 1,000 rings in a mask.
+The parts that are named above, and also reading the notebook, the `readings` listing, the layout of
+the report and the chart, the exit codes and the Python module.
+
+| Part | It's compared with |
+|-|-|
+| Expected places, and the listing | Where a simulated knife really was |
+| Averaging | What a least-squares fit has to achieve, on passes with scatter and gaps |
+| Disputes | Exact arithmetic on whole passes, including a tie at a quarter of a turn |
+| Heights and slopes | Rays traced off random glass, a sphere's textbook error, a raised zone and the Python reader |
+| The whole report and chart | Simulated mirrors from a sphere to a parabola |
+
+The largest notebooks in the tests have 3,000 sessions, or 1,000 rings in a mask.
