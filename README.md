@@ -132,8 +132,8 @@ and the spread is only tested. From there on:
 has such a shape with the same mask. The effect is since the last of those, and each change is the
 difference in that ring's height. It's called better or worse just when the peak fell or rose.
 
-**Checking.** `check` skips no simple session. That the two readers agree is only tested, and is
-checked on your own notebook when you run it.
+**Checking.** `check` skips no simple session, and the shape that it compares is the report's. That
+the two readers agree is only tested, and is checked on your own notebook when you run it.
 
 ## What's only tested
 

@@ -50,6 +50,15 @@ pub type Outcome = agrees | skipped(Skip) | differs(Text)
 fn compare(book: Notebook, session: Session, theirs: OldSession) -> Outcome {
   claim if result is :skipped(_) { why_not_simple(book, session) is not none }
 
+  // What agrees is the shape that the report shows.
+  claim if result is :agrees {
+    series = combine.with_mask(session.passes, session.passes[0].mask)
+    figure.measure(book.mirror, book.dial, session.expected_correction else 100, series)
+        is some(shape)
+      and are_close(shape.rings.filter_map(ring => ring.measured?.focus), theirs.focus)
+      and are_close(shape.profile, theirs.profile)
+  }
+
   if theirs.date != "{session.date}" { return :differs("the old reader's date is {theirs.date}") }
   if why_not_simple(book, session) is some(skip) { return :skipped(skip) }
 
