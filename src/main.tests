@@ -114,6 +114,22 @@ test "a tie is reported, and another pass makes up for it" with scenarios {
   expect output.contains("2 passes: 100% corrected, 0 nm") and output.contains("meets the goal")
 }
 
+test "a tie is left out, wherever the two rings fall between the dial's marks" with scenarios {
+  // Rings 3 and 4 are expected at 62.5 and 122.5 divisions, so steps of 10 and 110 both miss by 50.
+  top = header.replace("2000", "1200").replace("10 30 50 70 90", "0 20 40 60 80 100")
+  output = report_on("session 2026-11-02\nexpect 60\npass m outward 0 20 60 70 0", top: top)
+  expect output.contains("Left out: 70 for ring 4") and output.contains("Measure ring 4 again")
+}
+
+test "a near tie is left out, and its neighbor is kept" with scenarios {
+  // Rings 4 and 5 are expected at 136.34 and 176.74 divisions. A step of 90 or -10 misses by 49.6
+  // or 50.4, and one of 91 or -9 by 50.6 or 49.4.
+  top = header.replace("2000", "2400").replace("10 30 50 70 90", "0 45 63 77 89 100")
+  start = "session 2026-11-02\nexpect 95\npass m outward 10 58 97 36"
+  expect report_on("{start} 26", top: top).contains("Left out: 26 for ring 5")
+  expect not report_on("{start} 27", top: top).contains("Left out")
+}
+
 test "a ring with nothing left is to be measured again" with scenarios {
   output = report_on("session 2026-11-02\npass m inward 60 40 40 10")
   expect output.contains("not measured") and output.contains("Measure ring 3 again")
