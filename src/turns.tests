@@ -1,3 +1,5 @@
+import ./notebook { Source }
+
 test "the dial passes zero in both directions" {
   expect unwrap([0, 40, 80, 20, 90], [0, 0, 0, 0, 0], 100) == [0, 40, 80, 120, 90]
   expect unwrap([0, 60, 20, 80], [0, 0, 0, 0], 100) == [0, -40, -80, -120]
@@ -34,4 +36,62 @@ test "real positions come back" (start: i32, steps: List<(i16, Surprise)>) {
   var readings = List<Digits>()
   for position in real { readings.push(position.floor_mod(100)) }
   expect unwrap(zeroed(readings, 100), expected, 100) == real.map(each => some(each - start))
+}
+
+type Radius = Int where 500 <= it <= 5000
+type Width = Int where 1 <= it <= 25
+type CoarseDial = Int where 2 <= it <= 30
+
+// Returns where a ring should focus, as an exact count of parts. A division is 0.01 mm, and has
+// 32 * radius^3 parts. `span` is the sum of the ring's two edges.
+fn exact_place(source: Source, radius: Int, correction: Int, span: Int) -> Int {
+  correction * match source {
+    :moving => 4 * radius.pow(2) * span.pow(2)
+    :fixed => 8 * radius.pow(2) * span.pow(2) + span.pow(4)
+  }
+}
+
+// This rounds nothing, so it notices if the code's rounding hides a tie or makes one up.
+test "ties are those that exact arithmetic finds" (
+  source: Source,
+  radius: Radius,
+  correction: Percent,
+  divisions: CoarseDial,
+  direction: Direction,
+  widths: [Width; 4],
+  drawn: [u8; 4],
+) {
+  edges = List.filled_by(5, at => widths[..at].sum())
+  var readings = List<Digits>()
+  for digits in drawn { readings.push(Int(digits) % divisions) }
+
+  mirror = Mirror { name: "M", diameter: 200, radius: notebook.Length(radius), source }
+  dial = Dial { divisions, turn: notebook.Millimeters(divisions).div(100, :half_even) }
+  mask = Mask { name: "m", edges: edges.map(edge => notebook.Length(edge)) }
+  positions = restore(mirror, dial, correction, Pass { line: 1, mask, direction, readings })
+
+  division = 32 * radius.pow(3)
+  places = direction.reorder(List.filled_by(4, ring => {
+    exact_place(source, radius, correction, edges[ring] + edges[ring + 1])
+  }))
+
+  // The expected step is only worked out to a millionth of a division.
+  slack = division / 1_000_000
+  var drift = -places[0]
+  for at in 1..4 {
+    guess = places[at] + drift
+    digits = readings[at] - readings[0]
+    below = digits + (guess - digits * division).floor_div(divisions * division) * divisions
+    above = below + divisions
+
+    // This is how much nearer the lower of the two is than the upper.
+    lead = (above * division - guess) - (guess - below * division)
+    if positions[at] is some(position) {
+      expect lead.abs() >= division - slack and position == if lead > 0 { below } else { above }
+      drift = position * division - places[at]
+    } else {
+      // On an odd dial, half a turn lies between two marks, and both of them count as a tie.
+      expect lead.abs() <= (1 + divisions % 2) * division + slack
+    }
+  }
 }
