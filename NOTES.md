@@ -18,7 +18,8 @@ None.
 
 ## Other rules
 - A turn count is judged by how near it puts a reading to where the ring is expected, counting from
-  the last reading that was kept in the same pass.
+  the last reading that was kept in the same pass. The expected step from there is rounded to a
+  whole division, and a half goes away from zero.
 - Two turn counts are equally plausible if they miss the expected place by amounts that differ by
   one division at most.
 - A pass's first reading is always kept, and counts as turn 0.

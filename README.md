@@ -143,6 +143,7 @@ the report and the chart, the exit codes and the Python module.
 | Part | It's compared with |
 |-|-|
 | Expected places, and the listing | Where a simulated knife really was |
+| Ties | Exact arithmetic on the expected places |
 | Averaging | What a least-squares fit has to achieve, on passes with scatter and gaps |
 | Disputes | Exact arithmetic on whole passes, including a tie at a quarter of a turn |
 | Heights and slopes | Rays traced off random glass, a sphere's textbook error, a raised zone and the Python reader |

@@ -17,13 +17,14 @@ test "the listing gives the digits as written, and where the knife really was" (
   places = [10.0, 35.0, 60.0, 85.0].map(r => {
     sag = r * r / (2.0 * F64(radius))
     focus = if source is :moving { sag } else { 2.0 * sag * (1.0 + sag / F64(radius)) }
-    (focus * F64(correction) / 2.54).round().to_int() else panic("it's small")
+    focus * F64(correction) / 2.54
   })
 
   rings = if way is :outward { [1, 2, 3, 4] } else { [4, 3, 2, 1] }
   var real: List<Int> = [Int(first_digits) % 25]
   for at in 1..4 {
-    real.push(real[at - 1] + places[rings[at] - 1] - places[rings[at - 1] - 1] + surprises[at])
+    step = (places[rings[at] - 1] - places[rings[at - 1] - 1]).round_to(6).round().to_int()
+    real.push(real[at - 1] + (step else panic("it's small")) + surprises[at])
   }
 
   book = notebook.parse("""

@@ -62,69 +62,84 @@ fn zeroed(readings: [Digits], divisions: Divisions) -> List<Int> {
   readings.map(digits => (digits - readings[0]).floor_mod(divisions))
 }
 
-// How far the last reading that was kept is from its expected place.
-spec fn drift_after(kept: [Int?], expected: [Int], start: Int) -> Int {
-  if kept.size == 0 or kept.size > expected.size { return start }
-  last = kept.size - 1
-  if kept[last] is some(position) {
-    position - expected[last]
-  } else {
-    drift_after(kept[..last], expected, start)
-  }
+// Returns how far the knife should move between two places, to the nearest division. Rounding the
+// two places instead could put the step a whole division out, which is enough to hide a tie.
+fn expected_step(from: F64, to: F64) -> Int? {
+  // The first rounding keeps float error from deciding which way a half goes.
+  (to - from).round_to(6).round().to_int()
+}
+
+// The number and the position of the last reading that was kept.
+spec fn last_kept(positions: [Int?]) -> (Int, Int) {
+  claim 0 <= result.0 <= max(positions.size - 1, 0)
+
+  if positions.size == 0 { return (0, 0) }
+  last = positions.size - 1
+  if positions[last] is some(position) { (last, position) } else { last_kept(positions[..last]) }
+}
+
+// Where the reading that follows these is expected.
+spec fn guess_after(positions: [Int?], places: [F64]) -> Int {
+  if positions.size >= places.size { return 0 }
+  (from, start) = last_kept(positions)
+  start + (expected_step(places[from], places[positions.size]) else 0)
 }
 
 // The knife could really have been at these positions, and no step was near half a turn from the
 // expected one.
-spec fn is_gentle(real: [Int], digits: [Int], expected: [Int], divisions: Int) -> Bool {
-  real.size == digits.size == expected.size
+spec fn is_gentle(real: [Int], digits: [Int], places: [F64], divisions: Int) -> Bool {
+  real.size == digits.size == places.size
     and real.size > 0
     and real[0] == digits[0]
     and (every at in 0..real.size { shows(real[at], digits[at], divisions) })
     and every at in 1..real.size {
-      2 * ((real[at] - real[at - 1]) - (expected[at] - expected[at - 1])).abs() + 1 < divisions
+      step = expected_step(places[at - 1], places[at]) else 0
+      2 * (real[at] - real[at - 1] - step).abs() + 1 < divisions
     }
 }
 
 // Each guess starts from the last reading that was kept, so a flagged one can't mislead the rest.
-fn unwrap(digits: [Int], expected: [Int], divisions: Divisions) -> List<Int?> {
-  require digits.size == expected.size > 0
+fn unwrap(digits: [Int], places: [F64], divisions: Divisions) -> List<Int?> {
+  require digits.size == places.size > 0
 
-  claim result.size == digits.size
-  claim every at in 0..digits.size {
-    result[at] == nearest_position(
-      digits[at],
-      expected[at] + drift_after(result[..at], expected, digits[0] - expected[0]),
-      divisions,
-    )
+  claim result.size == digits.size and result[0] == digits[0]
+  claim every at in 1..digits.size {
+    result[at] == nearest_position(digits[at], guess_after(result[..at], places), divisions)
   }
 
   claim every real: [Int] {
-    if is_gentle(real, digits, expected, divisions) {
+    if is_gentle(real, digits, places, divisions) {
       every at in 0..real.size { result[at] is some(found) and found == real[at] }
     }
   }
 
-  var positions = List<Int?>(), drift = digits[0] - expected[0]
-  for at, shown in digits {
-    invariant positions.size == at
-    invariant drift == drift_after(positions, expected, digits[0] - expected[0])
-    invariant every done in 0..at {
-      positions[done] == nearest_position(
-        digits[done],
-        expected[done] + drift_after(positions[..done], expected, digits[0] - expected[0]),
-        divisions,
-      )
+  var positions: List<Int?> = [digits[0]]
+  var from = 0, start = digits[0]
+  for at in 1..digits.size {
+    invariant positions.size == at and positions[0] == digits[0] and 0 <= from < at
+    invariant (from, start) == last_kept(positions)
+    invariant every done in 1..at {
+      positions[done]
+        == nearest_position(digits[done], guess_after(positions[..done], places), divisions)
     }
 
     invariant every real: [Int] {
-      if is_gentle(real, digits, expected, divisions) {
-        drift == real[max(at - 1, 0)] - expected[max(at - 1, 0)]
+      if is_gentle(real, digits, places, divisions) {
+        from == at - 1
+          and start == real[at - 1]
           and every done in 0..at { positions[done] is some(found) and found == real[done] }
       }
     }
 
-    position = nearest_position(shown, expected[at] + drift, divisions)
-    if position is some(kept) { drift = kept - expected[at] }
+    step = expected_step(places[from], places[at])
+      else panic("the notebook's ranges keep this in an Int")
+
+    position = nearest_position(digits[at], start + step, divisions)
+    if position is some(kept) {
+      from = at
+      start = kept
+    }
+
     positions.push(position)
   }
 
@@ -132,44 +147,43 @@ fn unwrap(digits: [Int], expected: [Int], divisions: Divisions) -> List<Int?> {
 }
 
 // Returns where each reading of a pass would be, on a mirror with this much correction.
-fn expected_positions(
+fn expected_places(
   mirror: Mirror,
   dial: Dial,
   correction: Percent,
   mask: Mask,
   direction: Direction,
-) -> List<Int> {
+) -> List<F64> {
   direction.reorder(List.filled_by(mask.ring_count(), ring => {
-    focus = parabola.focus(mirror, mask, ring) * F64(correction) / 100.0
-    (focus / dial.step()).round().to_int() else panic("the notebook's ranges keep this in an Int")
+    parabola.focus(mirror, mask, ring) * F64(correction) / 100.0 / dial.step()
   }))
 }
 
 // Returns the position of each reading, in the order taken and counting from the first. A flagged
 // reading has none.
 pub fn restore(mirror: Mirror, dial: Dial, correction: Percent, pass: Pass) -> List<Int?> {
-  spec steps = expected_positions(mirror, dial, correction, pass.mask, pass.direction)
+  spec places = expected_places(mirror, dial, correction, pass.mask, pass.direction)
   claim result.size == pass.readings.size and result[0] == 0
 
-  // A reading gets its most plausible position, and is flagged just when it has none.
-  claim every at, digits in pass.readings {
+  // Each later reading gets its most plausible position, and is flagged just when it has none.
+  claim every at in 1..pass.readings.size {
     every position: Int {
       (result[at] is some(found) and found == position) == is_most_plausible(
         position,
-        digits - pass.readings[0],
-        steps[at] + drift_after(result[..at], steps, -steps[0]),
+        pass.readings[at] - pass.readings[0],
+        guess_after(result[..at], places),
         dial.divisions,
       )
     }
   }
 
   claim every real: [Int] {
-    if is_gentle(real, zeroed(pass.readings, dial.divisions), steps, dial.divisions) {
+    if is_gentle(real, zeroed(pass.readings, dial.divisions), places, dial.divisions) {
       every at in 0..real.size { result[at] is some(found) and found == real[at] }
     }
   }
 
-  expected = expected_positions(mirror, dial, correction, pass.mask, pass.direction)
+  expected = expected_places(mirror, dial, correction, pass.mask, pass.direction)
   from_first = zeroed(pass.readings, dial.divisions)
   prove every at, digits in pass.readings {
     every position: Int {

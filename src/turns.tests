@@ -1,18 +1,23 @@
 import ./notebook { Source }
 
 test "the dial passes zero in both directions" {
-  expect unwrap([0, 40, 80, 20, 90], [0, 0, 0, 0, 0], 100) == [0, 40, 80, 120, 90]
-  expect unwrap([0, 60, 20, 80], [0, 0, 0, 0], 100) == [0, -40, -80, -120]
+  expect unwrap([0, 40, 80, 20, 90], [0.0; 5], 100) == [0, 40, 80, 120, 90]
+  expect unwrap([0, 60, 20, 80], [0.0; 4], 100) == [0, -40, -80, -120]
 }
 
 test "a step of several turns is found from the expected one" {
-  expect unwrap([0, 35, 90], [10, 250, 600], 100) == [0, 235, 590]
+  expect unwrap([0, 35, 90], [10.0, 250.0, 600.0], 100) == [0, 235, 590]
 }
 
 test "a tie is left out, and the next reading counts from the last one kept" {
-  expect unwrap([0, 10, 60, 20], [0, 0, 0, 0], 100) == [0, 10, none, 20]
-  expect unwrap([0, 49, 0, 51], [0, 0, 0, 0], 100) == [0, 49, 0, -49]
-  expect unwrap([0, 12, 13, 11], [0, 0, 0, 0], 25) == [0, none, none, 11]
+  expect unwrap([0, 10, 60, 20], [0.0; 4], 100) == [0, 10, none, 20]
+  expect unwrap([0, 49, 0, 51], [0.0; 4], 100) == [0, 49, 0, -49]
+  expect unwrap([0, 12, 13, 11], [0.0; 4], 25) == [0, none, none, 11]
+}
+
+test "half a division of an expected step rounds away from zero, whatever the float error" {
+  place = each(28.599999999999, 28.6, 28.600000000001)
+  expect expected_step(0.1, place) == 29 and expected_step(place, 0.1) == -29
 }
 
 type SmallDial = Int where 2 <= it <= 12
@@ -27,9 +32,9 @@ test "it agrees with trying every turn count" (digits: u8, guess: i8, divisions:
 type Surprise = Int where -49 <= it <= 49
 
 test "real positions come back" (start: i32, steps: List<(i16, Surprise)>) {
-  var real: List<Int> = [start], expected: List<Int> = [0]
+  var real: List<Int> = [start], expected: List<F64> = [0.0]
   for at, (step, surprise) in steps {
-    expected.push(expected[at] + step)
+    expected.push(expected[at] + F64(step))
     real.push(real[at] + step + surprise)
   }
 
