@@ -33,6 +33,18 @@ class Saving(unittest.TestCase):
             self.assertRaises(old.NotebookError, old.save, notebook, "refused.txt")
             self.assertFalse(os.path.exists("refused.txt"))
 
+    def test_saving_through_a_link_changes_the_notebook_that_it_names(self):
+        old.save(sample(note="before"), "real.txt")
+        os.symlink("real.txt", "link.txt")
+        old.save(sample(note="after"), "link.txt")
+        self.assertEqual(old.load("real.txt"), sample(note="after"))
+
+    def test_a_private_notebook_stays_private(self):
+        old.save(sample(), "private.txt")
+        os.chmod("private.txt", 0o600)
+        old.save(sample(), "private.txt")
+        self.assertEqual(os.stat("private.txt").st_mode & 0o777, 0o600)
+
 
 class Reading(unittest.TestCase):
     def test_passes_are_averaged_ring_by_ring(self):
