@@ -2,10 +2,14 @@
 """Tests the Python module by itself. It runs in an empty folder."""
 
 import datetime
+import errno
+import itertools
 import os
 import sys
+import tempfile
 import unittest
 from pathlib import Path
+from unittest import mock
 
 sys.path.insert(0, str(Path(__file__).resolve().parent.parent / "legacy"))
 import mirror_notebook as old
@@ -44,6 +48,51 @@ class Saving(unittest.TestCase):
         os.chmod("private.txt", 0o600)
         old.save(sample(), "private.txt")
         self.assertEqual(os.stat("private.txt").st_mode & 0o777, 0o600)
+
+
+def snapshot(top):
+    """Returns each link's target, and each file's permissions and text."""
+    found = {}
+    for path in top.rglob("*"):
+        if path.is_symlink():
+            found[path] = os.readlink(path)
+        elif path.is_file():
+            found[path] = (path.stat().st_mode & 0o777, path.read_text())
+    return found
+
+
+class WhatSavingChanges(unittest.TestCase):
+    def notebooks(self):
+        """Yields a folder, the notebook in it, and one of the names that lead to it."""
+        names = ["shelf/book", "absolute", "relative", "chain", "folder/book", "shelf/back"]
+        for name, mode in itertools.product(names, [0o600, 0o640, 0o644, 0o664]):
+            top = Path(tempfile.mkdtemp(dir=".")).absolute()
+            book = top / "shelf/book"
+            book.parent.mkdir()
+            book.write_text(old.dumps(sample(note="before")))
+            book.chmod(mode)
+            (top / "absolute").symlink_to(book)
+            (top / "relative").symlink_to("shelf/book")
+            (top / "chain").symlink_to("relative")
+            (top / "folder").symlink_to("shelf")
+            (top / "shelf/back").symlink_to("../chain")
+            yield top, book, top / name
+
+    def test_a_save_changes_the_text_and_nothing_else(self):
+        for top, book, name in self.notebooks():
+            expected = snapshot(top)
+            expected[book] = (expected[book][0], old.dumps(sample(note="after")))
+            old.save(sample(note="after"), name)
+            self.assertEqual(snapshot(top), expected, name)
+
+    def test_a_save_that_fails_changes_nothing(self):
+        full = OSError(errno.ENOSPC, "the disk is full")
+        for call, error in itertools.product(["os.fsync", "os.replace"], [full, KeyboardInterrupt()]):
+            for top, _, name in self.notebooks():
+                expected = snapshot(top)
+                with mock.patch(call, side_effect=error), self.assertRaises(type(error)):
+                    old.save(sample(note="after"), name)
+                self.assertEqual(snapshot(top), expected, name)
 
 
 class Reading(unittest.TestCase):
