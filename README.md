@@ -75,7 +75,7 @@ To write one from Python, run this with `PYTHONPATH=legacy`:
     book.sessions.append(m.Session(datetime.date(2026, 11, 30), "2 minutes on the edge", passes, 100))
     m.save(book, "tmp/eight-inch.txt")
 
-Saving rewrites the file without its comments.
+Saving rewrites the file without its comments. It follows a link, and keeps the file's permissions.
 
 ## Counting turns
 

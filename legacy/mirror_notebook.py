@@ -7,6 +7,7 @@ value, so it's only right about a session that uses one mask and never passes th
 import datetime
 import os
 import re
+import shutil
 import sys
 from dataclasses import dataclass, field
 
@@ -103,12 +104,19 @@ def loads(text):
 def save(notebook, path):
     """Replaces the file in one step, so that a crash can't leave half a notebook."""
     text = dumps(notebook)
+    path = os.path.realpath(path)  # Replacing a link would leave the real notebook as it was.
     temporary = f"{path}.{os.getpid()}.new"
-    with open(temporary, "w", encoding="utf-8") as file:
-        file.write(text)
-        file.flush()
-        os.fsync(file.fileno())
-    os.replace(temporary, path)
+    try:
+        with open(temporary, "w", encoding="utf-8") as file:
+            if os.path.exists(path):
+                shutil.copymode(path, temporary)
+            file.write(text)
+            file.flush()
+            os.fsync(file.fileno())
+        os.replace(temporary, path)
+    finally:
+        if os.path.exists(temporary):
+            os.remove(temporary)
 
 
 def load(path):
