@@ -455,6 +455,20 @@ test "check compares the simple sessions, and says why it skips the others" with
   })
 }
 
+test "both readers skip a line that only looks empty" with scenarios {
+  with_notebook("\u{a0}\n{sphere}", () => {
+    expect run_command("check book")
+      == CommandResult { stdout: "2026-11-02 agrees\n1 agreed, 0 differed, 0 skipped\n" }
+  })
+}
+
+test "the year 0 is refused, as Python refuses it" with scenarios {
+  with_notebook(sphere.replace("2026", "0000"), () => {
+    message = "mirror: line 7: \"0000-11-02\" isn't a date such as 2026-11-02\n"
+    expect run_command("report book") == CommandResult { exit_code: 2, stderr: message }
+  })
+}
+
 test "check exits with 1 if the old reader disagrees" with scenarios {
   with_notebook(sphere, () => {
     OldReader.read.answer_next([])
