@@ -49,3 +49,74 @@ test "a difference of under a millionth is let pass" {
   expect are_close([0.0, 200.0], [0.00019, 200.0]) and not are_close([0.0, 200.0], [0.00021, 200.0])
   expect are_close([0.0, 0.1], [0.9e-6, 0.1]) and not are_close([0.0, 0.1], [1.1e-6, 0.1])
 }
+
+fn we_accept(text: Str) -> Bool {
+  _ = notebook.parse(text) catch _ { return false }
+  true
+}
+
+fn python_accepts(text: Str) -> Bool {
+  _ = OldReader.read(text) catch _ { return false }
+  true
+}
+
+const short = """
+  mirror M
+  diameter 200
+  radius 2400
+  source fixed
+  dial 25 0.635
+  mask m 0 50.5 100
+  session 2026-11-02 a note
+  expect 50
+  pass m inward 7 24
+
+  """
+
+// This takes in all of Unicode's spaces and line breaks, and the characters around them.
+fn is_odd(code: Int) -> Bool {
+  code is 0..=0xaf | 0x1680 | 0x180e | 0x2000..=0x206f | 0x3000 | 0x3001 | 0xfeff
+}
+
+test "the readers agree on which characters they pass over" {
+  var parted = List<Int>()
+  for code in 0..=0xffff {
+    if not is_odd(code) { continue }
+    odd = Char.of(u32(code)) else panic("it isn't a surrogate")
+    texts: List<Text> = [
+      "{short}{odd}\n",
+      "{short} {odd}\t{odd}\r\n",
+      "{short}{odd}# a comment\n",
+      "{odd}{short}",
+      "{odd}{odd}{short}",
+      short.replace("7 24", "7{odd}24"),
+      short.replace("7 24", "7 24{odd}"),
+    ]
+
+    if texts.any(text => we_accept(text) != python_accepts(text)) { parted.push(code) }
+  }
+
+  expect parted == []
+}
+
+const odd_words = """
+  0 00 +1 -0 -1 1_0 1e2 0x1 \u{663} . 1. .5 1.00000 1.00001 1,5 25 1001 100001 1000000 1000001 nan
+  # m outward 0000-01-01 0001-01-01 9999-12-31 2026-02-29 2028-02-29 20261102 2026-W45-1
+  """
+
+test "the readers agree on which words they take, in every place" {
+  lines = short.lines().map(line => line.words().map(word => Text(word)))
+  var parted = List<Text>()
+  for row, line in lines {
+    for column in 0..line.size {
+      for odd in odd_words.words() {
+        var changed = copy lines
+        changed[row][column] = odd
+        text = changed.map(words => words.join(" ")).join("\n")
+        if we_accept(text) != python_accepts(text) { parted.push(changed[row].join(" ")) }
+      }
+    }
+  }
+
+  expect parted == []
+}
