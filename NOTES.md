@@ -45,6 +45,8 @@ None.
   `check` skips the others. Focus positions and heights have to agree to a millionth of the largest
   one, or of 1 mm or 1 nm if that's more.
 - A mistake anywhere in a notebook refuses all of it, and names the line.
+- The command and the Python module accept the same notebooks. So a line with only Unicode spaces is
+  blank to both, and a year is from 0001 to 9999.
 - So that the arithmetic can't overflow, a length is at most 1,000,000 mm with four decimal places,
   a dial has 2 to 100,000 divisions, and `expect` is from -1000 to 1000. `--wave` is from 1 to 275,
   where the allowance reaches 1 nm.

@@ -11,6 +11,9 @@ import shutil
 import sys
 from dataclasses import dataclass, field
 
+# A line that only looks empty is blank too. These are the characters of Stet's is_blank.
+_BLANK = re.compile(r"[\t-\r \x85\xa0\u1680\u2000-\u200d\u2028\u2029\u202f\u205f\u2060\u3000\ufeff]*")
+
 
 class NotebookError(ValueError):
     pass
@@ -73,7 +76,7 @@ def loads(text):
     lines = []
     for number, line in enumerate(text.removeprefix("\ufeff").split("\n"), 1):
         words = re.findall(r"[^ \t\r\f]+", line)
-        if words and not words[0].startswith("#"):
+        if not _BLANK.fullmatch(line) and not words[0].startswith("#"):
             lines.append((number, words))
 
     match [words for _, words in lines[:5]]:

@@ -79,7 +79,7 @@ fn Line.integer(self, word: Str, low: Int, high: Int) -> Int {
 // Leaves out blank lines and comments.
 fn meaningful_lines(text: Str) -> List<Line> {
   var lines = List<Line>()
-  for at, line in text.trim_prefix("\u{feff}").lines() {
+  for at, line in text.lines() {
     if line.is_blank() or line.trim_start().starts_with("#") { continue }
     lines.push(Line { number: at + 1, words: line.words().map(word => Text(word)) })
   }
@@ -143,8 +143,13 @@ fn parse_mask(line: Line, mirror: Mirror) -> Mask {
 
 fn parse_session(line: Line) -> Session {
   [_, day, ..] = line.words else fail line.error("expected: session YYYY-MM-DD NOTE")
-  date = time.Date.parse(day) else fail line.error("\"{day}\" isn't a date such as 2026-11-02")
-  Session { date, note: line.words[2..].join(" ") }
+
+  // Python's dates begin with the year 1.
+  if time.Date.parse(day) is some(date) and date.year >= 1 {
+    return Session { date, note: line.words[2..].join(" ") }
+  }
+
+  fail line.error("\"{day}\" isn't a date such as 2026-11-02")
 }
 
 fn parse_pass(line: Line, masks: Map<Text, Mask>, dial: Dial) -> Pass {
