@@ -1,6 +1,6 @@
 // These tests run the real main on a simulated machine.
 import glue
-import server/scenarios { CommandResult, run_command }
+import server/scenarios { CommandResult, run_command, write_file }
 
 // On this mirror, a parabola's rings focus at 10, 40, 90 and 160 divisions.
 const header = """
@@ -55,6 +55,15 @@ test "a notebook that can't be read exits with 2" with scenarios {
     expect run_command("readings book") == CommandResult { exit_code: 2, stderr: message }
     expect run_command("readings x")
       == CommandResult { exit_code: 2, stderr: "mirror: \"x\": no such file or folder\n" }
+  })
+}
+
+test "a note that isn't UTF-8 is refused with its line" with scenarios {
+  with_notebook("", () => {
+    // This is how an old Windows editor saves a degree sign.
+    write_file("book", concat([header, "session 2026-11-02 at 18", [0xb0], "C\n"]))
+    expect run_command("{each("report", "chart", "readings", "check")} book")
+      == CommandResult { exit_code: 2, stderr: "mirror: line 7: this line isn't UTF-8 text\n" }
   })
 }
 
