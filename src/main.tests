@@ -528,6 +528,27 @@ test "a damaged notebook is read or refused" (changes: List<(u16, u8?)>) {
   run_every_command(bytes.utf8_lossy())
 }
 
+test "a refusal names the damaged line, or a later one that relies on it" (
+  position: u16,
+  new_byte: u8,
+) with scenarios {
+  var bytes = copy example
+  at = Int(position) % bytes.size
+  bytes[at] = new_byte
+  damaged = bytes[..at].count(byte => byte == '\n') + 1
+  with_notebook("", () => {
+    write_file("book", bytes)
+    result = run_command("readings book")
+    if result.exit_code == 0 {
+      expect bytes.utf8() is not none
+    } else {
+      named = result.stderr.strip_prefix("mirror: line ")?.cut(':').0.to_int() else 0
+      expect result.exit_code == 2 and named >= damaged
+      if bytes.utf8() is none { expect named == damaged }
+    }
+  })
+}
+
 test "the ends of every range give numbers" {
   (diameter, radius, edges) = each(
     ("0.0006", "0.0003", "0 0.0001 0.0002 0.0003"),
