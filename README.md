@@ -47,8 +47,8 @@ if output was lost.
 
 ## The notebook
 
-It's a text file that begins with these five lines, in this order. Lengths are in millimeters. Blank
-lines, and lines that begin with #, are skipped.
+It's a UTF-8 text file that begins with these five lines, in this order. Lengths are in millimeters.
+Blank lines, and lines that begin with #, are skipped.
 
 | Line | Meaning |
 |-|-|

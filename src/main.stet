@@ -8,7 +8,7 @@ import system
 import ./chart
 import ./check
 import ./listing
-import ./notebook { Notebook }
+import ./notebook { BadLine, Notebook }
 import ./old_reader { OldReader }
 import ./report
 import ./survey
@@ -32,14 +32,17 @@ Goal is cli.Cli { wave as "--wave N" }
 
 type Failure { exit_code: u8, message: Text }
 
+fn bad_notebook(bad: BadLine) -> Failure {
+  Failure { exit_code: 2, message: "line {bad.line}: {bad.message}" }
+}
+
 fn read_text(file: cli.File) -> Text {
-  io.read_text(file.path()) catch e { fail Failure { exit_code: 2, message: "{e}" } }
+  bytes = io.read(file.path()) catch e { fail Failure { exit_code: 2, message: "{e}" } }
+  notebook.decode(bytes) catch e { fail bad_notebook(e) }
 }
 
 fn parse(text: Str) -> Notebook {
-  notebook.parse(text) catch e {
-    fail Failure { exit_code: 2, message: "line {e.line}: {e.message}" }
-  }
+  notebook.parse(text) catch e { fail bad_notebook(e) }
 }
 
 // Names and notes come from the notebook, so they mustn't be able to control the terminal.

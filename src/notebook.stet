@@ -76,6 +76,15 @@ fn Line.integer(self, word: Str, low: Int, high: Int) -> Int {
   fail @error("\"{word}\" isn't a whole number from {low} to {high}")
 }
 
+// Returns a file's bytes as text, or fails with the first line that isn't UTF-8.
+pub fn decode(bytes: [u8]) -> Text {
+  if bytes.utf8() is some(text) { return text }
+  at = bytes.split('\n').list().find_where(line => line.utf8() is none)
+    else panic("no character spans a line break")
+
+  fail BadLine { line: at + 1, message: "this line isn't UTF-8 text" }
+}
+
 // Leaves out blank lines and comments.
 fn meaningful_lines(text: Str) -> List<Line> {
   var lines = List<Line>()
