@@ -104,12 +104,14 @@ that are quoted for a reading left out can differ.
 **Masks.** Each mask in each session has one section of the report, in order of date. Its shape
 comes from that session's passes with that mask, and from no others.
 
-**Turn counts.** Working out each reading's expected place is only tested. From there on:
+**Turn counts.** A reading is expected one step on from the last one that was kept. Working out that
+step, which is rounded to a whole division, is only tested. From there on:
 
-- A reading is flagged just when no turn count is nearer than all the others to its expected place,
-  by more than one division. The readings that are listed as left out are just those.
+- A pass's first reading is kept. A later one is flagged just when no turn count is nearer than all
+  the others to its expected place, by more than one division. The readings that are listed as left
+  out are just those.
 - A restored position fits the digits, counting from the pass's first reading. It's the real one if
-  every step was within half a turn, less half a division, of the expected step.
+  every step missed the expected step by less than half a turn, with over half a division to spare.
 - A shape depends only on the positions that were kept. A ring's `used` counts all of its readings
   but the flagged ones, and any that's the only one left in its pass. The averaging itself is only
   tested, and so is whether the passes can be lined up at all.
