@@ -1,29 +1,10 @@
 # Notes
 
-## Open questions
-The program follows the rules below in each of these, but the owner may want another rule. The
-passes are for the mirror in examples/eight-inch.txt, with mask `couder` and `expect 100`.
-
-- **Should a turned-down edge be polished?** A ring is as high as its higher edge, so
-  `outward 0 50 91 33 15` gives "Polish rings 1, 2, 3, 4, 5.", though ring 5 falls to the lowest
-  glass. The advice could name the side of such a ring that's high, or leave the ring out.
-- **Should a step that's a tie in every pass put the shape in doubt?** In `outward 0 50 41 85 28` and
-  `inward 28 85 41 50 98`, the step between rings 2 and 3 is flagged both times. But each pass keeps
-  the ring that the other drops, so the advice is to polish, from turn counts that won by a few
-  divisions. It could be to measure again.
-- **Should passes have to agree to within the goal?** A dispute takes a quarter of a turn, whatever
-  that is in glass. `outward 12 62 91 21 63` alone says to polish rings 1 and 5, and
-  `outward 88 38 91 45 87` alone says 2, 3 and 4. Together they meet the goal, with no warning.
-- **Should a shape that's far from its `expect` line get a warning?** On a dial that runs backward,
-  a mirror at 30% with `expect 30` is reported as -30% corrected, with nearly twice its real error.
-- **Should saving from Python keep comments?** It drops them, as README.md says, and keeps no copy.
-  It could keep them, or refuse to replace a file that has any.
-
 ## Rules that must always hold
 1. Adding the same offset to every reading never changes the calculated shape.
 2. Passes made with different ring masks are never averaged together.
 3. When two turn counts are equally plausible, the reading is flagged and left out. No other
-   reading is left out.
+   reading is left out, except a pass's only remaining one, which isn't used or listed.
 4. Restoring turns never changes the digits that I wrote down, and it finds the real position
    whenever each step is clearly within half a turn of the expected one.
 5. I'm never told to polish a ring that's low or that wasn't measured, and never told that the mirror
@@ -40,8 +21,9 @@ passes are for the mirror in examples/eight-inch.txt, with mask `couder` and `ex
   one division at most.
 - A pass's first reading is always kept, and counts as turn 0.
 - Each pass has its own zero, so backlash or a reset dial between passes does no harm. Passes are
-  lined up on the rings that they share. One with a single reading left isn't used, and if the rest
-  can't all be lined up, the session has no shape.
+  lined up on the rings that they share. If those that are used can't all be lined up, the session
+  has no shape.
+- Passes that are within a quarter of a turn are averaged, even if each alone would miss the goal.
 - Masks with different names are different masks, even with the same edges. A name can't be reused.
 - A ring is in doubt if it has no reading left, or if its passes, once lined up, differ by over a
   quarter of a turn. That's judged to a millionth of a division, so exactly a quarter is allowed.

@@ -92,6 +92,9 @@ counts, that mask's shape in that session is in doubt:
 from the real one, the shape can be wrong with no warning. So can a shape with no `expect` line, if
 a real step is that far from both a sphere's and a parabola's.
 
+**A dial that runs backward gives a wrong shape.** There's no warning of that, or of any shape that's
+far from its `expect` line.
+
 ## What's proved
 
 These hold for any run that doesn't stop with an internal error. They begin with the notebook as it

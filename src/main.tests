@@ -438,6 +438,37 @@ test "one pass that a sphere would count differently is enough for a doubt" with
   expect report_on("mask n 10 30 50\nsession 2026-11-02\n{passes}").ends_with("{refusal}\n")
 }
 
+// This is the mirror in examples/eight-inch.txt.
+const couder_header = """
+  mirror M
+  diameter 200
+  radius 2400
+  source moving
+  dial 100 1
+  mask couder 0 45 63 77 89 100
+
+  """
+
+fn couder_session(passes: [Str], date: Str = "2026-11-02", expected: Int = 100) -> Text {
+  "session {date}\nexpect {expected}\n{passes.map(pass => "pass couder {pass}\n").join("")}"
+}
+
+fn couder_report(passes: [Str], options: Str = "") -> Text {
+  report_on(couder_session(passes), options, couder_header)
+}
+
+test "close passes are averaged, even if each alone misses the goal" with scenarios {
+  (under, over) = ("outward 12 62 91 21 63", "outward 88 38 91 45 87")
+  expect couder_report([under]).contains("Polish") and couder_report([over]).contains("Polish")
+  expect couder_report([under, over]).ends_with("Every ring of this mask meets the goal.\n")
+}
+
+test "a pass's only remaining reading isn't used or listed" with scenarios {
+  output = report_on("{parabola}pass m outward 10 90 40 10")
+  expect output.contains("   1   10-30     1 ") and not output.contains("for ring 1")
+  expect output.count("Left out") == 3
+}
+
 test "check compares the simple sessions, and says why it skips the others" with scenarios {
   others = """
     session 2026-11-10
