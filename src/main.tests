@@ -469,6 +469,53 @@ test "a pass's only remaining reading isn't used or listed" with scenarios {
   expect output.count("Left out") == 3
 }
 
+test "a turned-down edge is polished on its inner side only" with scenarios {
+  expected = """
+    Mask couder, 1 pass: 118% corrected, 63 nm peak to valley
+    ring  radius  used  focus  parabola  slope  height
+              mm           mm        mm  nm/mm      nm
+       1    0-45     1  0.000     0.000   0.18      39  ############# high
+       2   45-63     1  0.500     0.502   0.45      47  ############### high
+       3   63-77     1  0.910     0.915   0.62      55  ################## high
+       4   77-89     1  1.330     1.330   0.65      63  #################### high
+       5  89-100     1  2.150     1.755  -5.73      63  #################### high
+    Polish rings 1 (outer side), 2, 3, 4, 5 (inner side).
+
+    """
+
+  edge = "outward 0 50 91 33 15"
+  expect couder_report([edge]).ends_with(expected)
+  with_notebook(couder_session([edge]), () => {
+    expect run_command("chart book").stdout
+      .contains(">Polish rings 1 (outer side), 2, 3, 4, 5 (inner side).<")
+  }, couder_header)
+}
+
+test "an edge that's exactly at the goal meets it" with scenarios {
+  // The goal is 55 nm, and so is the edge between rings 3 and 4.
+  expect couder_report(["outward 0 50 91 33 15"], "--wave 5")
+    .ends_with("\nPolish rings 4 (outer side), 5 (inner side).\n")
+}
+
+test "a sphere isn't polished beside its lowest zone" with scenarios {
+  session = couder_session(["outward 31 33 32 35 34", "inward 39 38 37 36 36"], expected: 0)
+  expect report_on(session, top: couder_header)
+    .ends_with("\nPolish rings 1, 2 (inner side), 4 (outer side), 5.\n")
+}
+
+test "each session's advice names its own sides" with scenarios {
+  sessions = couder_session(["outward 0 50 91 33 5"])
+    + couder_session(["outward 0 50 91 33 6"], "2026-11-09")
+    + couder_session(["outward 0 50 91 33 50"], "2026-11-16")
+
+  expect report_on(sessions, top: couder_header).lines().filter(line => line.starts_with("Polish"))
+    == [
+      "Polish rings 2 (outer side), 3, 4, 5 (inner side).",
+      "Polish rings 2 (outer side), 3, 4, 5 (inner side).",
+      "Polish ring 5 (outer side).",
+    ]
+}
+
 test "check compares the simple sessions, and says why it skips the others" with scenarios {
   others = """
     session 2026-11-10
