@@ -263,6 +263,44 @@ test "heights, slopes and advice are those of the glass" (glass: Glass, wave: Wa
   }
 }
 
+// Reads the advice as its owner would. For each of the four rings, it returns whether to polish
+// the inner side, and whether to polish the outer side.
+fn sides_to_polish(advice: Str) -> List<(Bool, Bool)> {
+  var sides = List.filled(4, (false, false))
+  if advice == "Every ring of this mask meets the goal." { return sides }
+  for item in advice.trim_prefix("Polish ring").trim_prefix("s").trim_suffix(".").split(',') {
+    (number, side) = item.trim().cut(' ')
+    ring = number.to_int() else panic("each item begins with its ring")
+    sides[ring - 1] = match side else "" {
+      "" => (true, true)
+      "(inner side)" => (true, false)
+      "(outer side)" => (false, true)
+      else => panic("a ring has no other sides")
+    }
+  }
+
+  sides
+}
+
+test "the advice polishes all the glass that misses the goal, and none that meets it" (
+  glass: Glass,
+  wave: Wave,
+) {
+  book = glass.tested()
+  found = findings(book)
+  advice = last_line(report.text(book.mirror, found, wave))
+  expect chart.svg(book.mirror, found, wave).contains(">{advice}</text>")
+
+  heights = glass.heights()
+  for at, (inner, outer) in sides_to_polish(advice) {
+    for (is_polished, height) in [(inner, heights[at]), (outer, heights[at + 1])] {
+      // Heights are whole nanometers, so an edge that's within one of the goal may go either way.
+      beyond_goal = height - 550.0 / 2.0 / F64(wave)
+      if beyond_goal.abs() >= 1.0 { expect is_polished == (beyond_goal > 0.0) }
+    }
+  }
+}
+
 // Four rings in any state. Small heights and spreads often fall near their limits.
 type Height = Int where 0 <= it <= 80
 type Eighths = Int where 0 <= it <= 4
