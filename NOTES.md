@@ -12,6 +12,8 @@
 6. On a simple session, the command gives the same answer as the Python reader.
 7. Without an `expect` line, I'm never told to polish, that I'm finished, or what a session did,
    from turn counts that a sphere and a parabola disagree on.
+8. I'm never told to polish the whole of a ring if either of its edges already meets the goal, nor to
+   polish the side that meets it.
 
 ## Other rules
 - A turn count is judged by how near it puts a reading to where the ring is expected, counting from
@@ -34,7 +36,7 @@
   report still warns of that, but the chart doesn't.
 - A ring's reading belongs to the radius midway between its edges. Heights are against the parabola
   that fits best by area, and a wave is 550 nm. Glass outside the mask isn't judged.
-- A ring's height is rounded to a whole nanometer before it's compared with the goal.
+- An edge's height is rounded to a whole nanometer before it's compared with the goal.
 - A session's effect is the change in each ring's height since the last session with the same mask.
   Shapes in doubt are passed over. Heights count from the lowest glass, so a ring can rise.
 - `report` and `chart` number sessions by date, and those of one day in the notebook's order. A

@@ -36,11 +36,14 @@ The report has a section like this for each mask in each session:
        3   +1                      |#
        4  -11                     #|
        5  -20                    ##|
-    Polish ring 5.
+    Polish ring 5 (outer side).
 
 `used` counts the readings that went into the ring. `focus` is where it focuses, and `parabola` is
 where it should. `slope` is how fast the glass climbs toward the edge, against the parabola that
 fits best, and `height` is how far the ring's highest point stands above the lowest glass.
+
+If just one of a ring's two edges misses the goal, the advice says `(inner side)` or `(outer side)`,
+for the edge that misses. The other side is low enough already, so leave it alone.
 
 It exits with 1 if `check` finds a difference, with 2 for a bad command line or notebook, and with 3
 if output was lost.
@@ -129,6 +132,8 @@ and the spread is only tested. From there on:
   there's no shape, it's to measure again. If rings are unmeasured or disputed, it's to measure just
   those. Failing that, if turn counts are in doubt, it's to add an `expect` line. Otherwise it's to
   polish just the rings that are too high, or, if there are none, that the goal is met.
+- A ring is to be polished whole only if both of its edges miss the goal. Otherwise the advice names
+  the side that misses, and never the one that meets it.
 - A ring's row is marked `high` just when it's measured, undisputed and too high. Its color in the
   chart is gray just when it or the turn counts are in doubt, and otherwise orange just when it's
   too high. That each row and color is put in its ring's place is only tested.
@@ -151,7 +156,7 @@ the report and the chart, the exit codes and the Python module.
 | Ties | Exact arithmetic on the expected places |
 | Averaging | What a least-squares fit has to achieve, on passes with scatter and gaps |
 | Disputes | Exact arithmetic on whole passes, including a tie at a quarter of a turn |
-| Heights and slopes | Rays traced off random glass, a sphere's textbook error, a raised zone and the Python reader |
+| Heights, slopes and sides | Rays traced off random glass, a sphere's textbook error, a raised zone and the Python reader |
 | The whole report and chart | Simulated mirrors from a sphere to a parabola |
 
 The largest notebooks in the tests have 3,000 sessions, or 1,000 rings in a mask.

@@ -5,7 +5,7 @@ const mirror = Mirror { name: "M", diameter: 200, radius: 2000, source: :moving 
 fn shape(profile: [Int; 3]) -> Figure {
   measured = Measured { focus: 0.0, ideal: 0.0, spread: 0.0, readings: 1 }
   rings = List.filled_by(2, at => {
-    Ring { measured, slope: 0.0, height: max(profile[at], profile[at + 1]) }
+    Ring { measured, slope: 0.0, inner: profile[at], outer: profile[at + 1] }
   })
 
   Figure { rings, profile: profile.map(height => F64(height)), correction: 100.0 }

@@ -10,8 +10,15 @@ pub data Measured { focus: F64, ideal: F64, spread: F64, readings: Int }
 
 pub data Ring {
   measured: Measured?,
-  slope: F64,   // microradians by which the glass climbs toward the edge, against the best parabola
-  height: Int,  // nanometers by which the ring's higher edge stands above the lowest glass
+  slope: F64,  // microradians by which the glass climbs toward the edge, against the best parabola
+  inner: Int,  // nanometers by which the ring's inner edge stands above the lowest glass
+  outer: Int,  // the same for its outer edge
+}
+
+pub fn Ring.height(self) -> Int {
+  claim result >= @inner and result >= @outer and (result == @inner or result == @outer)
+
+  max(@inner, @outer)
 }
 
 pub data Figure {
@@ -22,9 +29,9 @@ pub data Figure {
 
 // Returns the peak-to-valley error of the surface, in nanometers.
 pub fn Figure.peak(self) -> Int {
-  claim @rings.any(ring => ring.height == result) and @rings.all(ring => ring.height <= result)
+  claim @rings.any(ring => ring.height() == result) and @rings.all(ring => ring.height() <= result)
 
-  @rings.map(ring => ring.height).max() else panic("a mask has rings")
+  @rings.map(ring => ring.height()).max() else panic("a mask has rings")
 }
 
 data Point { x: F64, y: F64, weight: F64 = 1.0 }
@@ -98,9 +105,13 @@ fn profile(mirror: Mirror, mask: Mask, errors: [F64]) -> List<F64> {
   heights.map(height => height - lowest)
 }
 
-// The ring is as high as the higher of its edges, to the nearest nanometer.
-spec fn is_height_of(ring: Ring, inner: F64, outer: F64) -> Bool {
-  max(inner, outer).round().to_int() == ring.height
+fn whole_nanometers(height: F64) -> Int {
+  height.round().to_int() else panic("the notebook's ranges keep this in an Int")
+}
+
+// The ring's edges have these heights, to the nearest nanometer.
+spec fn has_edges(ring: Ring, inner: F64, outer: F64) -> Bool {
+  inner.round().to_int() == ring.inner and outer.round().to_int() == ring.outer
 }
 
 fn from_averages(mirror: Mirror, dial: Dial, mask: Mask, averages: [Average?]) -> Figure {
@@ -115,7 +126,7 @@ fn from_averages(mirror: Mirror, dial: Dial, mask: Mask, averages: [Average?]) -
   }
 
   claim every at, ring in result.rings {
-    is_height_of(ring, result.profile[at], result.profile[at + 1])
+    has_edges(ring, result.profile[at], result.profile[at + 1])
   }
 
   innermost = averages.find_where(ring => ring is not none) else panic("two rings were measured")
@@ -127,13 +138,11 @@ fn from_averages(mirror: Mirror, dial: Dial, mask: Mask, averages: [Average?]) -
   }))
 
   heights = profile(mirror, mask, focus_errors(mask, measured))
-  rings = List.filled_by(measured.size, at => {
-    higher = max(heights[at], heights[at + 1])
-    Ring {
-      measured: measured[at],
-      slope: (heights[at + 1] - heights[at]) / F64(mask.edges[at + 1] - mask.edges[at]),
-      height: higher.round().to_int() else panic("the notebook's ranges keep this in an Int"),
-    }
+  rings = List.filled_by(measured.size, at => Ring {
+    measured: measured[at],
+    slope: (heights[at + 1] - heights[at]) / F64(mask.edges[at + 1] - mask.edges[at]),
+    inner: whole_nanometers(heights[at]),
+    outer: whole_nanometers(heights[at + 1]),
   })
 
   points = measured.filter_map(ring => ring.map(each => Point { x: each.ideal, y: each.focus }))
@@ -161,7 +170,7 @@ pub fn measure(mirror: Mirror, dial: Dial, expected: Percent, series: Series) ->
     figure.profile.size == figure.rings.size + 1
       and counts_from_lowest(figure.profile)
       and every at, ring in figure.rings {
-        is_height_of(ring, figure.profile[at], figure.profile[at + 1])
+        has_edges(ring, figure.profile[at], figure.profile[at + 1])
       }
   }
 

@@ -94,7 +94,7 @@ test "the report charts the high rings" with scenarios {
        2   30-50     1  0.000     0.300  -6.75     188  ############## high
        3   50-70     1  0.000     0.800  -2.63      53  #### high
        4   70-90     1  0.000     1.500  10.50     210  ############### high
-    Polish rings 1, 2, 3, 4.
+    Polish rings 1, 2, 3 (inner side), 4 (outer side).
 
     """
 
@@ -103,7 +103,7 @@ test "the report charts the high rings" with scenarios {
 
 test "the goal can be changed" with scenarios {
   half_corrected = "session 2026-11-02\nexpect 50\npass m outward 5 20 45 80"
-  expect report_on(half_corrected, "--wave 2").contains("Polish ring 1.")
+  expect report_on(half_corrected, "--wave 2").contains("Polish ring 1 (inner side).")
   expect report_on(half_corrected, "--wave 1").contains("Every ring of this mask meets the goal.")
 }
 
@@ -197,7 +197,7 @@ test "the picture colors the high rings, and shows the effect" with scenarios {
 test "the picture follows the goal" with scenarios {
   with_notebook("session 2026-11-02\nexpect 50\npass m outward 5 20 45 80", () => {
     picture = run_command("chart book --wave 2").stdout
-    expect picture.count("fill='#e08a3c'") == 1 and picture.contains("Polish ring 1.")
+    expect picture.count("fill='#e08a3c'") == 1 and picture.contains("Polish ring 1 (inner side).")
   })
 }
 
@@ -239,7 +239,7 @@ const read_as_sphere = """
      3   65-78     2  0.000     1.237  -0.03       0
      4   78-90     2  0.000     1.844   2.46      29  #######
      5  90-100     2  0.000     2.460   5.63      86  #################### high
-  Polish rings 1, 5.
+  Polish rings 1 (inner side), 5 (outer side).
 
   """
 
@@ -326,7 +326,7 @@ test "a shape that needs an expect line has no effect, and is passed over" with 
        3    0                      |
        4  -14                  ####|
        5  -43            ##########|
-    Polish rings 1, 5.
+    Polish rings 1 (inner side), 5 (outer side).
 
     """
 
@@ -350,7 +350,7 @@ test "no expect line is needed if a sphere and a parabola give the same turns" w
        3   65-78     1  0.000     1.237  -0.03       0
        4   78-90     1  0.000     1.844   2.46      29  #######
        5  90-100     1  0.000     2.460   5.63      86  #################### high
-    Polish rings 1, 5.
+    Polish rings 1 (inner side), 5 (outer side).
 
     Session 2: 2026-11-09
     Mask m, 1 pass: 25% corrected, 65 nm peak to valley
@@ -368,7 +368,7 @@ test "no expect line is needed if a sphere and a parabola give the same turns" w
        3    0                      |
        4   -7                    ##|
        5  -22                ######|
-    Polish rings 1, 5.
+    Polish rings 1 (inner side), 5 (outer side).
 
     """
 

@@ -3,7 +3,7 @@ import unicode
 import ./figure { Figure, Ring }
 import ./notebook { Length, Mask, Mirror }
 import ./survey { Effect, Finding }
-import ./verdict { Wave }
+import ./verdict { Side, Wave }
 
 const bar_width = 20
 
@@ -40,11 +40,45 @@ spec fn named(rings: [Int]) -> [u8] {
     + rings.map(ring => signed_decimal(ring + 1)).join(", ")
 }
 
+// The same, but where just one of a ring's edges misses the goal, that side follows its number.
+spec fn named_with_sides(rings: [Int], figure: Figure, wave: Wave) -> [u8] {
+  (if rings.size == 1 { "ring " } else { "rings " }).bytes
+    + rings.map(at => signed_decimal(at + 1) + high_side(figure.rings[at], wave)).join(", ")
+}
+
+spec fn high_side(ring: Ring, wave: Wave) -> Str {
+  match (verdict.is_too_high(ring.inner, wave), verdict.is_too_high(ring.outer, wave)) {
+    (true, false) => " (inner side)"
+    (false, true) => " (outer side)"
+    else => ""
+  }
+}
+
+fn ring_list(names: [Text]) -> Text {
+  noun = if names.size == 1 { "ring" } else { "rings" }
+  "{noun} {names.join(", ")}"
+}
+
 fn ring_names(rings: [Int]) -> Text {
   claim result == named(rings)
 
-  noun = if rings.size == 1 { "ring" } else { "rings" }
-  "{noun} {rings.map(ring => "{ring + 1}").join(", ")}"
+  ring_list(rings.map(ring => "{ring + 1}"))
+}
+
+table side_words(side: Side) -> Str {
+  :inner => " (inner side)"
+  :outer => " (outer side)"
+  :both  => ""
+}
+
+fn names_to_polish(rings: [Int], figure: Figure, wave: Wave) -> Text {
+  proved require every at in rings {
+    0 <= at < figure.rings.size and verdict.misses_goal(figure.rings[at], wave)
+  }
+
+  claim result == named_with_sides(rings, figure, wave)
+
+  ring_list(rings.map(at => "{at + 1}{side_words(verdict.side_to_polish(figure.rings[at], wave))}"))
 }
 
 spec fn right_advice(finding: Finding, wave: Wave) -> [u8] {
@@ -56,7 +90,7 @@ spec fn right_advice(finding: Finding, wave: Wave) -> [u8] {
 
   if finding.assumes_parabola { return "Add an expect line before trusting this shape." }
   if high.size > 0 {
-    "Polish ".bytes + named(high) + "."
+    "Polish ".bytes + named_with_sides(high, figure, wave) + "."
   } else {
     "Every ring of this mask meets the goal."
   }
@@ -78,7 +112,7 @@ pub fn advice(finding: Finding, wave: Wave) -> Text {
   figure = finding.figure else return "Measure again: too few readings are left to give a shape."
   match verdict.decide(figure, finding.assumes_parabola, wave) {
     :finished => "Every ring of this mask meets the goal."
-    :polish(rings) => "Polish {ring_names(rings)}."
+    :polish(rings) => "Polish {names_to_polish(rings, figure, wave)}."
     :measure_again(rings) => "Measure {ring_names(rings)} again before trusting this shape."
     :add_expect_line => "Add an expect line before trusting this shape."
   }
@@ -96,15 +130,15 @@ fn remark(ring: Ring, wave: Wave) -> Str {
 fn ring_row(mask: Mask, at: Int, ring: Ring, wave: Wave, tallest: Int) -> List<Text> {
   claim result.size == 8 and result[0] == signed_decimal(at + 1)
   claim result[2] == signed_decimal(ring.measured?.readings else 0)
-  claim if ring.measured is not none { result[6] == signed_decimal(ring.height) }
+  claim if ring.measured is not none { result[6] == signed_decimal(ring.height()) }
   claim result[7].ends_with("high")
     == (verdict.is_settled(ring) and verdict.misses_goal(ring, wave))
 
   var row: List<Text> = ["{at + 1}", "{length(mask.edges[at])}-{length(mask.edges[at + 1])}"]
   if ring.measured is some(measured) {
     row += ["{measured.readings}", fixed(measured.focus, 3), fixed(measured.ideal, 3)]
-    row += [fixed(ring.slope, 2), "{ring.height}"]
-    row.push("{bar(ring.height, tallest)} {remark(ring, wave)}".trim())
+    row += [fixed(ring.slope, 2), "{ring.height()}"]
+    row.push("{bar(ring.height(), tallest)} {remark(ring, wave)}".trim())
   } else {
     row += ["0", "?", "?", "?", "?", "not measured"]
   }

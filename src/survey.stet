@@ -147,7 +147,7 @@ spec fn is_change(effect: Effect, from: Finding, to: Finding) -> Bool {
     and identical(effect.before, before)
     and effect.changes.size == now.rings.size <= before.rings.size
     and every at, change in effect.changes {
-      change == now.rings[at].height - before.rings[at].height
+      change == now.rings[at].height() - before.rings[at].height()
     }
 }
 
@@ -169,7 +169,8 @@ fn effect(earlier: [Finding], latest: Finding) -> Effect? {
   now = try latest.sound_figure()
   for finding in reverse earlier {
     if finding.mask == latest.mask and finding.sound_figure() is some(before) {
-      changes = List.filled_by(now.rings.size, at => now.rings[at].height - before.rings[at].height)
+      changes =
+        List.filled_by(now.rings.size, at => now.rings[at].height() - before.rings[at].height())
       return Effect { since: finding.session, before, changes }
     }
   }

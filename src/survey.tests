@@ -254,7 +254,7 @@ test "heights, slopes and advice are those of the glass" (glass: Glass, wave: Wa
     (inner, outer) = (heights[at], heights[at + 1])
     real = max(inner, outer)
     expect (shape.profile[at] - inner).abs() < 0.5 and (shape.profile[at + 1] - outer).abs() < 0.5
-    expect (F64(ring.height) - real).abs() < 1.0
+    expect (F64(ring.height()) - real).abs() < 1.0
     expect (ring.slope - (outer - inner) / F64(glass.widths[at])).abs() < 0.05
 
     // Heights are whole nanometers, so a ring that's within one of the goal may go either way.
@@ -304,7 +304,7 @@ test "the advice polishes all the glass that misses the goal, and none that meet
 // Four rings in any state. Small heights and spreads often fall near their limits.
 type Height = Int where 0 <= it <= 80
 type Eighths = Int where 0 <= it <= 4
-data Zone { height: Height, spread: Eighths? }
+data Zone { inner: Height, outer: Height, spread: Eighths? }
 
 test "each ring's mark and color are its own" (zones: [Zone; 4], is_assumed: Bool, wave: Wave) {
   book = session_of(100, [[0, 0, 0, 0]])
@@ -313,7 +313,8 @@ test "each ring's mark and color are its own" (zones: [Zone; 4], is_assumed: Boo
       figure.Measured { focus: 0.0, ideal: 0.0, spread: F64(eighths) / 8.0, readings: 2 }
     }),
     slope: 0.0,
-    height: zone.height,
+    inner: zone.inner,
+    outer: zone.outer,
   })
 
   shape = Figure { rings, profile: List.filled(5, 0.0), correction: 0.0 }
@@ -327,7 +328,7 @@ test "each ring's mark and color are its own" (zones: [Zone; 4], is_assumed: Boo
     (mark, color) = match zone.spread {
       none => ("not measured", "#d9d9d9")
       some(eighths) if eighths > 2 => ("passes disagree", "#d9d9d9")
-      some(_) if F64(zone.height) > 275.0 / F64(wave) => ("high", "#e08a3c")
+      some(_) if F64(max(zone.inner, zone.outer)) > 275.0 / F64(wave) => ("high", "#e08a3c")
       some(_) => ("", "#a9c7dd")
     }
 

@@ -10,7 +10,22 @@ const wavelength_nm = 550
 pub fn allowance(wave: Wave) -> Int { wavelength_nm / (2 * wave) }
 
 pub fn is_high(ring: Ring, wave: Wave) -> Bool {
-  ring.measured is not none and ring.height > allowance(wave)
+  ring.measured is not none and ring.height() > allowance(wave)
+}
+
+pub type Side = inner | outer | both
+
+// Returns which side of a high ring to polish. Polishing an edge that meets the goal would only
+// lower glass that's low enough already.
+pub fn side_to_polish(ring: Ring, wave: Wave) -> Side {
+  // The side that's spared meets the goal, and all that's polished misses it.
+  claim if misses_goal(ring, wave) {
+    (result is not :outer) == is_too_high(ring.inner, wave)
+      and (result is not :inner) == is_too_high(ring.outer, wave)
+  }
+
+  if ring.outer <= allowance(wave) { return :inner }
+  if ring.inner <= allowance(wave) { :outer } else { :both }
 }
 
 // A pass that slips by a whole turn is about half a turn or more from the others at some ring. A
@@ -40,7 +55,9 @@ pub fn is_sound(figure: Figure, assumes_parabola: Bool) -> Bool {
 // The lists hold rings, counting from 0.
 pub type Verdict = finished | polish(List<Int>) | measure_again(List<Int>) | add_expect_line
 
-pub spec fn misses_goal(ring: Ring, wave: Wave) -> Bool { 2 * ring.height * wave > 550 }
+pub spec fn is_too_high(height: Int, wave: Wave) -> Bool { 2 * height * wave > 550 }
+
+pub spec fn misses_goal(ring: Ring, wave: Wave) -> Bool { is_too_high(ring.height(), wave) }
 
 pub spec fn high_rings(figure: Figure, wave: Wave) -> [Int] {
   range_list(0, figure.rings.size).filter(at => misses_goal(figure.rings[at], wave))
@@ -64,7 +81,7 @@ pub fn decide(figure: Figure, assumes_parabola: Bool, wave: Wave) -> Verdict {
   // The mirror is finished just when nothing is in doubt, and every ring meets the goal.
   claim (result is :finished)
     == (not assumes_parabola and every ring in figure.rings {
-      ring.measured is not none and not is_disputed(ring) and 2 * ring.height * wave <= 550
+      ring.measured is not none and not is_disputed(ring) and 2 * ring.height() * wave <= 550
     })
 
   // Polishing is only advised if nothing is in doubt, and then for just the rings that miss the
@@ -73,7 +90,7 @@ pub fn decide(figure: Figure, assumes_parabola: Bool, wave: Wave) -> Verdict {
     not assumes_parabola
       and (every ring in figure.rings { ring.measured is not none and not is_disputed(ring) })
       and every at: Int {
-        high.has(at) == (0 <= at < figure.rings.size and 2 * figure.rings[at].height * wave > 550)
+        high.has(at) == (0 <= at < figure.rings.size and 2 * figure.rings[at].height() * wave > 550)
       }
   }
 

@@ -1,7 +1,8 @@
 import ./figure { Measured }
 
 fn ring(height: Int, spread: F64 = 0.0) -> Ring {
-  Ring { measured: Measured { focus: 0.0, ideal: 0.0, spread, readings: 2 }, slope: 0.0, height }
+  measured = Measured { focus: 0.0, ideal: 0.0, spread, readings: 2 }
+  Ring { measured, slope: 0.0, inner: height, outer: height }
 }
 
 fn verdict_on(rings: [Ring], wave: Wave = 8) -> Verdict {

@@ -7,7 +7,7 @@ cp "$(dirname "$0")/../examples/eight-inch.txt" book
 test "$(grep -c 'left out' out)" = 1
 
 "$PROGRAM" report book > out
-grep -qx 'Polish ring 5.' out
+grep -qx 'Polish ring 5 (outer side).' out
 
 # The picture has to be well-formed XML, whatever a note holds.
 printf 'session 2026-12-01 <&\001\357\277\277\npass coarse inward 1 2 3\n' | cat book - > odd
