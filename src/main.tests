@@ -516,6 +516,55 @@ test "each session's advice names its own sides" with scenarios {
     ]
 }
 
+// The step between rings 2 and 3 is a tie both ways, so each pass keeps the ring that the other
+// drops.
+const tied_both_ways = ["outward 0 50 41 85 28", "inward 28 85 41 50 98"]
+
+test "a step that no pass could settle is to be measured again" with scenarios {
+  expected = """
+    Mask couder, 2 passes: 68% corrected, 107 nm peak to valley
+    ring  radius  used  focus  parabola  slope  height
+              mm           mm        mm  nm/mm      nm
+       1    0-45     2  0.000     0.000  -1.21     107  #################### high
+       2   45-63     1  0.507     0.502  -2.95      53  ########## step unsure
+       3   63-77     1  0.423     0.915   2.22      31  ###### step unsure
+       4   77-89     2  0.860     1.330   2.31      59  ############ high
+       5  89-100     2  1.290     1.755   2.55      87  ################# high
+    Left out: 41 for ring 3 on line 9, since two turn counts are equally plausible.
+    Left out: 50 for ring 2 on line 10, since two turn counts are equally plausible.
+    Measure rings 2, 3 again before trusting this shape.
+
+    """
+
+  expect couder_report(tied_both_ways).ends_with(expected)
+  with_notebook(couder_session(tied_both_ways), () => {
+    picture = run_command("chart book").stdout
+    expect picture.contains(">Measure rings 2, 3 again") and picture.count("fill='#d9d9d9'") == 2
+  }, couder_header)
+}
+
+test "a shape with an unsure step has no effect, and is passed over" with scenarios {
+  sessions = couder_session(["outward 72 2 22 38 51"], expected: 50)
+    + couder_session(tied_both_ways, "2026-11-09")
+    + couder_session(["outward 15 60 96 27 51"], "2026-11-16", 80)
+
+  output = report_on(sessions, top: couder_header)
+  expect output.count("Since") == 1 and output.contains("Since session 1: 132 to 58 nm")
+  expect output.ends_with("\nPolish rings 1 (inner side), 5 (outer side).\n")
+}
+
+test "one pass that kept both rings settles their step" with scenarios {
+  output = couder_report([tied_both_ways[0], tied_both_ways[1], "outward 0 48 44 86 28"])
+  expect output.count("Left out") == 2 and not output.contains("step unsure")
+  expect output.ends_with("\nPolish rings 1, 2 (inner side), 4 (outer side), 5.\n")
+}
+
+test "a ring with no reading doesn't put its neighbors in doubt" with scenarios {
+  output = couder_report([tied_both_ways[0]])
+  expect not output.contains("step unsure")
+  expect output.ends_with("\nMeasure ring 3 again before trusting this shape.\n")
+}
+
 test "check compares the simple sessions, and says why it skips the others" with scenarios {
   others = """
     session 2026-11-10
