@@ -56,6 +56,11 @@ pub spec fn counts_toward(row: [Int?], ring: Int) -> Bool {
     and row.count(position => position is not none) >= 2
 }
 
+// The row has readings for both the ring and the next one out.
+pub spec fn has_step(row: [Int?], ring: Int) -> Bool {
+  0 <= ring < row.size - 1 and row[ring] is not none and row[ring + 1] is not none
+}
+
 fn kept(row: Row) -> List<(Int, F64)> {
   // These are all the readings that weren't flagged, once each, and nothing else.
   claim every (ring, position) in result {

@@ -222,12 +222,30 @@ spec fn has_own_passes(finding: Finding, book: Notebook, sessions: [Session]) ->
     )
 }
 
+// Every two neighboring rings of the mask were kept together in one of the session's passes.
+spec fn has_every_step(book: Notebook, session: Session, mask: Mask) -> Bool {
+  expected = session.expected_correction else 100
+  every ring in 0..mask.ring_count() - 1 {
+    combine.with_mask(session.passes, mask).passes.any(pass => {
+      combine.has_step(turns.by_ring(book.mirror, book.dial, expected, pass), ring)
+    })
+  }
+}
+
 pub fn findings(book: Notebook) -> List<Finding> {
   // Each mask in each session has one finding, and no other pass has any part in it.
   claim result.map(finding => (finding.session, finding.mask)) == headings(by_date(book.sessions))
   claim every finding in result { has_own_passes(finding, book, by_date(book.sessions)) }
 
   claim every at, finding in result { is_right_effect(finding.effect, result[..at], finding) }
+
+  // Only a trusted shape gives an effect, or advice to polish or to stop. None of those rests on a
+  // step that no pass measured.
+  claim every finding in result {
+    if is_trusted(finding) {
+      has_every_step(book, by_date(book.sessions)[finding.session - 1], finding.mask)
+    }
+  }
 
   // Nobody is told that polishing did something before it was done.
   claim every finding in result {

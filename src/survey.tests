@@ -188,6 +188,61 @@ test "a pass that slips by a turn is disputed, wherever it slips" {
   }
 }
 
+// A pass over a sphere with five rings. Any reading after its first may be half a turn out.
+data TiedPass { way: Direction, is_tie: [Bool; 4] }
+
+fn TiedPass.written(self) -> Text {
+  "pass m {@way.name} 0 {@is_tie.map(is_tie => if is_tie { "50" } else { "0" }).join(" ")}\n"
+}
+
+// Returns whether each ring's reading is kept, from the center out.
+fn TiedPass.kept(self) -> List<Bool> {
+  @way.reorder(List.filled_by(5, at => at == 0 or not @is_tie[at - 1]))
+}
+
+test "a shape is trusted just when every step was kept in some pass" (
+  pair: [TiedPass; 2],
+  third: TiedPass?,
+) {
+  var passes: List<TiedPass> = [pair[0], pair[1]]
+  if third is some(pass) { passes.push(pass) }
+
+  // The drawn passes come between two sessions that are beyond doubt.
+  start = "session 2026-11-02\nexpect 0\n"
+  sound = "{start}pass m outward 0 0 0 0 0\n"
+  book = notebook.parse("""
+    mirror M
+    diameter 200
+    radius 2000
+    source moving
+    dial 100 1
+    mask m 0 20 40 60 80 100
+    {sound}{start}{passes.map(pass => pass.written()).join("")}{sound}
+    """)
+
+  found = findings(book)
+  sections = report.text(book.mirror, found, 8).split_text("\nSession ")
+  (section, advice) = (sections[2], last_line(sections[2]))
+  expect section.count("Left out") == passes.sum(pass => pass.is_tie.count(is_tie => is_tie))
+
+  used = passes.map(pass => pass.kept()).filter(row => row.count(is_kept => is_kept) >= 2)
+  is_read = List.filled_by(5, ring => used.any(row => row[ring]))
+  gaps = [0, 1, 2, 3].filter(ring => not used.any(row => row[ring] and row[ring + 1]))
+  expect advice.starts_with("Measure") == not gaps.is_empty()
+  expect section.contains("Since") == gaps.is_empty()
+  expect sections[3].contains("Since session {if gaps.is_empty() { 2 } else { 1 }}:")
+  if found[1].figure is none { return }
+
+  unsure = gaps.filter(ring => is_read[ring] and is_read[ring + 1])
+  for ring in 0..5 {
+    is_unsure = unsure.has(ring - 1) or unsure.has(ring)
+    expect section.lines()[4 + ring].ends_with("step unsure") == is_unsure
+    if not gaps.is_empty() {
+      expect advice.contains("{ring + 1}") == (is_unsure or not is_read[ring])
+    }
+  }
+}
+
 type Width = Int where 10 <= it <= 20
 type Excess = Int where 0 <= it <= 100
 
