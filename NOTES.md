@@ -14,6 +14,8 @@
    from turn counts that a sphere and a parabola disagree on.
 8. I'm never told to polish the whole of a ring if either of its edges already meets the goal, nor to
    polish the side that meets it.
+9. I'm never told to polish, that I'm finished, or what a session did, unless every two neighboring
+   rings were kept together in some pass.
 
 ## Other rules
 - A turn count is judged by how near it puts a reading to where the ring is expected, counting from
@@ -27,10 +29,11 @@
   has no shape.
 - Passes that are within a quarter of a turn are averaged, even if each alone would miss the goal.
 - Masks with different names are different masks, even with the same edges. A name can't be reused.
-- A ring is in doubt if it has no reading left, or if its passes, once lined up, differ by over a
-  quarter of a turn. That's judged to a millionth of a division, so exactly a quarter is allowed.
-  The shape is still shown, but the only advice is to measure again. A ring with no reading takes
-  after its neighbors, so that the profile can cross it.
+- Passes are lined up before they're judged to disagree. That's to a millionth of a division, so
+  exactly a quarter of a turn is allowed.
+- If a ring is in doubt, the shape is still shown, but the only advice is to measure again, which
+  never names a side. A ring with no reading doesn't put its neighbors in doubt. It takes after
+  them, so that the profile can cross it.
 - A sphere and a parabola disagree on a mask in a session if, in any of its passes, they give a
   reading different turn counts, or just one of them leaves it out. Where no shape is left, the
   report still warns of that, but the chart doesn't.

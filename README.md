@@ -45,6 +45,15 @@ fits best, and `height` is how far the ring's highest point stands above the low
 If just one of a ring's two edges misses the goal, the advice says `(inner side)` or `(outer side)`,
 for the edge that misses. The other side is low enough already, so leave it alone.
 
+A ring that's in doubt has one of these remarks in place of `high`, and the advice is to measure it
+again:
+
+| Remark | Meaning |
+|-|-|
+| `not measured` | It has no reading left. |
+| `passes disagree` | Its passes differ by over a quarter of a turn. This wins over `step unsure`. |
+| `step unsure` | It and a neighbor each have a reading that's used, but no pass kept both of them. |
+
 It exits with 1 if `check` finds a difference, with 2 for a bad command line or notebook, and with 3
 if output was lost.
 
@@ -121,6 +130,9 @@ step, which is rounded to a whole division, is only tested. From there on:
 - A shape depends only on the positions that were kept. A ring's `used` counts all of its readings
   but the flagged ones, and any that's the only one left in its pass. The averaging itself is only
   tested, and so is whether the passes can be lined up at all.
+- A ring has an unsure step just when it and a neighbor each have a reading that's used, but no pass
+  kept both. So there's no advice to polish or to stop, and no effect, unless every two neighboring
+  rings were kept together in some pass.
 - Turn counts are in doubt just when there's no `expect` line, and a sphere and a parabola disagree
   on some reading. With neither the line nor the doubt, both give the very same shape.
 
@@ -129,14 +141,15 @@ just when its passes are spread over more than a quarter of a turn. Working out 
 and the spread is only tested. From there on:
 
 - The advice's words are proved in every case, and each section of the report ends with them. If
-  there's no shape, it's to measure again. If rings are unmeasured or disputed, it's to measure just
-  those. Failing that, if turn counts are in doubt, it's to add an `expect` line. Otherwise it's to
-  polish just the rings that are too high, or, if there are none, that the goal is met.
+  there's no shape, it's to measure again. If rings are unmeasured, disputed or have an unsure step,
+  it's to measure just those. Failing that, if turn counts are in doubt, it's to add an `expect`
+  line. Otherwise it's to polish just the rings that are too high, or, if there are none, that the
+  goal is met.
 - A ring is to be polished whole only if both of its edges miss the goal. Otherwise the advice names
   the side that misses, and never the one that meets it.
-- A ring's row is marked `high` just when it's measured, undisputed and too high. Its color in the
-  chart is gray just when it or the turn counts are in doubt, and otherwise orange just when it's
-  too high. That each row and color is put in its ring's place is only tested.
+- A ring's row is marked `high` just when it's too high, and isn't in doubt. Its color in the chart
+  is gray just when it or the turn counts are in doubt, and otherwise orange just when it's too
+  high. That each row and color is put in its ring's place is only tested.
 
 **Effects.** A shape has an effect just when nothing about it is in doubt, and an earlier session
 has such a shape with the same mask. The effect is since the last of those, and each change is the

@@ -3,7 +3,7 @@ import ./figure { Measured }
 const mirror = Mirror { name: "M", diameter: 200, radius: 2000, source: :moving }
 
 fn shape(profile: [Int; 3]) -> Figure {
-  measured = Measured { focus: 0.0, ideal: 0.0, spread: 0.0, readings: 1 }
+  measured = Measured { focus: 0.0, ideal: 0.0, spread: 0.0, readings: 1, has_unsure_step: false }
   rings = List.filled_by(2, at => {
     Ring { measured, slope: 0.0, inner: profile[at], outer: profile[at + 1] }
   })

@@ -43,8 +43,9 @@ pub fn by_mask(passes: [Pass]) -> List<Series> {
 }
 
 // One ring's position, in divisions beyond the innermost ring that has one. `spread` is how far
-// apart its readings are, once their passes are lined up.
-pub data Average { position: F64, spread: F64, readings: Int }
+// apart its readings are, once their passes are lined up. It has an unsure step if a neighbor has a
+// position too, but no pass kept both of them.
+pub data Average { position: F64, spread: F64, readings: Int, has_unsure_step: Bool }
 
 // A row has one pass's position for each ring, from the center out, or none for a flagged reading.
 type Row = List<Int?>
@@ -59,6 +60,13 @@ pub spec fn counts_toward(row: [Int?], ring: Int) -> Bool {
 // The row has readings for both the ring and the next one out.
 pub spec fn has_step(row: [Int?], ring: Int) -> Bool {
   0 <= ring < row.size - 1 and row[ring] is not none and row[ring + 1] is not none
+}
+
+// The ring and the next one out each have a reading that counts, but never in the same row.
+pub spec fn is_unsure_step(rows: [List<Int?>], ring: Int) -> Bool {
+  rows.any(row => counts_toward(row, ring))
+    and rows.any(row => counts_toward(row, ring + 1))
+    and not rows.any(row => has_step(row, ring))
 }
 
 fn kept(row: Row) -> List<(Int, F64)> {
@@ -175,14 +183,39 @@ fn line_up(passes: [List<(Int, F64)>], positions: [F64]) -> List<List<F64>> {
   lined_up
 }
 
+// Returns whether the step out from this ring is known only by way of other rings. Every pass had a
+// tie at one end of it, so the turn counts that bridge it can't be trusted.
+fn is_bridged(rows: [Row], lined_up: [List<F64>], ring: Int) -> Bool {
+  proved require every at, readings in lined_up {
+    readings.size == rows.count(row => counts_toward(row, at))
+  }
+
+  claim result == (0 <= ring < lined_up.size - 1 and is_unsure_step(rows, ring))
+
+  0 <= ring < lined_up.size - 1
+    and not lined_up[ring].is_empty()
+    and not lined_up[ring + 1].is_empty()
+    and rows.all(row => row[ring] is none or row[ring + 1] is none)
+}
+
 // Returns each ring's average, which is none if no pass measured it. The whole result is none if
 // the readings that were kept can't be compared with each other.
 pub fn average(rows: [List<Int?>]) -> List<Average?>? {
+  require every row in rows { row.size == rows[0].size }
+
   // Each ring's average takes in the readings that count, and never a flagged one.
   claim if result is some(averages) {
     averages.size == rows[0].size and every ring, average in averages {
       (average?.readings else 0) == rows.count(row => counts_toward(row, ring))
         and (average is none) == not rows.any(row => counts_toward(row, ring))
+    }
+  }
+
+  claim if result is some(averages) {
+    every ring, average in averages {
+      if average is some(found) {
+        found.has_unsure_step == (is_unsure_step(rows, ring - 1) or is_unsure_step(rows, ring))
+      }
     }
   }
 
@@ -203,6 +236,7 @@ pub fn average(rows: [List<Int?>]) -> List<Average?>? {
     // Without this rounding, the float error from lining up can push a spread that's exactly at
     // its limit over it.
     spread = ((try readings.max()) - (try readings.min())).round_to(6)
-    some(Average { position: positions[ring], spread, readings: readings.size })
+    has_unsure_step = is_bridged(rows, lined_up, ring - 1) or is_bridged(rows, lined_up, ring)
+    some(Average { position: positions[ring], spread, readings: readings.size, has_unsure_step })
   }))
 }

@@ -6,7 +6,7 @@ import ./turns
 
 // `focus` and `ideal` are in millimeters beyond the innermost measured ring, and `spread` is in
 // turns of the dial.
-pub data Measured { focus: F64, ideal: F64, spread: F64, readings: Int }
+pub data Measured { focus: F64, ideal: F64, spread: F64, readings: Int, has_unsure_step: Bool }
 
 pub data Ring {
   measured: Measured?,
@@ -121,6 +121,7 @@ fn from_averages(mirror: Mirror, dial: Dial, mask: Mask, averages: [Average?]) -
     (ring.measured is none) == (averages[at] is none)
       and if ring.measured is some(measured) and averages[at] is some(average) {
         measured.readings == average.readings
+          and measured.has_unsure_step == average.has_unsure_step
           and identical(measured.spread, average.spread / F64(dial.divisions))
       }
   }
@@ -135,6 +136,7 @@ fn from_averages(mirror: Mirror, dial: Dial, mask: Mask, averages: [Average?]) -
     ideal: parabola.focus(mirror, mask, at) - parabola.focus(mirror, mask, innermost),
     spread: average.spread / F64(dial.divisions),
     readings: average.readings,
+    has_unsure_step: average.has_unsure_step,
   }))
 
   heights = profile(mirror, mask, focus_errors(mask, measured))
@@ -180,6 +182,26 @@ pub fn measure(mirror: Mirror, dial: Dial, expected: Percent, series: Series) ->
       and every at, ring in figure.rings {
         identical(ring.measured?.spread, fits[at].map(fit => fit.spread / F64(dial.divisions)))
       }
+  }
+
+  // A measured ring has an unsure step just when the step to either of its neighbors is unsure.
+  claim if result is some(figure) {
+    rows = restored(mirror, dial, expected, series)
+    every at, ring in figure.rings {
+      if ring.measured is some(measured) {
+        measured.has_unsure_step
+          == (combine.is_unsure_step(rows, at - 1) or combine.is_unsure_step(rows, at))
+      }
+    }
+  }
+
+  // So a step that no pass kept leaves one of its rings unmeasured, or else unsure.
+  claim if result is some(figure) {
+    every at in 0..figure.rings.size - 1 {
+      restored(mirror, dial, expected, series).any(row => combine.has_step(row, at))
+        or figure.rings[at + 1].measured is none
+        or (figure.rings[at].measured?.has_unsure_step else true)
+    }
   }
 
   claim (result is none) == (combine.average(restored(mirror, dial, expected, series)) is none)

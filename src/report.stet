@@ -121,9 +121,11 @@ pub fn advice(finding: Finding, wave: Wave) -> Text {
 fn remark(ring: Ring, wave: Wave) -> Str {
   claim (result == "high") == (verdict.is_settled(ring) and verdict.misses_goal(ring, wave))
   claim (result == "passes disagree")
-    == (ring.measured is not none and not verdict.is_settled(ring))
+    == (ring.measured is not none and not verdict.passes_agree(ring))
+  claim (result == "step unsure") == (verdict.passes_agree(ring) and not verdict.is_settled(ring))
 
   if verdict.is_disputed(ring) { return "passes disagree" }
+  if verdict.has_unsure_step(ring) { return "step unsure" }
   if verdict.is_high(ring, wave) { "high" } else { "" }
 }
 

@@ -103,12 +103,23 @@ pub proof fn guess_does_no_harm(book: Notebook, session: Session, series: Series
   figure.only_positions_matter(book.mirror, book.dial, 100, series, 0, series)
 }
 
+// Every two neighboring rings were kept together in one of the passes.
+spec fn has_every_step(book: Notebook, session: Session, series: Series) -> Bool {
+  expected = session.expected_correction else 100
+  every ring in 0..series.mask.ring_count() - 1 {
+    series.passes.any(pass => {
+      combine.has_step(turns.by_ring(book.mirror, book.dial, expected, pass), ring)
+    })
+  }
+}
+
 // Returns all that a series shows by itself, which leaves out only its effect.
 fn examine(book: Notebook, number: Int, session: Session, series: Series) -> Finding {
   claim result.session == number and result.effect is none
   claim result.mask == series.mask and result.pass_count == series.passes.size
   claim result.flags == all_left_out(series.passes, restored(book, session, series))
   claim result.assumes_parabola == assumes_parabola(book, session, series)
+  claim if is_trusted(result) { has_every_step(book, session, series) }
   claim identical(
     result.figure,
     figure.measure(book.mirror, book.dial, session.expected_correction else 100, series),
@@ -222,16 +233,6 @@ spec fn has_own_passes(finding: Finding, book: Notebook, sessions: [Session]) ->
     )
 }
 
-// Every two neighboring rings of the mask were kept together in one of the session's passes.
-spec fn has_every_step(book: Notebook, session: Session, mask: Mask) -> Bool {
-  expected = session.expected_correction else 100
-  every ring in 0..mask.ring_count() - 1 {
-    combine.with_mask(session.passes, mask).passes.any(pass => {
-      combine.has_step(turns.by_ring(book.mirror, book.dial, expected, pass), ring)
-    })
-  }
-}
-
 pub fn findings(book: Notebook) -> List<Finding> {
   // Each mask in each session has one finding, and no other pass has any part in it.
   claim result.map(finding => (finding.session, finding.mask)) == headings(by_date(book.sessions))
@@ -243,7 +244,8 @@ pub fn findings(book: Notebook) -> List<Finding> {
   // step that no pass measured.
   claim every finding in result {
     if is_trusted(finding) {
-      has_every_step(book, by_date(book.sessions)[finding.session - 1], finding.mask)
+      session = by_date(book.sessions)[finding.session - 1]
+      has_every_step(book, session, combine.with_mask(session.passes, finding.mask))
     }
   }
 

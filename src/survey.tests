@@ -359,13 +359,17 @@ test "the advice polishes all the glass that misses the goal, and none that meet
 // Four rings in any state. Small heights and spreads often fall near their limits.
 type Height = Int where 0 <= it <= 80
 type Eighths = Int where 0 <= it <= 4
-data Zone { inner: Height, outer: Height, spread: Eighths? }
+data Zone { inner: Height, outer: Height, spread: Eighths?, has_unsure_step: Bool }
 
 test "each ring's mark and color are its own" (zones: [Zone; 4], is_assumed: Bool, wave: Wave) {
   book = session_of(100, [[0, 0, 0, 0]])
   rings = zones.map(zone => figure.Ring {
-    measured: zone.spread.map(eighths => {
-      figure.Measured { focus: 0.0, ideal: 0.0, spread: F64(eighths) / 8.0, readings: 2 }
+    measured: zone.spread.map(eighths => figure.Measured {
+      focus: 0.0,
+      ideal: 0.0,
+      spread: F64(eighths) / 8.0,
+      readings: 2,
+      has_unsure_step: zone.has_unsure_step,
     }),
     slope: 0.0,
     inner: zone.inner,
@@ -383,6 +387,7 @@ test "each ring's mark and color are its own" (zones: [Zone; 4], is_assumed: Boo
     (mark, color) = match zone.spread {
       none => ("not measured", "#d9d9d9")
       some(eighths) if eighths > 2 => ("passes disagree", "#d9d9d9")
+      some(_) if zone.has_unsure_step => ("step unsure", "#d9d9d9")
       some(_) if F64(max(zone.inner, zone.outer)) > 275.0 / F64(wave) => ("high", "#e08a3c")
       some(_) => ("", "#a9c7dd")
     }

@@ -31,20 +31,28 @@ pub fn side_to_polish(ring: Ring, wave: Wave) -> Side {
 // A pass that slips by a whole turn is about half a turn or more from the others at some ring. A
 // quarter turn is far beyond ordinary scatter, and also catches a badly misread dial.
 pub fn is_disputed(ring: Ring) -> Bool {
-  claim result == (ring.measured is not none and not is_settled(ring))
+  claim result == (ring.measured is not none and not passes_agree(ring))
 
   ring.measured is some(measured) and measured.spread > 0.25
 }
 
 // The ring has a reading, and its passes don't differ by over a quarter of a turn.
-pub spec fn is_settled(ring: Ring) -> Bool {
+pub spec fn passes_agree(ring: Ring) -> Bool {
   ring.measured is some(measured) and not (measured.spread > 1.0 / 4.0)
+}
+
+pub fn has_unsure_step(ring: Ring) -> Bool {
+  ring.measured is some(measured) and measured.has_unsure_step
+}
+
+pub spec fn is_settled(ring: Ring) -> Bool {
+  passes_agree(ring) and ring.measured is some(measured) and not measured.has_unsure_step
 }
 
 pub fn is_doubtful(ring: Ring) -> Bool {
   claim result == not is_settled(ring)
 
-  ring.measured is none or is_disputed(ring)
+  ring.measured is none or is_disputed(ring) or has_unsure_step(ring)
 }
 
 // One doubtful ring tilts all the others, and turn counts that were only assumed may all be wrong.
@@ -80,22 +88,18 @@ fn rings_where(rings: [Ring], is_wanted: fn(Ring) -> Bool) -> List<Int> {
 pub fn decide(figure: Figure, assumes_parabola: Bool, wave: Wave) -> Verdict {
   // The mirror is finished just when nothing is in doubt, and every ring meets the goal.
   claim (result is :finished)
-    == (not assumes_parabola and every ring in figure.rings {
-      ring.measured is not none and not is_disputed(ring) and 2 * ring.height() * wave <= 550
-    })
+    == (not assumes_parabola
+      and every ring in figure.rings { is_settled(ring) and 2 * ring.height() * wave <= 550 })
 
   // Polishing is only advised if nothing is in doubt, and then for just the rings that miss the
   // goal.
   claim if result is :polish(high) {
-    not assumes_parabola
-      and (every ring in figure.rings { ring.measured is not none and not is_disputed(ring) })
-      and every at: Int {
-        high.has(at) == (0 <= at < figure.rings.size and 2 * figure.rings[at].height() * wave > 550)
-      }
+    not assumes_parabola and (every ring in figure.rings { is_settled(ring) }) and every at: Int {
+      high.has(at) == (0 <= at < figure.rings.size and 2 * figure.rings[at].height() * wave > 550)
+    }
   }
 
-  claim (result is :measure_again(_))
-    == any ring in figure.rings { ring.measured is none or is_disputed(ring) }
+  claim (result is :measure_again(_)) == any ring in figure.rings { not is_settled(ring) }
 
   claim if result is :polish(rings) { rings == high_rings(figure, wave) and rings.size > 0 }
   claim if result is :measure_again(rings) { rings == unsettled_rings(figure) }

@@ -1,7 +1,7 @@
 import ./figure { Measured }
 
 fn ring(height: Int, spread: F64 = 0.0) -> Ring {
-  measured = Measured { focus: 0.0, ideal: 0.0, spread, readings: 2 }
+  measured = Measured { focus: 0.0, ideal: 0.0, spread, readings: 2, has_unsure_step: false }
   Ring { measured, slope: 0.0, inner: height, outer: height }
 }
 
