@@ -11,7 +11,8 @@ import unittest
 from pathlib import Path
 from unittest import mock
 
-sys.path.insert(0, str(Path(__file__).resolve().parent.parent / "legacy"))
+PROJECT = Path(__file__).resolve().parent.parent
+sys.path.insert(0, str(PROJECT / "legacy"))
 import mirror_notebook as old
 
 
@@ -93,6 +94,40 @@ class WhatSavingChanges(unittest.TestCase):
                 with mock.patch(call, side_effect=error), self.assertRaises(type(error)):
                     old.save(sample(note="after"), name)
                 self.assertEqual(snapshot(top), expected, name)
+
+
+HEADER = "mirror M\ndiameter 200\nradius 2000\nsource moving\ndial 100 1\nmask m 0 50 100\n"
+
+
+class Comments(unittest.TestCase):
+    def test_the_example_keeps_its_first_line(self):
+        example = PROJECT / "examples/eight-inch.txt"
+        notebook = old.load(example)
+        notebook.sessions.append(old.Session(datetime.date(2026, 11, 30)))
+        old.save(notebook, "example.txt")
+        tidied = example.read_text().replace(" 02 ", " 2 ").replace(" 05 ", " 5 ")
+        self.assertEqual(Path("example.txt").read_text(), tidied + "\nsession 2026-11-30\n")
+
+    def test_a_comment_moves_with_a_line_that_is_tidied(self):
+        text = "session 2026-11-02\n# cold\npass m inward 07  1\n#a guess\n\nexpect +5\n # new\nmask n 0 1 2.0"
+        tidied = " # new\nmask n 0 1 2\n\nsession 2026-11-02\n#a guess\nexpect 5\n# cold\npass m inward 7 1\n"
+        self.assertEqual(old.dumps(old.loads(HEADER + text)), HEADER + tidied)
+
+    def test_the_last_comments_stay_ahead_of_a_new_session(self):
+        notebook = old.loads(HEADER + "session 2026-11-02\n# next, the edge")
+        notebook.sessions[0].passes.append(old.Pass("m", "inward", [1, 2]))
+        notebook.sessions.append(old.Session(datetime.date(2026, 11, 9)))
+        expected = "\nsession 2026-11-02\npass m inward 1 2\n\n# next, the edge\nsession 2026-11-09\n"
+        self.assertEqual(old.dumps(notebook), HEADER + expected)
+
+    def test_a_comment_outlives_its_line(self):
+        passes = "# first\npass m inward 1 2\n# second\npass m inward 1 2\n"
+        notebook = old.loads(HEADER + "session 2026-11-02\n" + passes)
+        del notebook.sessions[0].passes[0]
+        expected = "\nsession 2026-11-02\n# first\n# second\npass m inward 1 2\n"
+        self.assertEqual(old.dumps(notebook), HEADER + expected)
+        notebook.sessions.clear()
+        self.assertEqual(old.dumps(notebook), HEADER + "# first\n# second\n")
 
 
 class Reading(unittest.TestCase):
