@@ -1,0 +1,150 @@
+#!/usr/bin/env python3
+"""Loads drawn notebooks with the Python module, edits and saves them, and looks for their comments.
+
+Each line of a drawn notebook has a tag, which the tests carry along on its session or its pass. So
+they know where every line went, without asking the module.
+"""
+
+import copy
+import dataclasses
+import datetime
+import itertools
+import random
+import sys
+import unittest
+from pathlib import Path
+
+sys.path.insert(0, str(Path(__file__).resolve().parent.parent / "legacy"))
+import mirror_notebook as old
+
+HEADER = ["mirror M #1", "diameter 200", "radius 2000", "source fixed", "dial 1000 1"]
+REMARKS = ["", " two  spaces ", "# pass m inward 1 2", " 18\xb0C\u2028\x85\v", "\rsession 2026-01-01"]
+
+
+def draw_lines(rng, are_alike):
+    """Returns each line's tag and text. Either all the lines differ, or many are the same."""
+    numbers = itertools.repeat(1) if are_alike else itertools.count(1)
+    lines = [(text, text) for text in HEADER] + [("m", "mask m 0 50 100")]
+    for at in range(rng.randrange(4)):
+        passes = [((at, each), f"pass m inward 0 {next(numbers)}") for each in range(rng.randrange(4))]
+        for line in [((at, "expect"), f"expect {next(numbers)}"), (f"n{at}", f"mask n{at} 0 1 2")]:
+            if rng.random() < 0.5:
+                passes.insert(rng.randint(0, len(passes)), line)
+        lines += [((at, "session"), f"session 2026-11-02 {next(numbers)}"), *passes]
+    return lines
+
+
+def write_untidily(rng, lines, path):
+    """Returns the comments that it put ahead of each tag, and of "end"."""
+    comments, written, numbers = {}, [], itertools.count()
+    for tag, text in [*lines, ("end", "")]:
+        remarks = rng.choices(REMARKS, k=rng.randrange(3))
+        comments[tag] = [f"{rng.choice(['', ' '])}#{next(numbers)}{remark}" for remark in remarks]
+        for line in [*comments[tag], text.replace(" 0 ", rng.choice([" 0 ", "\t00  "]))]:
+            written += [line, *rng.choice([[], [""], ["\xa0"]])]
+    path.write_bytes((rng.choice(["", "\ufeff"]) + rng.choice(["\n", "\r\n"]).join(written)).encode())
+    return comments
+
+
+def tagged(value, tag):
+    value.tag = tag
+    return value
+
+
+def edit(rng, notebook, are_alike):
+    """Makes one change. Only lines that differ are copied, since nobody could tell twins' copies apart."""
+    sessions = notebook.sessions
+    session = rng.choice(sessions) if sessions else old.Session(datetime.date(2026, 1, 1))
+    passes, at = session.passes, rng.randrange(len(session.passes) or 1)
+    match rng.randrange(10 if are_alike else 13):
+        case 0:
+            sessions.append(tagged(old.Session(datetime.date(2027, 1, 1), expect=0), "new"))
+        case 1:
+            passes.insert(at, tagged(old.Pass("m", "inward", [0, 1 if are_alike else 999]), "new"))
+        case 2:
+            notebook.sessions = [each for each in sessions if each is not session]
+        case 3:
+            del passes[at : at + 1]
+        case 4:
+            rng.shuffle(rng.choice([sessions, passes]))
+        case 5:
+            session.note, session.expect = "changed", rng.choice([session.expect, None, -1])
+        case 6 if passes:
+            passes[at].readings[0] += 1
+        case 7:
+            notebook.masks = {"added": [0, 1, 2], **notebook.masks}
+            notebook.masks.pop(f"n{rng.randrange(3)}", None)
+        case 8:
+            return dataclasses.replace(copy.deepcopy(notebook), radius=2001)
+        case 9 if passes:
+            rng.choice(sessions).passes.append(passes.pop(at))
+        case 10:
+            notebook.sessions = copy.deepcopy(sessions)
+        case 11:
+            session.passes = [tagged(old.Pass(p.mask, p.direction, p.readings), p.tag) for p in passes]
+        case 12:
+            notebook.sessions = [tagged(dataclasses.replace(each), each.tag) for each in sessions]
+    return notebook
+
+
+def saved_tags(notebook):
+    tags = HEADER + list(notebook.masks)
+    for session in notebook.sessions:
+        tags += [(session.tag, "session")] + [(session.tag, "expect")] * (session.expect is not None)
+        tags += [each.tag for each in session.passes]
+    return tags + ["end"]
+
+
+def read_lines(path):
+    """Returns each line's text, with the comments ahead of it. The file's end counts as a line."""
+    lines, comments = [], []
+    for text in filter(None, path.read_bytes().decode().split("\n")):
+        if text.lstrip().startswith("#"):
+            comments.append(text)
+        else:
+            lines.append((text, comments))
+            comments = []
+    return lines + [("", comments)]
+
+
+class Drawn(unittest.TestCase):
+    def saves(self):
+        """Yields a seed, the lines and comments that were drawn, and the edited notebook's lines."""
+        path = Path("drawn.txt")
+        for seed in range(1500):
+            rng, are_alike = random.Random(seed), seed % 2 == 0
+            lines = draw_lines(rng, are_alike)
+            comments = write_untidily(rng, lines, path)
+            notebook = old.load(path)
+            for at, session in enumerate(notebook.sessions):
+                for number, each in enumerate(tagged(session, at).passes):
+                    tagged(each, (at, number))
+            for _ in range(rng.randrange(5)):
+                notebook = edit(rng, notebook, are_alike)
+            path.write_bytes(old.dumps(notebook).encode())
+            self.assertEqual(old.load(path), notebook, seed)
+            yield seed, dict(lines), comments, list(zip(saved_tags(notebook), read_lines(path), strict=True))
+
+    def test_every_comment_is_saved_once_and_word_for_word(self):
+        for seed, _, comments, saved in self.saves():
+            found = [comment for _, (_, ahead) in saved for comment in ahead]
+            self.assertCountEqual(found, sum(comments.values(), []), seed)
+
+    def test_a_line_that_is_unchanged_keeps_its_comments(self):
+        for seed, lines, comments, saved in self.saves():
+            for tag, (text, ahead) in saved:
+                if lines.get(tag) == text:
+                    self.assertEqual([each for each in ahead if each in comments[tag]], comments[tag], seed)
+
+    def test_the_last_comments_follow_the_old_sessions(self):
+        for seed, lines, comments, saved in self.saves():
+            starts = [(tag, *line) for tag, line in saved if tag == "end" or tag[1:] == ("session",)]
+            past_old = max((at + 1 for at, (tag, _, _) in enumerate(starts) if tag in lines), default=0)
+            past_same = max((at + 1 for at, (tag, text, _) in enumerate(starts) if lines.get(tag) == text), default=0)
+
+            # A session that was both copied and given another title can't be told from a new one.
+            endings = [ahead[len(ahead) - len(comments["end"]) :] for _, _, ahead in starts]
+            self.assertIn(comments["end"], endings[past_same : past_old + 1], seed)
+
+
+unittest.main()
