@@ -16,6 +16,7 @@
    polish the side that meets it.
 9. I'm never told to polish, that I'm finished, or what a session did, unless every two neighboring
    rings were kept together in some pass.
+10. Loading and saving a notebook never loses a comment.
 
 ## Other rules
 - A turn count is judged by how near it puts a reading to where the ring is expected, counting from
@@ -50,6 +51,13 @@
 - A mistake anywhere in a notebook refuses all of it, and names the line.
 - The command and the Python module accept the same notebooks. So a line with only Unicode spaces is
   blank to both, and a year is from 0001 to 9999.
+- Saving puts masks ahead of the sessions, and an `expect` line ahead of its session's passes. A
+  comment goes with its line, even if that's moved or changed. If the line is gone, the comment goes
+  ahead of the next line that's left, or of a new one that's just like it.
+- Comments that ended the file follow the last old session, and any passes that were added to it. So
+  they aren't ahead of a new session that's put among the old ones.
+- Comments belong to the `Notebook` that was loaded, and to its copies. One that's built afresh has
+  none, even if it's given that one's sessions, and saving it replaces the whole file.
 - So that the arithmetic can't overflow, a length is at most 1,000,000 mm with four decimal places,
   a dial has 2 to 100,000 divisions, and `expect` is from -1000 to 1000. `--wave` is from 1 to 275,
   where the allowance reaches 1 nm.

@@ -87,7 +87,9 @@ To write one from Python, run this with `PYTHONPATH=legacy`:
     book.sessions.append(m.Session(datetime.date(2026, 11, 30), "2 minutes on the edge", passes, 100))
     m.save(book, "tmp/eight-inch.txt")
 
-Saving rewrites the file without its comments. It follows a link, and keeps the file's permissions.
+A notebook that was loaded keeps every comment when it's saved, ahead of the same line. Comments that
+ended the file stay there, ahead of any new session. Saving tidies spacing and blank lines, follows a
+link, and keeps the file's permissions.
 
 ## Counting turns
 
@@ -170,6 +172,7 @@ the report and the chart, the exit codes and the Python module.
 | Averaging | What a least-squares fit has to achieve, on passes with scatter and gaps |
 | Disputes | Exact arithmetic on whole passes, including a tie at a quarter of a turn |
 | Heights, slopes and sides | Rays traced off random glass, a sphere's textbook error, a raised zone and the Python reader |
+| Saving comments | Where each line really went, after random edits to random notebooks |
 | The whole report and chart | Simulated mirrors from a sphere to a parabola |
 
 The largest notebooks in the tests have 3,000 sessions, or 1,000 rings in a mask.

@@ -9,6 +9,7 @@ import os
 import re
 import shutil
 import sys
+from collections import defaultdict, deque
 from dataclasses import dataclass, field
 
 # A line that only looks empty is blank too. These are the characters of Stet's is_blank.
@@ -47,37 +48,131 @@ class Notebook:
     masks: dict[str, list[float]] = field(default_factory=dict)
     sessions: list[Session] = field(default_factory=list)
 
+    # Each line that was loaded, and then _END, with the comments that were ahead of it. They're all
+    # held here, so that removing a session or a pass can't remove a comment.
+    _loaded: tuple = field(default=(), compare=False, repr=False, kw_only=True)
+
+
+@dataclass(slots=True)
+class _Line:
+    """A line as it's saved, with the session's title and the object that it comes from, if any."""
+
+    text: str
+    title: str = ""
+    source: Session | Pass | None = None
+
+    @property
+    def keyword(self):
+        return self.text.partition(" ")[0]
+
+
+_END = _Line("")  # This is what follows the file's last newline.
+
+# The ways to tell that a line is one that was loaded, surest first.
+_LIKENESSES = [
+    lambda line: (id(line.source), line.text),  # It's untouched, even if it moved or has a twin.
+    lambda line: (line.title, line.text),  # It's a copy.
+    # It was changed. A session is known by its list of passes, which dataclasses.replace keeps.
+    lambda line: (id(getattr(line.source, "passes", line.source)), line.keyword),
+    lambda line: line.text,  # It's a copy in a session with another title.
+]
+
 
 def dumps(notebook):
     """Returns the notebook's text. Refuses a notebook that wouldn't read back the same."""
-    lines = [
-        f"mirror {notebook.name}",
-        f"diameter {_format_length(notebook.diameter)}",
-        f"radius {_format_length(notebook.radius)}",
-        f"source {notebook.source}",
-        f"dial {notebook.divisions} {_format_length(notebook.turn)}",
-    ]
-    for name, edges in notebook.masks.items():
-        lines.append(" ".join(["mask", name, *map(_format_length, edges)]))
-    for session in notebook.sessions:
-        lines += ["", f"session {session.date} {session.note}".rstrip(" ")]
-        if session.expect is not None:
-            lines.append(f"expect {session.expect}")
-        for each in session.passes:
-            lines.append(" ".join(["pass", each.mask, each.direction, *map(str, each.readings)]))
+    lines, written = _lines(notebook), []
+    for line, comments in zip(lines, _place_comments(notebook._loaded, lines)):
+        if line.keyword == "session":
+            written.append("")
+        written += [*comments, line.text]
 
-    text = "\n".join(lines) + "\n"
-    if loads(text) != notebook:
+    text = "\n".join(written)
+    if _parse(text)[0] != notebook:
         raise NotebookError("a name, a note or a length can't be saved exactly")
     return text
 
 
+def _lines(notebook):
+    lines = [
+        _Line(f"mirror {notebook.name}"),
+        _Line(f"diameter {_format_length(notebook.diameter)}"),
+        _Line(f"radius {_format_length(notebook.radius)}"),
+        _Line(f"source {notebook.source}"),
+        _Line(f"dial {notebook.divisions} {_format_length(notebook.turn)}"),
+    ]
+    for name, edges in notebook.masks.items():
+        lines.append(_Line(" ".join(["mask", name, *map(_format_length, edges)])))
+    for session in notebook.sessions:
+        title = f"session {session.date} {session.note}".rstrip(" ")
+        lines.append(_Line(title, title, session))
+        if session.expect is not None:
+            lines.append(_Line(f"expect {session.expect}", title, session))
+        for each in session.passes:
+            text = " ".join(["pass", each.mask, each.direction, *map(str, each.readings)])
+            lines.append(_Line(text, title, each))
+    return lines + [_END]
+
+
+def _find_loaded(loaded, lines):
+    """Maps the index of each loaded line that's still there to its index in `lines`."""
+    places = {}
+    for likeness in _LIKENESSES:
+        taken, free = set(places.values()), defaultdict(deque)
+        for at, line in enumerate(lines):
+            if at not in taken:
+                free[likeness(line)].append(at)
+        for was, (line, _) in enumerate(loaded):
+            if was not in places and (found := free.get(likeness(line))):
+                places[was] = found.popleft()
+    return places
+
+
+def _place_comments(loaded, lines):
+    """Returns the comments to write ahead of each line."""
+    ahead = [()] * len(lines)
+    if not loaded:
+        return ahead
+    places = _find_loaded(loaded, lines)
+
+    # The loaded file ends where the new sessions at the end of this one begin.
+    taken = set(places.values())
+    for at in reversed(range(len(lines))):
+        if lines[at].keyword == "session":
+            if at in taken:
+                break
+            places[len(loaded) - 1] = at
+
+    # If a line is gone, its comments wait for the next one that's left.
+    waiting = []
+    for was, (_, comments) in enumerate(loaded):
+        waiting += comments
+        if waiting and was in places:
+            ahead[places[was]], waiting = waiting, []
+    return ahead
+
+
 def loads(text):
-    lines = []
+    notebook, ahead = _parse(text)
+    if any(map(any, ahead.values())):
+        # Saving may put masks and expect lines earlier, but lines of one kind stay in order.
+        notebook._loaded = tuple((line, ahead[line.keyword].popleft()) for line in _lines(notebook))
+    return notebook
+
+
+def _parse(text):
+    """Returns the notebook, and for each keyword, the comments ahead of each line that it begins."""
+    lines, ahead, comments = [], defaultdict(deque), []
     for number, line in enumerate(text.removeprefix("\ufeff").split("\n"), 1):
+        if _BLANK.fullmatch(line):
+            continue
         words = re.findall(r"[^ \t\r\f]+", line)
-        if not _BLANK.fullmatch(line) and not words[0].startswith("#"):
+        if words[0].startswith("#"):
+            comments.append(line.rstrip("\r"))
+        else:
             lines.append((number, words))
+            ahead[words[0]].append(tuple(comments))
+            comments.clear()
+    ahead[_END.keyword].append(tuple(comments))
 
     match [words for _, words in lines[:5]]:
         case [
@@ -101,7 +196,7 @@ def loads(text):
             _add_line(notebook, words)
         except ValueError as error:
             raise NotebookError(f"line {number}: {error}") from None
-    return notebook
+    return notebook, ahead
 
 
 def save(notebook, path):

@@ -5,7 +5,8 @@ from stet import OldSession
 
 
 def read(text):
-    notebook = mirror_notebook.loads(text)
+    # Nothing is saved from here, so this skips the work of tying comments to their lines.
+    notebook, _ = mirror_notebook._parse(text)
     return [read_session(notebook, session) for session in notebook.sessions]
 
 
