@@ -53,7 +53,7 @@
   blank to both, and a year is from 0001 to 9999.
 - Saving puts masks ahead of the sessions, and an `expect` line ahead of its session's passes. A
   comment goes with its line, even if that's moved or changed. If the line is gone, the comment goes
-  ahead of the next line that's left, or of a new one that's just like it.
+  ahead of the next line that's left, or of a new one that takes its place.
 - Comments that ended the file follow the last old session, and any passes that were added to it. So
   they aren't ahead of a new session that's put among the old ones.
 - Comments belong to the `Notebook` that was loaded, and to its copies. One that's built afresh has
