@@ -1,7 +1,8 @@
 # Notes
 
 ## Rules that must always hold
-1. Adding the same offset to every reading never changes the calculated shape.
+1. Adding the same offset to a pass's readings, carrying into the turns of its full ones, never
+   changes the calculated shape.
 2. Passes made with different ring masks are never averaged together.
 3. When two turn counts are equally plausible, the reading is flagged and left out. No other
    reading is left out, except a pass's only remaining one, which isn't used or listed.
@@ -10,21 +11,32 @@
 5. I'm never told to polish a ring that's low or that wasn't measured, and never told that the mirror
    is finished while a ring is high or unmeasured.
 6. On a simple session, the command gives the same answer as the Python reader.
-7. Without an `expect` line, I'm never told to polish, that I'm finished, or what a session did,
-   from turn counts that a sphere and a parabola disagree on.
+7. With neither an `expect` line nor a pinned pass, I'm never told to polish, that I'm finished, or
+   what a session did, from turn counts that a sphere and a parabola disagree on.
 8. I'm never told to polish the whole of a ring if either of its edges already meets the goal, nor to
    polish the side that meets it.
 9. I'm never told to polish, that I'm finished, or what a session did, unless every two neighboring
    rings were kept together in some pass.
 10. Loading and saving a notebook never loses a comment.
+11. Full readings are never left out, and any two in one pass are restored just as far apart as I
+    wrote them.
+12. Where a mask has a pinned pass in a session, no `expect` line changes its shape, flags or advice
+    there, and it never gets the warning about a parabola or the advice to add the line.
 
 ## Other rules
 - A turn count is judged by how near it puts a reading to where the ring is expected, counting from
   the last reading that was kept in the same pass. The expected step from there is rounded to a
   whole division, and a half goes away from zero.
 - Two turn counts are equally plausible if they miss the expected place by amounts that differ by
-  one division at most.
-- A pass's first reading is always kept, and counts as turn 0.
+  one division at most. In a pinned pass, they also are if the count onward from the full reading
+  before and the count back from the one after don't both keep the reading on the same turn.
+- A pinned pass's guide puts its full readings where they are. It puts any other ring between the
+  nearest full ones, at the same fraction of the way as its parabola focus. An unpinned pass goes by
+  the average of its mask's guides in that session, if there are any.
+- A guide comes from full readings alone. Every pinned pass has the same weight in the average,
+  however many full readings it has, and even if its short ones are left out.
+- A pass's first reading is always kept. If it's short, it counts as turn 0.
+- A full reading's sign belongs to its turns alone, so `-0:24` is the same as `0:24`.
 - Each pass has its own zero, so backlash or a reset dial between passes does no harm. Passes are
   lined up on the rings that they share. If those that are used can't all be lined up, the session
   has no shape.
@@ -45,9 +57,12 @@
   Shapes in doubt are passed over. Heights count from the lowest glass, so a ring can rise.
 - `report` and `chart` number sessions by date, and those of one day in the notebook's order. A
   session with no passes keeps its number, but isn't shown.
-- A session is simple if it uses one mask, has no flagged reading, and never passes the dial's zero.
-  `check` skips the others. Focus positions and heights have to agree to a millionth of the largest
-  one, or of 1 mm or 1 nm if that's more.
+- A session is simple if it uses one mask, has no pass with both full and short readings, has no
+  flagged reading, and never passes the dial's zero in a pass of short readings. `check` skips the
+  others. Focus positions and heights have to agree to a millionth of the largest one, or of 1 mm or
+  1 nm if that's more.
+- The Python reader takes a short reading as turn 0, even in a pinned pass. Saving drops leading
+  zeros from full readings as from short ones, so `8:03` becomes `8:3`.
 - A mistake anywhere in a notebook refuses all of it, and names the line.
 - The command and the Python module accept the same notebooks. So a line with only Unicode spaces is
   blank to both, and a year is from 0001 to 9999.
