@@ -1,7 +1,8 @@
 """Saves and reads notebooks of Foucault tests. README.md describes the format.
 
-Run it with a notebook's name to get the old report. The old reader takes the dial's digits at face
-value, so it's only right about a session that uses one mask and never passes the dial's zero.
+Run it with a notebook's name to get the old report. The old reader takes readings at face value,
+turns included. So it's only right about a session that uses one mask, where each pass is either all
+full, or all short and never passes the dial's zero.
 """
 
 import datetime
@@ -20,11 +21,22 @@ class NotebookError(ValueError):
     pass
 
 
+@dataclass(frozen=True, slots=True)
+class Full:
+    """A reading with its whole turns, which is written TURNS:DIGITS."""
+
+    turns: int
+    digits: int
+
+    def __str__(self):
+        return f"{self.turns}:{self.digits}"
+
+
 @dataclass
 class Pass:
     mask: str
     direction: str  # "outward" runs from the center to the edge, and "inward" runs back.
-    readings: list[int]  # In the order in which they were taken.
+    readings: list[int | Full]  # In the order in which they were taken.
 
 
 @dataclass
@@ -237,10 +249,20 @@ def _add_line(notebook, words):
         case ["pass", mask, "inward" | "outward" as direction, *readings] if session:
             if mask not in notebook.masks or len(readings) != len(notebook.masks[mask]) - 1:
                 raise NotebookError("a pass needs a known mask, and one reading for each ring")
-            readings = [_integer(reading, 0, notebook.divisions - 1) for reading in readings]
-            session.passes.append(Pass(mask, direction, readings))
+            session.passes.append(Pass(mask, direction, _readings(readings, notebook.divisions)))
         case _:
             raise NotebookError("this line is malformed, repeated or out of place")
+
+
+def _readings(words, divisions):
+    if ":" in "".join(words) and not (":" in words[0] and ":" in words[-1]):
+        raise NotebookError("a pass with a full reading has to begin and end with one")
+    return [_full(word, divisions) if ":" in word else _integer(word, 0, divisions - 1) for word in words]
+
+
+def _full(word, divisions):
+    turns, _, digits = word.partition(":")
+    return Full(_integer(turns, -999, 999), _integer(digits, 0, divisions - 1))
 
 
 def _integer(word, low, high):
@@ -259,12 +281,16 @@ def _format_length(length):
     return f"{length:.4f}".rstrip("0").rstrip(".")
 
 
+def _face_values(readings, divisions):
+    return [each.turns * divisions + each.digits if isinstance(each, Full) else each for each in readings]
+
+
 def focus_positions(notebook, session):
     """Returns how far beyond the innermost ring each ring focuses, in millimeters."""
     if len({each.mask for each in session.passes}) != 1:
         raise NotebookError("a session has to use exactly one mask")
     rows = [each.readings[:: 1 if each.direction == "outward" else -1] for each in session.passes]
-    totals = [sum(column) for column in zip(*rows)]
+    totals = [sum(column) for column in zip(*(_face_values(row, notebook.divisions) for row in rows))]
     return [(total - totals[0]) / len(rows) * notebook.turn / notebook.divisions for total in totals]
 
 
