@@ -18,8 +18,8 @@ fn why_not_simple(book: Notebook, session: Session) -> Skip? {
   claim (result is none)
     == (session.passes.size > 0 and every pass in session.passes {
       positions = turns.restore(book.mirror, book.dial, session.expected_correction else 100, pass)
-      pass.mask == session.passes[0].mask and every at, digits in pass.readings {
-        positions[at] is some(from_first) and from_first == digits - pass.readings[0]
+      pass.mask == session.passes[0].mask and every at, reading in pass.readings {
+        positions[at] is some(from_first) and from_first == reading.digits - pass.readings[0].digits
       }
     })
 
@@ -29,7 +29,7 @@ fn why_not_simple(book: Notebook, session: Session) -> Skip? {
     positions = turns.restore(book.mirror, book.dial, turns.expected_correction(session), pass)
     for at, position in positions {
       from_first = position else return :flagged
-      if pass.readings[0] + from_first != pass.readings[at] { return :turned }
+      if pass.readings[0].digits + from_first != pass.readings[at].digits { return :turned }
     }
   }
 

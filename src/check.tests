@@ -102,10 +102,12 @@ test "the readers agree on which characters they pass over" {
 const odd_words = """
   0 00 +1 -0 -1 1_0 1e2 0x1 \u{663} . 1. .5 1.00000 1.00001 1,5 25 1001 100001 1000000 1000001 nan
   # m outward 0000-01-01 0001-01-01 9999-12-31 2026-02-29 2028-02-29 20261102 2026-W45-1
+  : 1: :1 1:1 -0:-0 +1:+01 1:-1 1:25 1:1:1 1.0:1 1_0:1 -999:24 999:0 1000:0 -1000:0
   """
 
 test "the readers agree on which words they take, in every place" {
-  lines = short.lines().map(line => line.words().map(word => Text(word)))
+  pinned = "mask n 0 1 2 3\npass n inward 1:2 3 4:5\npass n inward 1 2 3"
+  lines = "{short}{pinned}".lines().map(line => line.words().map(word => Text(word)))
   var parted = List<Text>()
   for row, line in lines {
     for column in 0..line.size {

@@ -1,3 +1,5 @@
+import ./helpers { short_readings }
+
 fn positions(rows: [List<Int?>]) -> Text {
   averages = average(rows) else return "none"
   averages.map(each => each.map(ring => ring.position.round_to(2).to_fixed(2)) else "?").join(" ")
@@ -95,7 +97,7 @@ test "masks are kept apart, even if they have the same rings" {
   ]
 
   passes = List.filled_by(4, line => {
-    Pass { line, mask: masks[line], direction: :inward, readings: [0, 0] }
+    Pass { line, mask: masks[line], direction: :inward, readings: short_readings([0, 0]) }
   })
 
   expect "{by_mask(passes).map(series => series.passes.map(pass => pass.line))}"

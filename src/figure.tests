@@ -1,3 +1,4 @@
+import ./helpers { short_readings }
 import ./notebook { Digits, Direction, Pass, Source }
 
 const mirror = Mirror { name: "Test", diameter: 200, radius: 2000, source: :moving }
@@ -7,7 +8,13 @@ const dial = Dial { divisions: 100, turn: 1 }
 const mask = Mask { name: "m", edges: [10, 30, 50, 70, 90] }
 
 fn figure_of(expected: Percent, passes: [(Direction, [Digits; 4])]) -> Figure? {
-  all = passes.map(((direction, digits)) => Pass { line: 1, mask, direction, readings: digits })
+  all = passes.map(((direction, digits)) => Pass {
+    line: 1,
+    mask,
+    direction,
+    readings: short_readings(digits),
+  })
+
   measure(mirror, dial, expected, combine.by_mask(all)[0])
 }
 
@@ -19,7 +26,7 @@ test "a parabola is level" {
 
 test "a sphere is high at the center and the edge, by the textbook amount" {
   fine = Mask { name: "fine", edges: List.filled_by(101, at => notebook.Length(at)) }
-  pass = Pass { line: 1, mask: fine, direction: :inward, readings: List.filled(100, 7) }
+  pass = Pass { line: 1, mask: fine, direction: :inward, readings: short_readings([7; 100]) }
   sphere = Mirror { ..mirror, source: each(Source.all) }
   figure = measure(sphere, dial, 0, combine.by_mask([pass])[0]) else panic("it's measured")
 
@@ -45,7 +52,7 @@ test "a raised zone is found where it is, and as high as it is" {
   }
 
   fine = Mask { name: "fine", edges: List.filled_by(51, at => notebook.Length(2 * at)) }
-  pass = Pass { line: 1, mask: fine, direction: :outward, readings }
+  pass = Pass { line: 1, mask: fine, direction: :outward, readings: short_readings(readings) }
   figure = measure(mirror, Dial { divisions: 1000, turn: 1 }, 100, combine.by_mask([pass])[0])
     else panic("it's measured")
   expect figure.profile.find_max_by(height => height) == 30

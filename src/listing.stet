@@ -7,11 +7,13 @@ fn pass_table(book: Notebook, session: Session, pass: Pass) -> Text {
   var rows: List<List<Text>> = [["ring", "digits", "turns", "mm"]]
   positions = turns.restore(book.mirror, book.dial, turns.expected_correction(session), pass)
   for at, position in positions {
-    var row: List<Text> = ["{pass.ring_at(at) + 1}", "{pass.readings[at]}"]
+    reading = pass.readings[at]
+    var row: List<Text> = ["{pass.ring_at(at) + 1}", "{reading.digits}"]
     if position is some(from_first) {
-      full = pass.readings[0] + from_first
-      row.push("{full.floor_div(book.dial.divisions)}")
-      row.push((F64(full) * book.dial.step()).to_fixed(3))
+      from_zero = pass.readings[0].face_value(book.dial.divisions) + from_first
+      row.push("{from_zero.floor_div(book.dial.divisions)}")
+      row.push((F64(from_zero) * book.dial.step()).to_fixed(3))
+      if reading.is_full() { row.push("full") }
     } else {
       row += ["?", "?", "left out: two turn counts are equally plausible"]
     }

@@ -565,6 +565,54 @@ test "a ring with no reading doesn't put its neighbors in doubt" with scenarios 
   expect output.ends_with("\nMeasure ring 3 again before trusting this shape.\n")
 }
 
+test "readings counts a pinned pass's turns from what I wrote" with scenarios {
+  session = """
+    session 2027-01-04
+    pass couder inward 0:44 21 -1:83 43 -2:91
+    pass couder outward 88 39 80 17 39
+    pass couder outward 7:10 60 51 43 8:85
+    """
+
+  expected = """
+    2027-01-04, line 8: inward with mask couder
+    ring  digits  turns      mm
+       5      44      0   0.440  full
+       4      21      0   0.210
+       3      83     -1  -0.170  full
+       2      43     -1  -0.570
+       1      91     -2  -1.090  full
+
+    2027-01-04, line 9: outward with mask couder
+    ring  digits  turns     mm
+       1      88      0  0.880
+       2      39      1  1.390
+       3      80      1  1.800
+       4      17      2  2.170
+       5      39      2  2.390
+
+    2027-01-04, line 10: outward with mask couder
+    ring  digits  turns     mm
+       1      10      7  7.100  full
+       2      60      ?      ?  left out: two turn counts are equally plausible
+       3      51      ?      ?  left out: two turn counts are equally plausible
+       4      43      8  8.430
+       5      85      8  8.850  full
+
+    """
+
+  with_notebook(session, () => {
+    expect run_command("readings book") == CommandResult { stdout: expected }
+  }, couder_header)
+}
+
+test "a full reading in a pass that isn't pinned refuses the notebook" with scenarios {
+  with_notebook(couder_session(["outward 12:88 39 80 14:17 39"]), () => {
+    message = "mirror: line 9: a pass with a full reading has to begin and end with one\n"
+    expect run_command("{each("report", "chart", "readings", "check")} book")
+      == CommandResult { exit_code: 2, stderr: message }
+  }, couder_header)
+}
+
 test "check compares the simple sessions, and says why it skips the others" with scenarios {
   others = """
     session 2026-11-10

@@ -7,6 +7,7 @@ pub type Millimeters = Decimal(4)
 pub type Length = Millimeters where 0 <= it <= 1_000_000
 pub type Divisions = Int where 2 <= it <= 100_000
 pub type Digits = Int where 0 <= it < 100_000
+pub type Turns = Int where -999 <= it <= 999
 pub type Percent = Int where -1000 <= it <= 1000
 
 // Whether the light stays still or travels with the knife.
@@ -25,9 +26,13 @@ pub data Mask { name: Text, edges: List<Length> } where edges.size >= 3
 // An outward pass begins at the innermost ring, and an inward one at the outermost.
 pub type Direction = outward | inward
 
+// A full reading has its whole turns, and a short one has only the digits.
+pub data Reading { digits: Digits, turns: Turns? = none }
+
 // The readings are in the order in which they were taken.
-pub data Pass { line: Int, mask: Mask, direction: Direction, readings: List<Digits> }
-  where readings.size == mask.edges.size - 1
+pub data Pass { line: Int, mask: Mask, direction: Direction, readings: List<Reading> }
+  where readings.size == mask.edges.size - 1,
+    has_full_ends(readings) or readings.all(reading => not reading.is_full())
 
 pub data Session {
   date: time.Date,
@@ -44,6 +49,27 @@ pub data BadLine { line: Int, message: Text }
 pub fn Dial.step(self) -> F64 { F64(@turn) / F64(@divisions) }
 
 pub fn Mask.ring_count(self) -> Int { @edges.size - 1 }
+
+pub fn Reading.is_full(self) -> Bool { @turns is not none }
+
+// Returns the position as it's written, in divisions. That puts a short reading on turn 0.
+pub fn Reading.face_value(self, divisions: Divisions) -> Int {
+  (@turns else 0) * divisions + @digits
+}
+
+fn has_full_ends(readings: [Reading]) -> Bool {
+  readings.size > 0 and readings[0].is_full() and readings[readings.size - 1].is_full()
+}
+
+pub fn Pass.is_pinned(self) -> Bool { has_full_ends(@readings) }
+
+// Returns the position of each full reading, in divisions from the first. A short one has none.
+pub fn Pass.pins(self, divisions: Divisions) -> List<Int?> {
+  first = @readings[0].face_value(divisions)
+  @readings.map(reading => {
+    if reading.is_full() { some(reading.face_value(divisions) - first) } else { none }
+  })
+}
 
 // Puts values for the rings in the order in which a pass takes them, or puts them back.
 pub fn Direction.reorder<T: Copy>(self, take values: List<T>) -> List<T> {
@@ -74,6 +100,16 @@ fn Line.length(self, word: Str) -> Length {
 fn Line.integer(self, word: Str, low: Int, high: Int) -> Int {
   if word.to_int() is some(number) and low <= number <= high { return number }
   fail @error("\"{word}\" isn't a whole number from {low} to {high}")
+}
+
+fn Line.reading(self, word: Str, dial: Dial) -> Reading {
+  highest = dial.divisions - 1
+  (before, some(after)) = word.cut(':') else return Reading { digits: @integer(word, 0, highest) }
+  (Reading { turns: @integer(before, -999, 999), digits: @integer(after, 0, highest) }) catch _ {
+    fail @error(
+      "\"{word}\" isn't TURNS:DIGITS, with turns from -999 to 999 and digits from 0 to {highest}"
+    )
+  }
 }
 
 // Returns a file's bytes as text, or fails with the first line that isn't UTF-8.
@@ -166,10 +202,13 @@ fn parse_pass(line: Line, masks: Map<Text, Mask>, dial: Dial) -> Pass {
   mask = masks.get(name) else fail line.error("no mask named \"{name}\" comes before this line")
   direction = Direction.from_name(way) else fail line.error("\"{way}\" isn't inward or outward")
 
-  var readings = List<Digits>()
-  for word in line.words[3..] { readings.push(line.integer(word, 0, dial.divisions - 1)) }
+  readings = line.words[3..].map(word => line.reading(word, dial))
   if readings.size != mask.ring_count() {
     fail line.error("expected {mask.ring_count()} readings, but found {readings.size}")
+  }
+
+  if readings.any(reading => reading.is_full()) and not has_full_ends(readings) {
+    fail line.error("a pass with a full reading has to begin and end with one")
   }
 
   Pass { line: line.number, mask, direction, readings }

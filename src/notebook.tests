@@ -1,3 +1,5 @@
+import ./helpers { short_readings }
+
 const header = "mirror My  #2\ndiameter 200\nradius 2400\nsource fixed\ndial 25 0.635\n"
 const opening = "{header}mask m 10 50.5 100\nsession 2026-11-02 first light\n"
 
@@ -10,7 +12,8 @@ test "a notebook is read" {
   mask = Mask { name: "m", edges: [10, 50.5, 100] }
   expect "{session.date} {session.note}" == "2026-11-02 first light"
   expect session.expected_correction == -20
-  expect session.passes == [Pass { line: 10, mask, direction: :inward, readings: [7, 24] }]
+  expect session.passes
+    == [Pass { line: 10, mask, direction: :inward, readings: short_readings([7, 24]) }]
 }
 
 fn refusal(text: Str) -> Text {
@@ -37,6 +40,28 @@ table Mistake    | text: Str             | message: Str {
 test "a mistake is refused with its line" {
   mistake = each(Mistake.all)
   expect refusal("{opening}{mistake.text}") == "8: {mistake.message}"
+}
+
+test "full readings are read" {
+  book = parse("{opening}mask n 0 1 2 3 4\npass n inward -999:07 3 -0:24 +999:0")
+  expect book.sessions[0].passes[0].readings == [
+    Reading { turns: -999, digits: 7 },
+    Reading { digits: 3 },
+    Reading { turns: 0, digits: 24 },
+    Reading { turns: 999, digits: 0 },
+  ]
+}
+
+test "a malformed full reading is refused with its line" {
+  word = each("1:", ":1", ":", "1:2:3", "1000:0", "-1000:0", "1:25", "1:-1", "1.5:0")
+  expect refusal("{opening}pass m inward 0:0 {word}")
+    == "8: \"{word}\" isn't TURNS:DIGITS, with turns from -999 to 999 and digits from 0 to 24"
+}
+
+test "a full reading in a pass that isn't pinned is refused with its line" {
+  readings = each("1:1 2 3", "1 1:2 3", "1 2 1:3", "1:1 1:2 3", "1 1:2 1:3")
+  expect refusal("{opening}mask n 0 1 2 3\npass n inward {readings}")
+    == "9: a pass with a full reading has to begin and end with one"
 }
 
 test "lines that are missing, repeated or out of place are refused" {

@@ -32,7 +32,7 @@ spec fn left_out(pass: Pass, positions: [Int?]) -> [Flag] {
   before = left_out(pass, positions[..last])
   if positions[last] is not none { return before }
   ring = if pass.direction is :outward { last } else { pass.readings.size - 1 - last }
-  before + [Flag { line: pass.line, ring, digits: pass.readings[last] }]
+  before + [Flag { line: pass.line, ring, digits: pass.readings[last].digits }]
 }
 
 spec fn all_left_out(passes: [Pass], positions: [List<Int?>]) -> [Flag] {
@@ -65,7 +65,11 @@ fn flags(passes: [Pass], positions: [List<Int?>]) -> List<Flag> {
         == all_left_out(passes[..done], positions) + left_out(pass, positions[done][..at])
 
       if position is none {
-        found.push(Flag { line: pass.line, ring: pass.ring_at(at), digits: pass.readings[at] })
+        found.push(Flag {
+          line: pass.line,
+          ring: pass.ring_at(at),
+          digits: pass.readings[at].digits,
+        })
       }
     }
   }

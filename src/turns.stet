@@ -1,6 +1,6 @@
 // Restores the whole turns that the dial's last digits leave out. Positions are in divisions.
-import ./notebook { Dial, Digits, Direction, Divisions, Mask, Mirror, Pass, Percent, Session }
-import ./parabola
+import ./guide
+import ./notebook { Dial, Divisions, Mirror, Pass, Percent, Reading, Session }
 
 pub fn expected_correction(session: Session) -> Percent { session.expected_correction else 100 }
 
@@ -55,11 +55,13 @@ fn nearest_position(digits: Int, guess: Int, divisions: Divisions) -> Int? {
 }
 
 // Returns what the dial would have shown if it had been set to 0 at the first reading.
-fn zeroed(readings: [Digits], divisions: Divisions) -> List<Int> {
+fn zeroed(readings: [Reading], divisions: Divisions) -> List<Int> {
   claim result.size == readings.size
-  claim every at, digits in result { shows(digits, readings[at] - readings[0], divisions) }
+  claim every at, digits in result {
+    shows(digits, readings[at].digits - readings[0].digits, divisions)
+  }
 
-  readings.map(digits => (digits - readings[0]).floor_mod(divisions))
+  readings.map(reading => (reading.digits - readings[0].digits).floor_mod(divisions))
 }
 
 // Returns how far the knife should move between two places, to the nearest division. Rounding the
@@ -85,46 +87,53 @@ spec fn guess_after(positions: [Int?], places: [F64]) -> Int {
   start + (expected_step(places[from], places[positions.size]) else 0)
 }
 
-// The knife could really have been at these positions, and no step was near half a turn from the
-// expected one.
-spec fn is_gentle(real: [Int], digits: [Int], places: [F64], divisions: Int) -> Bool {
-  real.size == digits.size == places.size
+// The knife could really have been at these positions, and no step to a short reading was near half
+// a turn from the expected one.
+spec fn is_gentle(real: [Int], digits: [Int], pins: [Int?], places: [F64], divisions: Int) -> Bool {
+  real.size == digits.size == pins.size == places.size
     and real.size > 0
-    and real[0] == digits[0]
+    and real[0] == (pins[0] else digits[0])
     and (every at in 0..real.size { shows(real[at], digits[at], divisions) })
     and every at in 1..real.size {
       step = expected_step(places[at - 1], places[at]) else 0
-      2 * (real[at] - real[at - 1] - step).abs() + 1 < divisions
+      if pins[at] is some(pin) {
+        real[at] == pin
+      } else {
+        2 * (real[at] - real[at - 1] - step).abs() + 1 < divisions
+      }
     }
 }
 
 // Each guess starts from the last reading that was kept, so a flagged one can't mislead the rest.
-fn unwrap(digits: [Int], places: [F64], divisions: Divisions) -> List<Int?> {
-  require digits.size == places.size > 0
+// A reading with a pin is kept right there.
+fn unwrap(digits: [Int], pins: [Int?], places: [F64], divisions: Divisions) -> List<Int?> {
+  require digits.size == pins.size == places.size, digits.size > 0
 
-  claim result.size == digits.size and result[0] == digits[0]
+  claim result.size == digits.size and result[0] == (pins[0] else digits[0])
   claim every at in 1..digits.size {
-    result[at] == nearest_position(digits[at], guess_after(result[..at], places), divisions)
+    result[at]
+      == (pins[at] else nearest_position(digits[at], guess_after(result[..at], places), divisions))
   }
 
   claim every real: [Int] {
-    if is_gentle(real, digits, places, divisions) {
+    if is_gentle(real, digits, pins, places, divisions) {
       every at in 0..real.size { result[at] is some(found) and found == real[at] }
     }
   }
 
-  var positions: List<Int?> = [digits[0]]
-  var from = 0, start = digits[0]
+  var from = 0, start = pins[0] else digits[0]
+  var positions: List<Int?> = [start]
   for at in 1..digits.size {
-    invariant positions.size == at and positions[0] == digits[0] and 0 <= from < at
+    invariant positions.size == at and positions[0] == (pins[0] else digits[0]) and 0 <= from < at
     invariant (from, start) == last_kept(positions)
     invariant every done in 1..at {
       positions[done]
-        == nearest_position(digits[done], guess_after(positions[..done], places), divisions)
+        == (pins[done]
+          else nearest_position(digits[done], guess_after(positions[..done], places), divisions))
     }
 
     invariant every real: [Int] {
-      if is_gentle(real, digits, places, divisions) {
+      if is_gentle(real, digits, pins, places, divisions) {
         from == at - 1
           and start == real[at - 1]
           and every done in 0..at { positions[done] is some(found) and found == real[done] }
@@ -134,7 +143,7 @@ fn unwrap(digits: [Int], places: [F64], divisions: Divisions) -> List<Int?> {
     step = expected_step(places[from], places[at])
       else panic("the notebook's ranges keep this in an Int")
 
-    position = nearest_position(digits[at], start + step, divisions)
+    position = pins[at] else nearest_position(digits[at], start + step, divisions)
     if position is some(kept) {
       from = at
       start = kept
@@ -146,57 +155,80 @@ fn unwrap(digits: [Int], places: [F64], divisions: Divisions) -> List<Int?> {
   positions
 }
 
-// Returns where each reading of a pass would be, on a mirror with this much correction.
-fn expected_places(
-  mirror: Mirror,
-  dial: Dial,
-  correction: Percent,
-  mask: Mask,
-  direction: Direction,
-) -> List<F64> {
-  direction.reorder(List.filled_by(mask.ring_count(), ring => {
-    parabola.focus(mirror, mask, ring) * F64(correction) / 100.0 / dial.step()
-  }))
+// Counts from the last reading to the first. All the lists are still in the order taken.
+fn unwrap_back(digits: [Int], pins: [Int?], places: [F64], divisions: Divisions) -> List<Int?> {
+  unwrap(digits.reversed(), pins.reversed(), places.reversed(), divisions).reversed()
+}
+
+// Keeps a reading just when the count onward and the count back put it on the same turn.
+fn unwrap_both_ways(
+  digits: [Int],
+  pins: [Int?],
+  places: [F64],
+  divisions: Divisions,
+) -> List<Int?> {
+  onward = unwrap(digits, pins, places, divisions)
+  back = unwrap_back(digits, pins, places, divisions)
+  List.filled_by(digits.size, at => if onward[at] == back[at] { onward[at] } else { none })
 }
 
 // Returns the position of each reading, in the order taken and counting from the first. A flagged
 // reading has none.
 pub fn restore(mirror: Mirror, dial: Dial, correction: Percent, pass: Pass) -> List<Int?> {
-  spec places = expected_places(mirror, dial, correction, pass.mask, pass.direction)
+  spec places = pass.direction.reorder(guide.from_correction(mirror, dial, correction, pass.mask))
   claim result.size == pass.readings.size and result[0] == 0
 
-  // Each later reading gets its most plausible position, and is flagged just when it has none.
-  claim every at in 1..pass.readings.size {
-    every position: Int {
-      (result[at] is some(found) and found == position) == is_most_plausible(
-        position,
-        pass.readings[at] - pass.readings[0],
-        guess_after(result[..at], places),
-        dial.divisions,
-      )
+  // In a pass that isn't pinned, each later reading gets its most plausible position, and is
+  // flagged just when it has none.
+  claim if not pass.is_pinned() {
+    every at in 1..pass.readings.size {
+      every position: Int {
+        (result[at] is some(found) and found == position) == is_most_plausible(
+          position,
+          pass.readings[at].digits - pass.readings[0].digits,
+          guess_after(result[..at], places),
+          dial.divisions,
+        )
+      }
     }
   }
 
   claim every real: [Int] {
-    if is_gentle(real, zeroed(pass.readings, dial.divisions), places, dial.divisions) {
+    if not pass.is_pinned()
+        and is_gentle(
+          real,
+          zeroed(pass.readings, dial.divisions),
+          pass.pins(dial.divisions),
+          places,
+          dial.divisions,
+        ) {
       every at in 0..real.size { result[at] is some(found) and found == real[at] }
     }
   }
 
-  expected = expected_places(mirror, dial, correction, pass.mask, pass.direction)
-  from_first = zeroed(pass.readings, dial.divisions)
-  prove every at, digits in pass.readings {
+  (from_first, pins) = (zeroed(pass.readings, dial.divisions), pass.pins(dial.divisions))
+  prove every at, reading in pass.readings {
     every position: Int {
       every guess: Int {
-        is_most_plausible(position, from_first[at], guess, dial.divisions)
-          == is_most_plausible(position, digits - pass.readings[0], guess, dial.divisions)
+        is_most_plausible(position, from_first[at], guess, dial.divisions) == is_most_plausible(
+          position,
+          reading.digits - pass.readings[0].digits,
+          guess,
+          dial.divisions,
+        )
       }
     }
   } by {
-    turns_are_hidden(digits - pass.readings[0], dial.divisions)
+    turns_are_hidden(reading.digits - pass.readings[0].digits, dial.divisions)
   }
 
-  unwrap(from_first, expected, dial.divisions)
+  if pass.is_pinned() {
+    own = guide.from_pins(mirror, pass.mask, pass.direction, pins)
+    return unwrap_both_ways(from_first, pins, pass.direction.reorder(own), dial.divisions)
+  }
+
+  expected = guide.from_correction(mirror, dial, correction, pass.mask)
+  unwrap(from_first, pins, pass.direction.reorder(expected), dial.divisions)
 }
 
 // Returns the same positions as `restore`, from the center out.
@@ -209,13 +241,20 @@ pub fn by_ring(mirror: Mirror, dial: Dial, correction: Percent, pass: Pass) -> L
   pass.direction.reorder(restore(mirror, dial, correction, pass))
 }
 
-// `moved` is the same pass with `offset` added to every reading, as the dial would show it.
+// `moved` is the same pass with `offset` added to every reading, as the dial would show it. That
+// carries into the turns of a full one.
 pub spec fn is_offset(pass: Pass, moved: Pass, offset: Int, divisions: Int) -> Bool {
   moved.mask == pass.mask
     and moved.direction == pass.direction
     and moved.readings.size == pass.readings.size
     and every at in 0..pass.readings.size {
-      moved.readings[at] == (pass.readings[at] + offset).floor_mod(divisions)
+      sum = pass.readings[at].digits + offset
+      moved.readings[at].digits == sum.floor_mod(divisions)
+        and match (pass.readings[at].turns, moved.readings[at].turns) {
+          (some(turns), some(carried)) => carried == turns + sum.floor_div(divisions)
+          (none, none) => true
+          else => false
+        }
     }
 }
 
@@ -232,8 +271,8 @@ pub proof fn offset_is_ignored(
   claim by_ring(mirror, dial, correction, moved) == by_ring(mirror, dial, correction, pass)
 
   prove every at in 0..pass.readings.size {
-    (moved.readings[at] - moved.readings[0]).floor_mod(dial.divisions)
-      == (pass.readings[at] - pass.readings[0]).floor_mod(dial.divisions)
+    (moved.readings[at].digits - moved.readings[0].digits).floor_mod(dial.divisions)
+      == (pass.readings[at].digits - pass.readings[0].digits).floor_mod(dial.divisions)
   }
 
   prove zeroed(moved.readings, dial.divisions) == zeroed(pass.readings, dial.divisions)

@@ -1,18 +1,38 @@
-import ./notebook { Source }
+import ./helpers { short_readings }
+import ./notebook { Digits, Direction, Mask, Source }
+
+fn unwrap_short(digits: [Int], places: [F64], divisions: Divisions) -> List<Int?> {
+  unwrap(digits, List<Int?>.filled(digits.size, none), places, divisions)
+}
 
 test "the dial passes zero in both directions" {
-  expect unwrap([0, 40, 80, 20, 90], [0.0; 5], 100) == [0, 40, 80, 120, 90]
-  expect unwrap([0, 60, 20, 80], [0.0; 4], 100) == [0, -40, -80, -120]
+  expect unwrap_short([0, 40, 80, 20, 90], [0.0; 5], 100) == [0, 40, 80, 120, 90]
+  expect unwrap_short([0, 60, 20, 80], [0.0; 4], 100) == [0, -40, -80, -120]
 }
 
 test "a step of several turns is found from the expected one" {
-  expect unwrap([0, 35, 90], [10.0, 250.0, 600.0], 100) == [0, 235, 590]
+  expect unwrap_short([0, 35, 90], [10.0, 250.0, 600.0], 100) == [0, 235, 590]
 }
 
 test "a tie is left out, and the next reading counts from the last one kept" {
-  expect unwrap([0, 10, 60, 20], [0.0; 4], 100) == [0, 10, none, 20]
-  expect unwrap([0, 49, 0, 51], [0.0; 4], 100) == [0, 49, 0, -49]
-  expect unwrap([0, 12, 13, 11], [0.0; 4], 25) == [0, none, none, 11]
+  expect unwrap_short([0, 10, 60, 20], [0.0; 4], 100) == [0, 10, none, 20]
+  expect unwrap_short([0, 49, 0, 51], [0.0; 4], 100) == [0, 49, 0, -49]
+  expect unwrap_short([0, 12, 13, 11], [0.0; 4], 25) == [0, none, none, 11]
+}
+
+test "a pin is believed, and the count goes on from it" {
+  expect unwrap([0, 50, 60, 50], [0, 350, none, -50], [0.0; 4], 100) == [0, 350, 360, -50]
+}
+
+test "a reading between pins is kept just when both counts keep it on the same turn" {
+  pins: List<Int?> = [0, none, none, 0]
+  expect unwrap_both_ways([0, 30, 90, 0], pins, [0.0; 4], 100) == [0, 30, -10, 0]
+
+  // Onward these are 30 and 60, and back they're -70 and -40.
+  expect unwrap_both_ways([0, 30, 60, 0], pins, [0.0; 4], 100) == [0, none, none, 0]
+
+  // Only the count back has a tie, at 50. It goes on from the pin, and not from the other's 50.
+  expect unwrap_both_ways([0, 20, 50, 0], pins, [0.0; 4], 100) == [0, 20, none, 0]
 }
 
 test "half a division of an expected step rounds away from zero, whatever the float error" {
@@ -40,7 +60,8 @@ test "real positions come back" (start: i32, steps: List<(i16, Surprise)>) {
 
   var readings = List<Digits>()
   for position in real { readings.push(position.floor_mod(100)) }
-  expect unwrap(zeroed(readings, 100), expected, 100) == real.map(each => some(each - start))
+  expect unwrap_short(zeroed(short_readings(readings), 100), expected, 100)
+    == real.map(each => some(each - start))
 }
 
 type Radius = Int where 500 <= it <= 5000
@@ -73,7 +94,8 @@ test "ties are those that exact arithmetic finds" (
   mirror = Mirror { name: "M", diameter: 200, radius: notebook.Length(radius), source }
   dial = Dial { divisions, turn: notebook.Millimeters(divisions).div(100, :half_even) }
   mask = Mask { name: "m", edges: edges.map(edge => notebook.Length(edge)) }
-  positions = restore(mirror, dial, correction, Pass { line: 1, mask, direction, readings })
+  pass = Pass { line: 1, mask, direction, readings: short_readings(readings) }
+  positions = restore(mirror, dial, correction, pass)
 
   division = 32 * radius.pow(3)
   places = direction.reorder(List.filled_by(4, ring => {

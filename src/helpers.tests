@@ -1,0 +1,5 @@
+import ./notebook { Digits, Reading }
+
+pub fn short_readings(all_digits: [Digits]) -> List<Reading> {
+  all_digits.map(digits => Reading { digits })
+}
