@@ -1,6 +1,7 @@
 // Checks this program against the old reader, on the sessions that are simple enough for it.
 import ./combine
 import ./figure
+import ./guide
 import ./notebook { Notebook, Session }
 import ./old_reader { OldSession }
 import ./turns
@@ -17,7 +18,10 @@ fn why_not_simple(book: Notebook, session: Session) -> Skip? {
   // No simple session escapes the comparison.
   claim (result is none)
     == (session.passes.size > 0 and every pass in session.passes {
-      positions = turns.restore(book.mirror, book.dial, session.expected_correction else 100, pass)
+      series = combine.with_mask(session.passes, pass.mask)
+      places =
+        guide.for_series(book.mirror, book.dial, session.expected_correction else 100, series)
+      positions = turns.restore(book.mirror, book.dial, places, pass)
       pass.mask == session.passes[0].mask and every at, reading in pass.readings {
         positions[at] is some(from_first) and from_first == reading.digits - pass.readings[0].digits
       }
@@ -25,9 +29,11 @@ fn why_not_simple(book: Notebook, session: Session) -> Skip? {
 
   first = session.passes.first() else return :no_passes
   if session.passes.any(pass => pass.mask != first.mask) { return :mixed_masks }
+
+  series = combine.with_mask(session.passes, first.mask)
+  expected = guide.for_series(book.mirror, book.dial, turns.expected_correction(session), series)
   for pass in session.passes {
-    positions = turns.restore(book.mirror, book.dial, turns.expected_correction(session), pass)
-    for at, position in positions {
+    for at, position in turns.restore(book.mirror, book.dial, expected, pass) {
       from_first = position else return :flagged
       if pass.readings[0].digits + from_first != pass.readings[at].digits { return :turned }
     }

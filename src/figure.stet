@@ -1,5 +1,6 @@
 // Works out the mirror's shape, which opticians call its figure, by comparing it with a parabola.
 import ./combine { Average, Series }
+import ./guide
 import ./notebook { Dial, Mask, Mirror, Percent }
 import ./parabola
 import ./turns
@@ -152,16 +153,18 @@ fn from_averages(mirror: Mirror, dial: Dial, mask: Mask, averages: [Average?]) -
 }
 
 fn restored(mirror: Mirror, dial: Dial, expected: Percent, series: Series) -> List<List<Int?>> {
-  series.passes.map(pass => turns.by_ring(mirror, dial, expected, pass))
+  places = guide.for_series(mirror, dial, expected, series)
+  series.passes.map(pass => turns.by_ring(mirror, dial, places, pass))
 }
 
 // Returns none if too many readings were left out to compare any rings.
 pub fn measure(mirror: Mirror, dial: Dial, expected: Percent, series: Series) -> Figure? {
   // Each ring is made from the readings that count, and never from a flagged one.
   claim if result is some(figure) {
+    places = guide.for_series(mirror, dial, expected, series)
     figure.rings.size == series.mask.ring_count() and every at, ring in figure.rings {
       used = series.passes.count(pass => {
-        combine.counts_toward(turns.by_ring(mirror, dial, expected, pass), at)
+        combine.counts_toward(turns.by_ring(mirror, dial, places, pass), at)
       })
 
       (ring.measured?.readings else 0) == used and (ring.measured is none) == (used == 0)
@@ -222,8 +225,13 @@ pub proof fn only_positions_matter(
 ) {
   require other.mask == series.mask, other.passes.size == series.passes.size
   require every at in 0..series.passes.size {
-    turns.by_ring(mirror, dial, expected, series.passes[at])
-      == turns.by_ring(mirror, dial, other_expected, other.passes[at])
+    turns.by_ring(mirror, dial, guide.for_series(mirror, dial, expected, series), series.passes[at])
+      == turns.by_ring(
+        mirror,
+        dial,
+        guide.for_series(mirror, dial, other_expected, other),
+        other.passes[at],
+      )
   }
 
   // The proof says nothing of a call that panics.
@@ -256,17 +264,11 @@ pub proof fn offsets_are_ignored(
 
   claim identical(measure(mirror, dial, expected, moved), measure(mirror, dial, expected, series))
 
+  places = guide.for_series(mirror, dial, expected, series)
   prove every at in 0..offsets.size {
-    turns.by_ring(mirror, dial, expected, moved.passes[at])
-      == turns.by_ring(mirror, dial, expected, series.passes[at])
+    turns.by_ring(mirror, dial, places, moved.passes[at])
+      == turns.by_ring(mirror, dial, places, series.passes[at])
   } by {
-    turns.offset_is_ignored(
-      mirror,
-      dial,
-      expected,
-      series.passes[at],
-      moved.passes[at],
-      offsets[at],
-    )
+    turns.offset_is_ignored(mirror, dial, places, series.passes[at], moved.passes[at], offsets[at])
   }
 }

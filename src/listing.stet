@@ -1,11 +1,25 @@
 // Lists every reading with its turns restored.
 import unicode
+import ./combine
+import ./guide
 import ./notebook { Notebook, Pass, Session }
 import ./turns
 
-fn pass_table(book: Notebook, session: Session, pass: Pass) -> Text {
+// Returns the guide for each mask that the session uses, by the mask's name.
+fn guides(book: Notebook, session: Session) -> Map<Text, List<F64>> {
+  correction = turns.expected_correction(session)
+  var by_name = Map<Text, List<F64>>()
+  for name, passes in session.passes.group_by(pass => pass.mask.name) {
+    series = combine.with_mask(passes, passes[0].mask)
+    by_name[name] = guide.for_series(book.mirror, book.dial, correction, series)
+  }
+
+  by_name
+}
+
+fn pass_table(book: Notebook, expected: [F64], pass: Pass) -> Text {
   var rows: List<List<Text>> = [["ring", "digits", "turns", "mm"]]
-  positions = turns.restore(book.mirror, book.dial, turns.expected_correction(session), pass)
+  positions = turns.restore(book.mirror, book.dial, expected, pass)
   for at, position in positions {
     reading = pass.readings[at]
     var row: List<Text> = ["{pass.ring_at(at) + 1}", "{reading.digits}"]
@@ -27,9 +41,10 @@ fn pass_table(book: Notebook, session: Session, pass: Pass) -> Text {
 pub fn text(book: Notebook) -> Text {
   var blocks = List<Text>()
   for session in book.sessions {
+    expected = guides(book, session)
     for pass in session.passes {
       title = "{session.date}, line {pass.line}: {pass.direction.name} with mask {pass.mask.name}"
-      blocks.push("{title}\n{pass_table(book, session, pass)}")
+      blocks.push("{title}\n{pass_table(book, expected[pass.mask.name], pass)}")
     }
   }
 

@@ -605,6 +605,72 @@ test "readings counts a pinned pass's turns from what I wrote" with scenarios {
   }, couder_header)
 }
 
+test "unpinned passes go by the average of the guides" with scenarios {
+  // The guides' last steps are 12 and 72 divisions, so 42 is expected.
+  session = """
+    session 2027-01-04
+    pass couder outward 5:00 5:50 5:91 6:33 6:45
+    pass couder inward 9:05 8:33 7:91 7:50 7:00
+    pass couder outward 0 50 91 33 20
+    pass couder outward 0 50 91 33 30
+    pass couder outward 0 50 91 33 25
+    """
+
+  expected = """
+    2027-01-04, line 8: outward with mask couder
+    ring  digits  turns     mm
+       1       0      5  5.000  full
+       2      50      5  5.500  full
+       3      91      5  5.910  full
+       4      33      6  6.330  full
+       5      45      6  6.450  full
+
+    2027-01-04, line 9: inward with mask couder
+    ring  digits  turns     mm
+       5       5      9  9.050  full
+       4      33      8  8.330  full
+       3      91      7  7.910  full
+       2      50      7  7.500  full
+       1       0      7  7.000  full
+
+    2027-01-04, line 10: outward with mask couder
+    ring  digits  turns     mm
+       1       0      0  0.000
+       2      50      0  0.500
+       3      91      0  0.910
+       4      33      1  1.330
+       5      20      2  2.200
+
+    2027-01-04, line 11: outward with mask couder
+    ring  digits  turns     mm
+       1       0      0  0.000
+       2      50      0  0.500
+       3      91      0  0.910
+       4      33      1  1.330
+       5      30      1  1.300
+
+    2027-01-04, line 12: outward with mask couder
+    ring  digits  turns     mm
+       1       0      0  0.000
+       2      50      0  0.500
+       3      91      0  0.910
+       4      33      1  1.330
+       5      25      ?      ?  left out: two turn counts are equally plausible
+
+    """
+
+  with_notebook(session + each("", "\nexpect 0", "\nexpect 1000"), () => {
+    expect run_command("readings book") == CommandResult { stdout: expected }
+  }, couder_header)
+}
+
+test "a pinned pass takes the place of an expect line" with scenarios {
+  expect report_on(
+    "{f8_sphere}{each("", "expect 100\n")}pass m outward 2:5 5 5 5 2:5",
+    top: f8_header,
+  ).ends_with("high\nPolish rings 1 (inner side), 5 (outer side).\n")
+}
+
 test "a full reading in a pass that isn't pinned refuses the notebook" with scenarios {
   with_notebook(couder_session(["outward 12:88 39 80 14:17 39"]), () => {
     message = "mirror: line 9: a pass with a full reading has to begin and end with one\n"

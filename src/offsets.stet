@@ -91,28 +91,21 @@ proof fn same_selection(passes: [Pass], moved: [Pass], mask: Mask, divisions: Di
   }
 }
 
-proof fn same_turns(
-  mirror: Mirror,
-  dial: Dial,
-  correction: Percent,
-  passes: [Pass],
-  moved: [Pass],
-) {
+proof fn same_turns(mirror: Mirror, dial: Dial, expected: [F64], passes: [Pass], moved: [Pass]) {
   require are_offset(passes, moved, dial.divisions)
   claim every at, pass in passes {
-    turns.restore(mirror, dial, correction, moved[at])
-      == turns.restore(mirror, dial, correction, pass)
+    turns.restore(mirror, dial, expected, moved[at]) == turns.restore(mirror, dial, expected, pass)
   }
 
   prove every at, pass in passes {
     every offset: Int {
       if turns.is_offset(pass, moved[at], offset, dial.divisions) {
-        turns.restore(mirror, dial, correction, moved[at])
-          == turns.restore(mirror, dial, correction, pass)
+        turns.restore(mirror, dial, expected, moved[at])
+          == turns.restore(mirror, dial, expected, pass)
       }
     }
   } by {
-    turns.offset_is_ignored(mirror, dial, correction, pass, moved[at], offset)
+    turns.offset_is_ignored(mirror, dial, expected, pass, moved[at], offset)
   }
 }
 
@@ -155,12 +148,30 @@ proof fn same_examination(
 
   (a, b) = (examine(book, number, session, series), examine(moved, number, other, moved_series))
   expected = turns.expected_correction(session)
-  same_turns(book.mirror, book.dial, 0, series.passes, moved_series.passes)
-  same_turns(book.mirror, book.dial, 100, series.passes, moved_series.passes)
-  same_turns(book.mirror, book.dial, expected, series.passes, moved_series.passes)
+  same_turns(
+    book.mirror,
+    book.dial,
+    guide.for_series(book.mirror, book.dial, 0, series),
+    series.passes,
+    moved_series.passes,
+  )
+  same_turns(
+    book.mirror,
+    book.dial,
+    guide.for_series(book.mirror, book.dial, 100, series),
+    series.passes,
+    moved_series.passes,
+  )
+  same_turns(
+    book.mirror,
+    book.dial,
+    guide.for_series(book.mirror, book.dial, expected, series),
+    series.passes,
+    moved_series.passes,
+  )
   figure.only_positions_matter(book.mirror, book.dial, expected, series, expected, moved_series)
-  positions = restored(book, session, series)
-  prove positions == restored(moved, other, moved_series)
+  positions = restored(book, expected, series)
+  prove positions == restored(moved, expected, moved_series)
   same_flags(series.passes, moved_series.passes, positions, book.dial.divisions)
   prove a.assumes_parabola == b.assumes_parabola
   prove a.title == b.title

@@ -2,6 +2,7 @@
 import time
 import ./combine { Series }
 import ./figure { Figure }
+import ./guide
 import ./notebook { Dial, Divisions, Mask, Mirror, Notebook, Pass, Percent, Session }
 import ./turns
 import ./verdict
@@ -42,15 +43,15 @@ spec fn all_left_out(passes: [Pass], positions: [List<Int?>]) -> [Flag] {
 }
 
 // Returns each pass's positions, in the order taken.
-fn restored(book: Notebook, session: Session, series: Series) -> List<List<Int?>> {
+fn restored(book: Notebook, correction: Percent, series: Series) -> List<List<Int?>> {
   claim result.size == series.passes.size
   claim every at, pass in series.passes {
-    result[at] == turns.restore(book.mirror, book.dial, session.expected_correction else 100, pass)
+    places = guide.for_series(book.mirror, book.dial, correction, series)
+    result[at] == turns.restore(book.mirror, book.dial, places, pass)
   }
 
-  series.passes.map(pass => {
-    turns.restore(book.mirror, book.dial, turns.expected_correction(session), pass)
-  })
+  expected = guide.for_series(book.mirror, book.dial, correction, series)
+  series.passes.map(pass => turns.restore(book.mirror, book.dial, expected, pass))
 }
 
 fn flags(passes: [Pass], positions: [List<Int?>]) -> List<Flag> {
@@ -81,16 +82,13 @@ fn flags(passes: [Pass], positions: [List<Int?>]) -> List<Flag> {
 fn assumes_parabola(book: Notebook, session: Session, series: Series) -> Bool {
   // A flagged reading has no position, so it also counts if just one of the two leaves it out.
   claim result
-    == (session.expected_correction is none and any pass in series.passes {
-      as_sphere = turns.restore(book.mirror, book.dial, 0, pass)
-      as_parabola = turns.restore(book.mirror, book.dial, 100, pass)
+    == (session.expected_correction is none and any done, pass in series.passes {
+      (as_sphere, as_parabola) =
+        (restored(book, 0, series)[done], restored(book, 100, series)[done])
       any at in 0..pass.readings.size { as_sphere[at] != as_parabola[at] }
     })
 
-  session.expected_correction is none and series.passes.any(pass => {
-    turns.restore(book.mirror, book.dial, 0, pass)
-      != turns.restore(book.mirror, book.dial, 100, pass)
-  })
+  session.expected_correction is none and restored(book, 0, series) != restored(book, 100, series)
 }
 
 // With neither an expect line nor a doubt, expecting a sphere would give the very same shape.
@@ -109,7 +107,7 @@ pub proof fn guess_does_no_harm(book: Notebook, session: Session, series: Series
 
 // Every two neighboring rings were kept together in one of the passes.
 spec fn has_every_step(book: Notebook, session: Session, series: Series) -> Bool {
-  expected = session.expected_correction else 100
+  expected = guide.for_series(book.mirror, book.dial, session.expected_correction else 100, series)
   every ring in 0..series.mask.ring_count() - 1 {
     series.passes.any(pass => {
       combine.has_step(turns.by_ring(book.mirror, book.dial, expected, pass), ring)
@@ -121,7 +119,8 @@ spec fn has_every_step(book: Notebook, session: Session, series: Series) -> Bool
 fn examine(book: Notebook, number: Int, session: Session, series: Series) -> Finding {
   claim result.session == number and result.effect is none
   claim result.mask == series.mask and result.pass_count == series.passes.size
-  claim result.flags == all_left_out(series.passes, restored(book, session, series))
+  claim result.flags
+    == all_left_out(series.passes, restored(book, session.expected_correction else 100, series))
   claim result.assumes_parabola == assumes_parabola(book, session, series)
   claim if is_trusted(result) { has_every_step(book, session, series) }
   claim identical(
@@ -134,7 +133,7 @@ fn examine(book: Notebook, number: Int, session: Session, series: Series) -> Fin
     title: "{session.date} {session.note}".trim_end(),
     mask: series.mask,
     pass_count: series.passes.size,
-    flags: flags(series.passes, restored(book, session, series)),
+    flags: flags(series.passes, restored(book, turns.expected_correction(session), series)),
     assumes_parabola: assumes_parabola(book, session, series),
     figure: figure.measure(book.mirror, book.dial, turns.expected_correction(session), series),
     effect: none,

@@ -173,9 +173,9 @@ fn unwrap_both_ways(
 }
 
 // Returns the position of each reading, in the order taken and counting from the first. A flagged
-// reading has none.
-pub fn restore(mirror: Mirror, dial: Dial, correction: Percent, pass: Pass) -> List<Int?> {
-  spec places = pass.direction.reorder(guide.from_correction(mirror, dial, correction, pass.mask))
+// reading has none. `expected` is its series' guide, which a pinned pass has no need of.
+pub fn restore(mirror: Mirror, dial: Dial, expected: [F64], pass: Pass) -> List<Int?> {
+  spec places = pass.direction.reorder(copy expected)
   claim result.size == pass.readings.size and result[0] == 0
 
   // In a pass that isn't pinned, each later reading gets its most plausible position, and is
@@ -227,18 +227,17 @@ pub fn restore(mirror: Mirror, dial: Dial, correction: Percent, pass: Pass) -> L
     return unwrap_both_ways(from_first, pins, pass.direction.reorder(own), dial.divisions)
   }
 
-  expected = guide.from_correction(mirror, dial, correction, pass.mask)
-  unwrap(from_first, pins, pass.direction.reorder(expected), dial.divisions)
+  unwrap(from_first, pins, pass.direction.reorder(copy expected), dial.divisions)
 }
 
 // Returns the same positions as `restore`, from the center out.
-pub fn by_ring(mirror: Mirror, dial: Dial, correction: Percent, pass: Pass) -> List<Int?> {
+pub fn by_ring(mirror: Mirror, dial: Dial, expected: [F64], pass: Pass) -> List<Int?> {
   claim result.size == pass.readings.size
-  claim every at, position in restore(mirror, dial, correction, pass) {
+  claim every at, position in restore(mirror, dial, expected, pass) {
     result[pass.ring_at(at)] == position
   }
 
-  pass.direction.reorder(restore(mirror, dial, correction, pass))
+  pass.direction.reorder(restore(mirror, dial, expected, pass))
 }
 
 // `moved` is the same pass with `offset` added to every reading, as the dial would show it. That
@@ -261,14 +260,14 @@ pub spec fn is_offset(pass: Pass, moved: Pass, offset: Int, divisions: Int) -> B
 pub proof fn offset_is_ignored(
   mirror: Mirror,
   dial: Dial,
-  correction: Percent,
+  expected: [F64],
   pass: Pass,
   moved: Pass,
   offset: Int,
 ) {
   require is_offset(pass, moved, offset, dial.divisions)
-  claim restore(mirror, dial, correction, moved) == restore(mirror, dial, correction, pass)
-  claim by_ring(mirror, dial, correction, moved) == by_ring(mirror, dial, correction, pass)
+  claim restore(mirror, dial, expected, moved) == restore(mirror, dial, expected, pass)
+  claim by_ring(mirror, dial, expected, moved) == by_ring(mirror, dial, expected, pass)
 
   prove every at in 0..pass.readings.size {
     (moved.readings[at].digits - moved.readings[0].digits).floor_mod(dial.divisions)

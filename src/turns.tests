@@ -1,3 +1,4 @@
+import ./combine
 import ./helpers { short_readings }
 import ./notebook { Digits, Direction, Mask, Source }
 
@@ -95,7 +96,8 @@ test "ties are those that exact arithmetic finds" (
   dial = Dial { divisions, turn: notebook.Millimeters(divisions).div(100, :half_even) }
   mask = Mask { name: "m", edges: edges.map(edge => notebook.Length(edge)) }
   pass = Pass { line: 1, mask, direction, readings: short_readings(readings) }
-  positions = restore(mirror, dial, correction, pass)
+  expected = guide.for_series(mirror, dial, correction, combine.with_mask([pass], mask))
+  positions = restore(mirror, dial, expected, pass)
 
   division = 32 * radius.pow(3)
   places = direction.reorder(List.filled_by(4, ring => {
