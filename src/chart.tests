@@ -18,6 +18,7 @@ fn finding() -> Finding {
     title: "2026-11-09",
     mask: Mask { name: "m", edges: [10, 50, 100] },
     pass_count: 1,
+    pinned_count: 0,
     flags: [],
     assumes_parabola: false,
     figure: shape([140, 0, 30]),

@@ -29,7 +29,8 @@ pub fn describe_goal(wave: Wave) -> Text {
 }
 
 pub fn describe_finding(finding: Finding) -> Text {
-  passes = "Mask {finding.mask.name}, {finding.pass_count.with_noun("pass", "passes")}"
+  var passes = "Mask {finding.mask.name}, {finding.pass_count.with_noun("pass", "passes")}"
+  if finding.pinned_count > 0 { passes.add(", {finding.pinned_count} pinned") }
   figure = finding.figure else return passes
   "{passes}: {fixed(figure.correction, 0)}% corrected, {figure.peak()} nm peak to valley"
 }

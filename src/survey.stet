@@ -20,6 +20,7 @@ pub data Finding {
   title: Text,
   mask: Mask,
   pass_count: Int,
+  pinned_count: Int,
   flags: List<Flag>,
   assumes_parabola: Bool,
   figure: Figure?,
@@ -119,6 +120,7 @@ spec fn has_every_step(book: Notebook, session: Session, series: Series) -> Bool
 fn examine(book: Notebook, number: Int, session: Session, series: Series) -> Finding {
   claim result.session == number and result.effect is none
   claim result.mask == series.mask and result.pass_count == series.passes.size
+  claim result.pinned_count == series.passes.count(pass => pass.is_pinned())
   claim result.flags
     == all_left_out(series.passes, restored(book, session.expected_correction else 100, series))
   claim result.assumes_parabola == assumes_parabola(book, session, series)
@@ -133,6 +135,7 @@ fn examine(book: Notebook, number: Int, session: Session, series: Series) -> Fin
     title: "{session.date} {session.note}".trim_end(),
     mask: series.mask,
     pass_count: series.passes.size,
+    pinned_count: series.passes.count(pass => pass.is_pinned()),
     flags: flags(series.passes, restored(book, turns.expected_correction(session), series)),
     assumes_parabola: assumes_parabola(book, session, series),
     figure: figure.measure(book.mirror, book.dial, turns.expected_correction(session), series),
