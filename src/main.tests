@@ -205,7 +205,7 @@ test "the picture draws no glass where there's no shape" with scenarios {
   with_notebook("session 2026-11-02\npass m outward 10 90 40 10", () => {
     picture = run_command("chart book").stdout
     expect picture.contains("too few readings are left to give a shape. Left out 3 readings.")
-    expect not picture.contains("<polygon") and not picture.contains(warning)
+    expect not picture.contains("<polygon") and not picture.contains("assume a near parabola")
   })
 }
 
