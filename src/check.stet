@@ -2,18 +2,23 @@
 import ./combine
 import ./figure
 import ./guide
-import ./notebook { Notebook, Session }
+import ./notebook { Notebook, Pass, Session }
 import ./old_reader { OldSession }
 import ./turns
 
 pub table Skip | reason: Str {
   no_passes    | "it has no passes"
   mixed_masks  | "it uses more than one mask"
+  part_full    | "a pass has both full and short readings"
   flagged      | "a reading was left out"
   turned       | "the dial passed zero"
 }
 
-// The old reader takes the digits at face value, so that has to be right for every one of them.
+fn is_part_full(pass: Pass) -> Bool {
+  pass.is_pinned() and not pass.readings.all(reading => reading.is_full())
+}
+
+// The old reader takes readings at face value, so that has to be right for every one of them.
 fn why_not_simple(book: Notebook, session: Session) -> Skip? {
   // No simple session escapes the comparison.
   claim (result is none)
@@ -23,16 +28,30 @@ fn why_not_simple(book: Notebook, session: Session) -> Skip? {
         guide.for_series(book.mirror, book.dial, session.expected_correction else 100, series)
       positions = turns.restore(book.mirror, book.dial, places, pass)
       pass.mask == session.passes[0].mask and every at, reading in pass.readings {
-        positions[at] is some(from_first) and from_first == reading.digits - pass.readings[0].digits
+        (reading.turns is none) == (pass.readings[0].turns is none)
+          and (reading.turns is not none
+            or (positions[at] is some(from_first)
+              and from_first == reading.digits - pass.readings[0].digits))
       }
     })
 
+  // Only a second mask comes ahead of a pass with both kinds of reading.
+  claim (result is some(:part_full))
+    == (session.passes.all(pass => pass.mask == session.passes[0].mask)
+      and session.passes.any(pass => {
+        pass.readings.any(reading => reading.turns is none)
+          and pass.readings.any(reading => reading.turns is not none)
+      }))
+
   first = session.passes.first() else return :no_passes
   if session.passes.any(pass => pass.mask != first.mask) { return :mixed_masks }
+  if session.passes.any(pass => is_part_full(pass)) { return :part_full }
 
   series = combine.with_mask(session.passes, first.mask)
   expected = guide.for_series(book.mirror, book.dial, turns.expected_correction(session), series)
   for pass in session.passes {
+    // It's all full, so its face values are its positions.
+    if pass.is_pinned() { continue }
     for at, position in turns.restore(book.mirror, book.dial, expected, pass) {
       from_first = position else return :flagged
       if pass.readings[0].digits + from_first != pass.readings[at].digits { return :turned }

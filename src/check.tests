@@ -1,4 +1,4 @@
-import ./notebook { Direction, Source }
+import ./notebook { Direction, Source, Turns }
 import ./old_reader { OldReader }
 
 type Width = Int where 1 <= it <= 20
@@ -20,6 +20,22 @@ test "the real Python reader agrees on simple sessions" (
   text.add("\nsession 2026-11-02\nexpect 0")
   for (direction, readings) in List.filled(1, first) + others {
     text.add("\npass m {direction.name} {readings.map(each => "{each}").join(" ")}")
+  }
+
+  expect compare_all(notebook.parse(text), OldReader.read(text)).text
+    == "2026-11-02 agrees\n1 agreed, 0 differed, 0 skipped\n"
+}
+
+test "the real Python reader agrees on passes that are all full" (
+  source: Source,
+  first: (Direction, [(Turns, u8); 3]),
+  others: List<(Direction, [(Turns, u8); 3])>,
+) {
+  var text = "mirror M\ndiameter 200\nradius 2400\nsource {source.name}\ndial 256 0.635\n"
+  text.add("mask m 0 58 82 100\nsession 2026-11-02")
+  for (direction, readings) in List.filled(1, first) + others {
+    words = readings.map(((turns, digits)) => "{turns}:{digits}")
+    text.add("\npass m {direction.name} {words.join(" ")}")
   }
 
   expect compare_all(notebook.parse(text), OldReader.read(text)).text

@@ -864,6 +864,41 @@ test "check compares the simple sessions, and says why it skips the others" with
   })
 }
 
+test "check compares passes that are all full, and skips those that are partly so" with scenarios {
+  sessions = """
+    mask coarse 0 58 82 100
+    session 2027-01-01
+    pass couder outward 12:88 13:39 13:80 14:17 14:39
+    pass couder inward 0:44 0:21 -1:83 -1:43 -2:91
+    session 2027-01-02
+    pass couder outward 12:31 12:33 12:32 12:35 12:34
+    pass couder inward 39 38 37 36 36
+    session 2027-01-03
+    pass couder outward 12:88 13:39 13:80 14:17 14:39
+    pass couder inward 44 21 83 43 91
+    session 2027-01-04
+    pass couder inward 44 21 83 43 91
+    pass couder outward 12:88 39 80 17 14:39
+    session 2027-01-05
+    pass couder outward 12:88 39 80 17 14:39
+    pass coarse outward 40 14 66
+    """
+
+  expected = """
+    2027-01-01 agrees
+    2027-01-02 agrees
+    2027-01-03 skipped, since the dial passed zero
+    2027-01-04 skipped, since a pass has both full and short readings
+    2027-01-05 skipped, since it uses more than one mask
+    2 agreed, 0 differed, 3 skipped
+
+    """
+
+  with_notebook(sessions, () => {
+    expect run_command("check book") == CommandResult { stdout: expected }
+  }, couder_header)
+}
+
 test "both readers skip a line that only looks empty" with scenarios {
   with_notebook("\u{a0}\n{sphere}", () => {
     expect run_command("check book")
