@@ -1004,8 +1004,11 @@ test "the ends of every range give numbers" {
     pass m inward 0 49998 99996
     session 9999-12-31
     pass m outward 99999 0 49998
+    session 9999-12-31
+    pass m outward -999:0 {each("0", "999:99999")} {each("999:99999", "-999:0")}
+    pass m inward 0 49998 99996
     """
 
-  expect notebook.parse(text).sessions.size == 2
+  expect notebook.parse(text).sessions.size == 3
   run_every_command(text)
 }

@@ -14,8 +14,11 @@ sys.path.insert(0, str(Path(__file__).resolve().parent.parent / "legacy"))
 import mirror_notebook as old
 
 
-def save_history(path, rings, corrections, turn, lowest_zero, highest_zero):
-    """Simulates a session for each correction, with a micron to a division and a new zero each pass."""
+def save_history(path, rings, corrections, turn, lowest_zero, highest_zero, is_pinned=False):
+    """Simulates a session for each correction, with a micron to a division and a new zero each pass.
+
+    If the sessions are pinned, each has a wild guess, and its second pass has its ends in full.
+    """
     rng = random.Random(1)
     edges = [round(150 * (at / rings) ** 0.5, 2) for at in range(rings + 1)]
     ideal = [((inner + outer) / 2) ** 2 / (2 * 3000) for inner, outer in zip(edges, edges[1:])]
@@ -23,11 +26,15 @@ def save_history(path, rings, corrections, turn, lowest_zero, highest_zero):
     for day, percent in enumerate(corrections):
         # The maker's guess is only roughly right.
         session = old.Session(datetime.date(2020, 1, 1) + datetime.timedelta(day))
-        session.expect = percent + rng.randint(-20, 20)
-        for direction, order in [("outward", 1), ("inward", -1)] * 3:
+        session.expect = -1000 if is_pinned else percent + rng.randint(-20, 20)
+        for at, (direction, order) in enumerate([("outward", 1), ("inward", -1)] * 3):
             zero = rng.randint(lowest_zero, highest_zero)
-            digits = [(zero + round(focus * percent * 10)) % notebook.divisions for focus in ideal]
-            session.passes.append(old.Pass("m", direction, digits[::order]))
+            positions = [zero + round(focus * percent * 10) for focus in ideal]
+            readings = [position % notebook.divisions for position in positions]
+            if is_pinned and at == 1:
+                for end in (0, -1):
+                    readings[end] = old.Full(*divmod(positions[end], notebook.divisions))
+            session.passes.append(old.Pass("m", direction, readings[::order]))
         notebook.sessions.append(session)
     old.save(notebook, path)
 
@@ -58,6 +65,14 @@ class Saved(unittest.TestCase):
         report = run("report", "wide")
         self.assertEqual(corrections_in(report), [0, 100])
         self.assertTrue(report.endswith("Every ring of this mask meets the goal.\n"))
+
+    def test_large_notebooks_with_pinned_passes(self):
+        for rings, corrections in [(12, [day % 121 for day in range(3000)]), (1000, [0, 100])]:
+            save_history("pinned", rings, corrections, 1, -900_000, 900_000, is_pinned=True)
+            self.assertEqual(corrections_in(run("report", "pinned")), corrections)
+            self.assertEqual(run("chart", "pinned").count("6 passes, 1 pinned"), len(corrections))
+            self.assertEqual(run("readings", "pinned").count(" full\n"), 2 * len(corrections))
+            self.assertEqual(run("check", "pinned").count("both full and short"), len(corrections))
 
 
 unittest.main()
