@@ -11,8 +11,6 @@ pub fn with_mask(passes: [Pass], mask: Mask) -> Series {
   Series { mask, passes: passes.filter(pass => pass.mask == mask) }
 }
 
-pub fn Series.is_pinned(self) -> Bool { @passes.any(pass => pass.is_pinned()) }
-
 // The masks that the passes use, once each and in the order of first use.
 pub spec fn masks_used(passes: [Pass]) -> [Mask] {
   claim every mask: Mask {

@@ -109,6 +109,44 @@ proof fn same_turns(mirror: Mirror, dial: Dial, expected: [F64], passes: [Pass],
   }
 }
 
+proof fn same_pins(passes: [Pass], moved: [Pass], divisions: Divisions) {
+  require are_offset(passes, moved, divisions)
+  claim guide.have_same_pins(passes, moved, divisions)
+
+  prove every at, pass in passes {
+    every offset: Int {
+      if turns.is_offset(pass, moved[at], offset, divisions) {
+        moved[at].is_pinned() == pass.is_pinned()
+          and moved[at].pins(divisions) == pass.pins(divisions)
+      }
+    }
+  } by {
+    turns.offset_keeps_pins(pass, moved[at], offset, divisions)
+  }
+}
+
+proof fn same_positions(
+  book: Notebook,
+  moved: Notebook,
+  correction: Percent,
+  series: Series,
+  other: Series,
+) {
+  require moved.mirror == book.mirror, moved.dial == book.dial, other.mask == series.mask
+  require are_offset(series.passes, other.passes, book.dial.divisions)
+  require restored(book, correction, series) returns _, restored(moved, correction, other) returns _
+  claim identical(
+    guide.for_series(book.mirror, book.dial, correction, other),
+    guide.for_series(book.mirror, book.dial, correction, series),
+  )
+  claim restored(moved, correction, other) == restored(book, correction, series)
+
+  same_pins(series.passes, other.passes, book.dial.divisions)
+  guide.only_pins_matter(book.mirror, book.dial, correction, series, other)
+  expected = guide.for_series(book.mirror, book.dial, correction, series)
+  same_turns(book.mirror, book.dial, expected, series.passes, other.passes)
+}
+
 proof fn same_places(pass: Pass, moved: Pass, positions: [Int?]) {
   require moved.line == pass.line, moved.direction == pass.direction
   require moved.readings.size == pass.readings.size
@@ -148,32 +186,14 @@ proof fn same_examination(
 
   (a, b) = (examine(book, number, session, series), examine(moved, number, other, moved_series))
   expected = turns.expected_correction(session)
-  same_turns(
-    book.mirror,
-    book.dial,
-    guide.for_series(book.mirror, book.dial, 0, series),
-    series.passes,
-    moved_series.passes,
-  )
-  same_turns(
-    book.mirror,
-    book.dial,
-    guide.for_series(book.mirror, book.dial, 100, series),
-    series.passes,
-    moved_series.passes,
-  )
-  same_turns(
-    book.mirror,
-    book.dial,
-    guide.for_series(book.mirror, book.dial, expected, series),
-    series.passes,
-    moved_series.passes,
-  )
+  same_positions(book, moved, expected, series, moved_series)
+  if session.expected_correction is none { same_positions(book, moved, 0, series, moved_series) }
   figure.only_positions_matter(book.mirror, book.dial, expected, series, expected, moved_series)
   positions = restored(book, expected, series)
-  prove positions == restored(moved, expected, moved_series)
   same_flags(series.passes, moved_series.passes, positions, book.dial.divisions)
   prove a.assumes_parabola == b.assumes_parabola
+  same_pins(series.passes, moved_series.passes, book.dial.divisions)
+  guide.same_pinned(series.passes, moved_series.passes, book.dial.divisions)
   prove a.title == b.title
 }
 

@@ -143,6 +143,29 @@ fn examine(book: Notebook, number: Int, session: Session, series: Series) -> Fin
   }
 }
 
+// Where a mask has a pinned pass, no expect line changes what's found, and none is asked for.
+pub proof fn pins_override_any_guess(
+  book: Notebook,
+  number: Int,
+  session: Session,
+  guess: Percent?,
+  series: Series,
+) {
+  require any pass in series.passes {
+    pass.readings[0].turns is not none and pass.readings[pass.readings.size - 1].turns is not none
+  }
+
+  // The proof says nothing of a call that panics.
+  require examine(book, number, session, series) returns _
+  require examine(book, number, Session { ..session, expected_correction: guess }, series) returns _
+
+  claim not examine(book, number, session, series).assumes_parabola
+  claim identical(
+    examine(book, number, Session { ..session, expected_correction: guess }, series),
+    examine(book, number, session, series),
+  )
+}
+
 fn Finding.sound_figure(self) -> Figure? {
   claim identical(result, if is_trusted(self) { @figure } else { none })
 

@@ -64,6 +64,14 @@ fn zeroed(readings: [Reading], divisions: Divisions) -> List<Int> {
   readings.map(reading => (reading.digits - readings[0].digits).floor_mod(divisions))
 }
 
+proof fn pins_fit_the_digits(pass: Pass, divisions: Divisions) {
+  claim every at, pin in pass.pins(divisions) {
+    if pin is some(position) {
+      shows(position, pass.readings[at].digits - pass.readings[0].digits, divisions)
+    }
+  }
+}
+
 // Returns how far the knife should move between two places, to the nearest division. Rounding the
 // two places instead could put the step a whole division out, which is enough to hide a tie.
 fn expected_step(from: F64, to: F64) -> Int? {
@@ -104,12 +112,27 @@ spec fn is_gentle(real: [Int], digits: [Int], pins: [Int?], places: [F64], divis
     }
 }
 
+spec fn is_gentle_both_ways(
+  real: [Int],
+  digits: [Int],
+  pins: [Int?],
+  places: [F64],
+  divisions: Int,
+) -> Bool {
+  is_gentle(real, digits, pins, places, divisions)
+    and is_gentle(real.reversed(), digits.reversed(), pins.reversed(), places.reversed(), divisions)
+}
+
 // Each guess starts from the last reading that was kept, so a flagged one can't mislead the rest.
 // A reading with a pin is kept right there.
 fn unwrap(digits: [Int], pins: [Int?], places: [F64], divisions: Divisions) -> List<Int?> {
   require digits.size == pins.size == places.size, digits.size > 0
 
   claim result.size == digits.size and result[0] == (pins[0] else digits[0])
+  claim every at, position in result {
+    if position is some(found) { position == pins[at] or shows(found, digits[at], divisions) }
+  }
+
   claim every at in 1..digits.size {
     result[at]
       == (pins[at] else nearest_position(digits[at], guess_after(result[..at], places), divisions))
@@ -167,6 +190,31 @@ fn unwrap_both_ways(
   places: [F64],
   divisions: Divisions,
 ) -> List<Int?> {
+  claim result.size == digits.size
+  claim every at, position in result {
+    if position is some(found) { position == pins[at] or shows(found, digits[at], divisions) }
+  }
+
+  claim every at, pin in pins {
+    if pin is not none { result[at] == pin }
+  }
+
+  claim every at in 0..digits.size {
+    forth = unwrap(digits, pins, places, divisions)[at]
+    again =
+      unwrap(digits.reversed(), pins.reversed(), places.reversed(), divisions)[digits.size - 1 - at]
+    every position: Int {
+      (result[at] is some(found) and found == position)
+        == (forth is some(one) and again is some(other) and one == position == other)
+    }
+  }
+
+  claim every real: [Int] {
+    if is_gentle_both_ways(real, digits, pins, places, divisions) {
+      every at in 0..real.size { result[at] is some(found) and found == real[at] }
+    }
+  }
+
   onward = unwrap(digits, pins, places, divisions)
   back = unwrap_back(digits, pins, places, divisions)
   List.filled_by(digits.size, at => if onward[at] == back[at] { onward[at] } else { none })
@@ -177,6 +225,32 @@ fn unwrap_both_ways(
 pub fn restore(mirror: Mirror, dial: Dial, expected: [F64], pass: Pass) -> List<Int?> {
   spec places = pass.direction.reorder(copy expected)
   claim result.size == pass.readings.size and result[0] == 0
+
+  // Whatever is kept fits the digits.
+  claim every at, reading in pass.readings {
+    if result[at] is some(found) {
+      shows(found, reading.digits - pass.readings[0].digits, dial.divisions)
+    }
+  }
+
+  // Full readings are never left out, and any two are just as far apart as they were written.
+  claim every one, first in pass.readings {
+    every other, second in pass.readings {
+      if first.turns is some(from) and second.turns is some(to) {
+        result[one] is some(start)
+          and result[other] is some(end)
+          and end - start == (to - from) * dial.divisions + second.digits - first.digits
+      }
+    }
+  }
+
+  // A pinned pass is counted both ways, by its own guide.
+  claim if pass.is_pinned() {
+    full = pass.pins(dial.divisions)
+    own_places = pass.direction.reorder(guide.from_pins(mirror, pass.mask, pass.direction, full))
+    result
+      == unwrap_both_ways(zeroed(pass.readings, dial.divisions), full, own_places, dial.divisions)
+  }
 
   // In a pass that isn't pinned, each later reading gets its most plausible position, and is
   // flagged just when it has none.
@@ -223,6 +297,7 @@ pub fn restore(mirror: Mirror, dial: Dial, expected: [F64], pass: Pass) -> List<
   }
 
   if pass.is_pinned() {
+    proof pins_fit_the_digits(pass, dial.divisions)
     own = guide.from_pins(mirror, pass.mask, pass.direction, pins)
     return unwrap_both_ways(from_first, pins, pass.direction.reorder(own), dial.divisions)
   }
@@ -275,4 +350,11 @@ pub proof fn offset_is_ignored(
   }
 
   prove zeroed(moved.readings, dial.divisions) == zeroed(pass.readings, dial.divisions)
+
+  offset_keeps_pins(pass, moved, offset, dial.divisions)
+}
+
+pub proof fn offset_keeps_pins(pass: Pass, moved: Pass, offset: Int, divisions: Divisions) {
+  require is_offset(pass, moved, offset, divisions)
+  claim moved.is_pinned() == pass.is_pinned() and moved.pins(divisions) == pass.pins(divisions)
 }
