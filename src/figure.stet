@@ -264,13 +264,6 @@ pub proof fn offsets_are_ignored(
 
   claim identical(measure(mirror, dial, expected, moved), measure(mirror, dial, expected, series))
 
-  prove every at, pass in series.passes {
-    moved.passes[at].is_pinned() == pass.is_pinned()
-      and moved.passes[at].pins(dial.divisions) == pass.pins(dial.divisions)
-  } by {
-    turns.offset_keeps_pins(pass, moved.passes[at], offsets[at], dial.divisions)
-  }
-
   guide.only_pins_matter(mirror, dial, expected, series, moved)
   places = guide.for_series(mirror, dial, expected, series)
   prove every at in 0..offsets.size {

@@ -112,17 +112,6 @@ proof fn same_turns(mirror: Mirror, dial: Dial, expected: [F64], passes: [Pass],
 proof fn same_pins(passes: [Pass], moved: [Pass], divisions: Divisions) {
   require are_offset(passes, moved, divisions)
   claim guide.have_same_pins(passes, moved, divisions)
-
-  prove every at, pass in passes {
-    every offset: Int {
-      if turns.is_offset(pass, moved[at], offset, divisions) {
-        moved[at].is_pinned() == pass.is_pinned()
-          and moved[at].pins(divisions) == pass.pins(divisions)
-      }
-    }
-  } by {
-    turns.offset_keeps_pins(pass, moved[at], offset, divisions)
-  }
 }
 
 proof fn same_positions(
@@ -141,7 +130,6 @@ proof fn same_positions(
   )
   claim restored(moved, correction, other) == restored(book, correction, series)
 
-  same_pins(series.passes, other.passes, book.dial.divisions)
   guide.only_pins_matter(book.mirror, book.dial, correction, series, other)
   expected = guide.for_series(book.mirror, book.dial, correction, series)
   same_turns(book.mirror, book.dial, expected, series.passes, other.passes)

@@ -64,14 +64,6 @@ fn zeroed(readings: [Reading], divisions: Divisions) -> List<Int> {
   readings.map(reading => (reading.digits - readings[0].digits).floor_mod(divisions))
 }
 
-proof fn pins_fit_the_digits(pass: Pass, divisions: Divisions) {
-  claim every at, pin in pass.pins(divisions) {
-    if pin is some(position) {
-      shows(position, pass.readings[at].digits - pass.readings[0].digits, divisions)
-    }
-  }
-}
-
 // Returns how far the knife should move between two places, to the nearest division. Rounding the
 // two places instead could put the step a whole division out, which is enough to hide a tie.
 fn expected_step(from: F64, to: F64) -> Int? {
@@ -297,7 +289,6 @@ pub fn restore(mirror: Mirror, dial: Dial, expected: [F64], pass: Pass) -> List<
   }
 
   if pass.is_pinned() {
-    proof pins_fit_the_digits(pass, dial.divisions)
     own = guide.from_pins(mirror, pass.mask, pass.direction, pins)
     return unwrap_both_ways(from_first, pins, pass.direction.reorder(own), dial.divisions)
   }
@@ -354,7 +345,7 @@ pub proof fn offset_is_ignored(
   offset_keeps_pins(pass, moved, offset, dial.divisions)
 }
 
-pub proof fn offset_keeps_pins(pass: Pass, moved: Pass, offset: Int, divisions: Divisions) {
+proof fn offset_keeps_pins(pass: Pass, moved: Pass, offset: Int, divisions: Divisions) {
   require is_offset(pass, moved, offset, divisions)
   claim moved.is_pinned() == pass.is_pinned() and moved.pins(divisions) == pass.pins(divisions)
 }
