@@ -1,8 +1,8 @@
 # Mirror Test Notebook Reader
 
-Reads a notebook of Foucault tests in which only the micrometer's last digits were written down. It
-restores the dial's full turns, combines repeated passes, compares the slopes with a parabola, and
-shows which rings are high and what each polishing session did.
+Reads a notebook of Foucault tests in which mostly just the micrometer's last digits were written
+down. It restores the dial's full turns, combines repeated passes, compares the slopes with a
+parabola, and shows which rings are high and what each polishing session did.
 
 It replaces the reader in legacy/mirror_notebook.py. That module still saves notebooks, and `check`
 runs it in a sandbox to compare the two.
@@ -76,14 +76,16 @@ Any number of these follow:
 |-|-|
 | `mask couder 0 45 63 77 89 100` | A mask's name, and the edges of its rings, as distances from the center. |
 | `session 2026-11-09 20 minutes of W strokes` | Begins a session. The note is optional, and says what polishing came before it. |
-| `expect 50` | Roughly how corrected the mirror is in this session: 0 for a sphere, and 100 for a parabola. It's used to [count turns](#counting-turns). |
+| `expect 50` | Roughly how corrected the mirror is in this session: 0 for a sphere, and 100 for a parabola. It's used to [count turns](#counting-turns), except for a mask that has a pinned pass. |
 | `pass couder outward 72 02 22 38 51` | One whole number from the dial for each ring, in the order taken. `outward` starts at the center, and `inward` at the edge. The numbers have to rise as the knife moves away from the mirror. |
+| `pass couder outward 12:88 39 80 17 14:39` | A [pinned pass](#pinning-the-turns), whose first and last readings have their whole turns too. |
 
 To write one from Python, run this with `PYTHONPATH=legacy`:
 
     import datetime, mirror_notebook as m
     book = m.load("examples/eight-inch.txt")
     passes = [m.Pass("couder", "outward", [10, 61, 2, 42, 82])]
+    passes.append(m.Pass("couder", "inward", [m.Full(13, 82), 42, 2, 61, m.Full(12, 10)]))
     book.sessions.append(m.Session(datetime.date(2026, 11, 30), "2 minutes on the edge", passes, 100))
     m.save(book, "tmp/eight-inch.txt")
 
@@ -94,20 +96,46 @@ link, and keeps the file's permissions.
 ## Counting turns
 
 The digits alone can't say how many turns lie between two rings, so a sphere can read just like a
-parabola. With no `expect` line, turns are counted for a parabola. If a sphere would give other
-counts, that mask's shape in that session is in doubt:
+parabola. The remedy is to [pin a pass](#pinning-the-turns). Where a mask has no pinned pass in a
+session, its turns are counted for the `expect` line, or else for a parabola. If there's no such
+line, and a sphere would give other counts, that mask's shape in that session is in doubt:
 
 - It's still shown, with a warning, but the advice is "Add an expect line before trusting this
   shape." Any advice to measure again is given instead.
 - It shows no effect since an earlier session, and later sessions pass over it.
 - The chart draws all of its rings gray.
 
-**An `expect` line is always believed.** If it puts a step between rings about half a turn or more
-from the real one, the shape can be wrong with no warning. So can a shape with no `expect` line, if
-a real step is that far from both a sphere's and a parabola's.
+**With no pinned pass, an `expect` line is always believed.** If it puts a step between rings about
+half a turn or more from the real one, the shape can be wrong with no warning. So can a shape with
+no `expect` line, if a real step is that far from both a sphere's and a parabola's.
 
 **A dial that runs backward gives a wrong shape.** There's no warning of that, or of any shape that's
 far from its `expect` line.
+
+## Pinning the turns
+
+A *short* reading has only the digits. A *full* one is `TURNS:DIGITS`, with the whole turns from the
+barrel, from -999 to 999. It lies at that many turns plus the digits, so on a dial of 100, `-1:76` is
+24 divisions below `0:00`. A pass is *pinned* if its first and last readings are full, and only then
+may those between be full too. Each pass still has its own zero.
+
+- A pinned pass has a *guide*, which expects a ring with a full reading right there. It expects any
+  other between the nearest full readings on either side, at the same fraction of the way as its
+  parabola focus is between theirs.
+- Each short reading in that pass is counted twice by that guide: onward from the full reading before
+  it, and back from the one after it. It's left out unless both counts keep it on the same turn.
+- That mask's unpinned passes in that session are counted once, by the average of its guides.
+- That mask in that session ignores `expect`, and is never asked for one.
+
+The report and the chart say how many passes are pinned, as in `Mask couder, 3 passes, 1 pinned`.
+`readings` counts a pinned pass's turns from what was written, and ends a full reading's row with
+`full`. The Python reader takes every reading at face value, turns included. So `check` can compare
+passes that are all full, but skips a session if a pass has both full and short readings.
+
+**A full reading is always believed.** A misread barrel can give a wrong shape with no warning.
+
+**So can a lumpy mirror with only its ends in full,** since the guide expects a smooth curve between
+them. The remedy is to write one whole pass in full.
 
 ## What's proved
 
@@ -115,28 +143,37 @@ These hold for any run that doesn't stop with an internal error. They begin with
 was read, and end before the output is laid out.
 
 **Offsets.** Adding an offset to every reading, or a different one to each pass, changes nothing
-that's found: the shapes, which readings are left out, the doubts and the effects. Only the digits
-that are quoted for a reading left out can differ.
+that's found: the shapes, which readings are left out, the doubts and the effects. The offset
+carries into the turns of full readings. Only the digits that are quoted for a reading left out can
+differ.
 
 **Masks.** Each mask in each session has one section of the report, in order of date. Its shape
 comes from that session's passes with that mask, and from no others.
 
-**Turn counts.** A reading is expected one step on from the last one that was kept. Working out that
-step, which is rounded to a whole division, is only tested. From there on:
+**Full readings.** They're never left out, and any two in one pass are restored just as far apart as
+they were written. Where a mask has a pinned pass in a session, no `expect` line changes its shape,
+flags or advice there, and it's never in doubt for want of one.
 
-- A pass's first reading is kept. A later one is flagged just when no turn count is nearer than all
-  the others to its expected place, by more than one division. The readings that are listed as left
-  out are just those.
+**Turn counts.** A short reading is expected one step on from the last one that was kept. Working
+out that step, which is rounded to a whole division, is only tested. That includes where a guide
+puts the rings between full readings, and the average of the guides. From there on:
+
+- A pass's first reading is kept. A count drops a later short one just when no turn count is nearer
+  than all the others to its expected place, by more than one division. An unpinned pass is counted
+  once. A pinned one is counted both ways by its own guide, and keeps a reading just when both counts
+  keep it on the same turn. The readings that are listed as left out are just those that aren't kept.
 - A restored position fits the digits, counting from the pass's first reading. It's the real one if
-  every step missed the expected step by less than half a turn, with over half a division to spare.
+  the full readings are right, and in each count, every step to a short one missed the expected step
+  by less than half a turn, with over half a division to spare.
 - A shape depends only on the positions that were kept. A ring's `used` counts all of its readings
   but the flagged ones, and any that's the only one left in its pass. The averaging itself is only
   tested, and so is whether the passes can be lined up at all.
 - A ring has an unsure step just when it and a neighbor each have a reading that's used, but no pass
   kept both. So there's no advice to polish or to stop, and no effect, unless every two neighboring
   rings were kept together in some pass.
-- Turn counts are in doubt just when there's no `expect` line, and a sphere and a parabola disagree
-  on some reading. With neither the line nor the doubt, both give the very same shape.
+- With no pinned pass, turn counts are in doubt just when there's no `expect` line, and a sphere and
+  a parabola disagree on some reading. With neither the line nor the doubt, both give the very same
+  shape.
 
 **Advice.** A ring's height is that of its higher edge above the lowest glass, and it's disputed
 just when its passes are spread over more than a quarter of a turn. Working out the edges' heights
@@ -169,6 +206,7 @@ the report and the chart, the exit codes and the Python module.
 |-|-|
 | Expected places, and the listing | Where a simulated knife really was |
 | Ties | Exact arithmetic on the expected places |
+| Guides, and the turns counted by them | A slow model in exact fractions, and simulated smooth and lumpy mirrors |
 | Averaging | What a least-squares fit has to achieve, on passes with scatter and gaps |
 | Disputes | Exact arithmetic on whole passes, including a tie at a quarter of a turn |
 | Heights, slopes and sides | Rays traced off random glass, a sphere's textbook error, a raised zone and the Python reader |
