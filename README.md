@@ -115,15 +115,15 @@ far from its `expect` line.
 ## Pinning the turns
 
 A *short* reading has only the digits. A *full* one is `TURNS:DIGITS`, with the whole turns from the
-barrel, from -999 to 999. It lies at that many turns plus the digits, so on a dial of 100, `-1:76` is
-24 divisions below `0:00`. A pass is *pinned* if its first and last readings are full, and only then
-may those between be full too. Each pass still has its own zero.
+barrel, from -999 to 999. It lies at that many turns plus the digits, so on a dial of 100, `-1:76`
+is 24 divisions below `0:00`. A pass is *pinned* if its first and last readings are full, and only
+then may those between be full too. Each pass still has its own zero.
 
 - A pinned pass has a *guide*, which expects a ring with a full reading right there. It expects any
   other between the nearest full readings on either side, at the same fraction of the way as its
   parabola focus is between theirs.
-- Each short reading in that pass is counted twice by that guide: onward from the full reading before
-  it, and back from the one after it. It's left out unless both counts keep it on the same turn.
+- Each short reading in that pass is counted twice by that guide: onward from the full reading
+  before it, and back from the one after it. It's left out unless both counts keep it on one turn.
 - That mask's unpinned passes in that session are counted once, by the average of its guides.
 - That mask in that session ignores `expect`, and is never asked for one.
 
@@ -135,7 +135,8 @@ passes that are all full, but skips a session if a pass has both full and short 
 **A full reading is always believed.** A misread barrel can give a wrong shape with no warning.
 
 **So can a lumpy mirror with only its ends in full,** since the guide expects a smooth curve between
-them. The remedy is to write one whole pass in full.
+them. The remedy is to write one whole pass in full, and leave the others short. A pass with only
+its ends in full still goes by its own guide, and still counts in the average.
 
 ## What's proved
 
@@ -160,8 +161,8 @@ puts the rings between full readings, and the average of the guides. From there 
 
 - A pass's first reading is kept. A count drops a later short one just when no turn count is nearer
   than all the others to its expected place, by more than one division. An unpinned pass is counted
-  once. A pinned one is counted both ways by its own guide, and keeps a reading just when both counts
-  keep it on the same turn. The readings that are listed as left out are just those that aren't kept.
+  once. A pinned one is counted both ways by its own guide, and keeps a reading just when both
+  counts keep it on the same turn. The readings that are listed as left out are just the others.
 - A restored position fits the digits, counting from the pass's first reading. It's the real one if
   the full readings are right, and in each count, every step to a short one missed the expected step
   by less than half a turn, with over half a division to spare.
