@@ -1,5 +1,17 @@
 # Notes
 
+## Open questions
+The ticket for `progress` clashes with rules 5, 7 and 9 in two places, and there the rules win.
+
+- **What should a shape that's in doubt end in?** The ticket goes by the peak alone, which would call
+  a sphere finished if it reads like a parabola. For now the line keeps its nanometers and its
+  rating, but ends in `can't tell`, wherever the report says to measure again or to add an `expect`
+  line. That includes passes that disagree: their average can hide a high ring, or raise a low one.
+- **Should the last line alone finish the mirror?** The ticket says so, but another mask in the same
+  session may have a ring that's high or in doubt. For now, after `meets the goal`, the closing line
+  goes by that session's other lines too: by any `keep polishing`, or else by any `can't tell`.
+  Earlier sessions don't count, even if their masks cover more of the glass.
+
 ## Rules that must always hold
 1. Adding the same offset to a pass's readings, carrying into the turns of its full ones, never
    changes the calculated shape.
@@ -22,6 +34,8 @@
     wrote them.
 12. Where a mask has a pinned pass in a session, no `expect` line changes its shape, flags or advice
     there, and it never gets the warning about a parabola or the advice to add the line.
+13. Any nanometers that `progress` shows me are the report's own.
+14. A rating never makes the mirror sound better than its nanometers do.
 
 ## Other rules
 - A turn count is judged by how near it puts a reading to where the ring is expected, counting from
@@ -55,8 +69,8 @@
 - An edge's height is rounded to a whole nanometer before it's compared with the goal.
 - A session's effect is the change in each ring's height since the last session with the same mask.
   Shapes in doubt are passed over. Heights count from the lowest glass, so a ring can rise.
-- `report` and `chart` number sessions by date, and those of one day in the notebook's order. A
-  session with no passes keeps its number, but isn't shown.
+- `report`, `chart` and `progress` number sessions by date, and those of one day in the notebook's
+  order. A session with no passes keeps its number, but isn't shown.
 - A session is simple if it uses one mask, has no pass with both full and short readings, has no
   flagged reading, and never passes the dial's zero in a pass of short readings. `check` skips the
   others. Focus positions and heights have to agree to a millionth of the largest one, or of 1 mm or
