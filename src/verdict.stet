@@ -4,7 +4,7 @@ import ./figure { Figure, Ring }
 // The goal is a wavefront that's right to within 1/Wave of a wave of green light.
 pub type Wave = Int where 1 <= it <= 275
 
-const wavelength_nm = 550
+pub const wavelength_nm = 550
 
 // Returns the height that a ring may have, in nanometers. Reflection doubles a fault in the glass.
 pub fn allowance(wave: Wave) -> Int { wavelength_nm / (2 * wave) }
