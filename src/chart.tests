@@ -1,3 +1,4 @@
+import time
 import ./figure { Measured }
 
 const mirror = Mirror { name: "M", diameter: 200, radius: 2000, source: :moving }
@@ -15,6 +16,7 @@ fn shape(profile: [Int; 3]) -> Figure {
 fn finding() -> Finding {
   Finding {
     session: 2,
+    date: time.Date { year: 2026, month: 11, day: 9 },
     title: "2026-11-09",
     mask: Mask { name: "m", edges: [10, 50, 100] },
     pass_count: 1,

@@ -10,6 +10,7 @@ import ./check
 import ./listing
 import ./notebook { BadLine, Notebook }
 import ./old_reader { OldReader }
+import ./progress
 import ./report
 import ./survey
 import ./verdict { Wave }
@@ -18,10 +19,11 @@ import ./verdict { Wave }
 data Options { command: Command }
 
 type Command =
-  | report(notebook: cli.File, Goal)  // show which rings still need polishing
-  | chart(notebook: cli.File, Goal)   // print the report as an SVG picture
-  | readings(notebook: cli.File)      // list each reading, with its turns restored
-  | check(notebook: cli.File)         // compare simple sessions with the old Python reader
+  | report(notebook: cli.File, Goal)    // show which rings still need polishing
+  | chart(notebook: cli.File, Goal)     // print the report as an SVG picture
+  | progress(notebook: cli.File, Goal)  // rate each session in waves, on one line
+  | readings(notebook: cli.File)        // list each reading, with its turns restored
+  | check(notebook: cli.File)           // compare simple sessions with the old Python reader
 
 data Goal {
   wave: Wave = 8,  // aim for a wavefront within 1/N wave
@@ -75,6 +77,10 @@ fn run(command: Command) {
     :chart(file, goal) => {
       book = parse(read_text(file))
       print(chart.svg(book.mirror, survey.findings(book), goal.wave))
+    }
+    :progress(file, goal) => {
+      book = parse(read_text(file))
+      print(progress.text(survey.findings(book), goal.wave))
     }
     :readings(file) => print(listing.text(parse(read_text(file))))
     :check(file) => check_with_old_reader(read_text(file))

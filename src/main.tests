@@ -62,7 +62,7 @@ test "a note that isn't UTF-8 is refused with its line" with scenarios {
   with_notebook("", () => {
     // This is how an old Windows editor saves a degree sign.
     write_file("book", concat([header, "session 2026-11-02 at 18", [0xb0], "C\n"]))
-    expect run_command("{each("report", "chart", "readings", "check")} book")
+    expect run_command("{each("report", "chart", "progress", "readings", "check")} book")
       == CommandResult { exit_code: 2, stderr: "mirror: line 7: this line isn't UTF-8 text\n" }
   })
 }
@@ -838,6 +838,77 @@ test "a full reading in a pass that isn't pinned refuses the notebook" with scen
   }, couder_header)
 }
 
+fn expect_progress(sessions: Str, lines: [Str], options: Str = "", top: Str = couder_header) {
+  with_notebook(sessions, () => {
+    expect run_command("progress book {options}".trim())
+      == CommandResult { stdout: lines.join("\n") + "\n" }
+  }, top)
+}
+
+test "progress says if there are no passes" with scenarios {
+  expect_progress(each("", "session 2027-01-04\n"), ["There are no passes yet."])
+}
+
+test "progress fails as the report does" with scenarios {
+  arguments = each("book", "missing", "good --wave 0", "good --wave 276", "good --wave", "")
+  with_notebook("session 2027-01-04\nexpect 50\npass couder outward 72 2 22 38\n", () => {
+    write_file("good", header + sphere)
+    result = run_command("progress {arguments}".trim())
+    expect result.exit_code == 2 and result.stdout == ""
+    expect result.stderr.replace("progress", "report")
+      == run_command("report {arguments}".trim()).stderr
+
+    if arguments == "book" { expect result.stderr.contains("line 9") }
+  }, couder_header)
+}
+
+test "progress can't tell from turn counts that were only assumed" with scenarios {
+  expect_progress(
+    f8_sphere,
+    ["Session 1, 2026-11-02, mask m: 3 nm, 1/91.6 wave, can't tell"],
+    each("", "--wave 275"),
+    f8_header,
+  )
+
+  expect_progress(
+    "{f8_sphere}expect 0",
+    ["Session 1, 2026-11-02, mask m: 87 nm, 1/3.1 wave, keep polishing"],
+    top: f8_header,
+  )
+}
+
+test "progress can't tell while a ring is unmeasured" with scenarios {
+  expect_progress(
+    "session 2026-11-02\nexpect 100\npass m inward 60 40 40 10",
+    ["Session 1, 2026-11-02, mask m: 0 nm, 1/275.0 wave, can't tell"],
+    top: header,
+  )
+}
+
+test "progress can't tell while a step is unsure" with scenarios {
+  expect_progress(
+    couder_session(tied_both_ways),
+    ["Session 1, 2026-11-02, mask couder: 107 nm, 1/2.5 wave, can't tell"],
+    each("", "--wave 2"),
+  )
+}
+
+test "progress can't tell from passes that disagree" with scenarios {
+  // These two average to a parabola, though each shows high rings.
+  expect_progress(
+    "session 2026-11-02\nexpect 100\npass m outward 10 60 90 40\npass m outward 10 20 90 80",
+    ["Session 1, 2026-11-02, mask m: 0 nm, 1/275.0 wave, can't tell"],
+    top: header,
+  )
+
+  // This mirror is a parabola, and one misread pass makes it look high.
+  expect_progress(
+    "{parabola}pass m outward 10 40 90 0",
+    ["Session 1, 2026-11-09, mask m: 48 nm, 1/5.7 wave, can't tell"],
+    top: header,
+  )
+}
+
 test "check compares the simple sessions, and says why it skips the others" with scenarios {
   others = """
     session 2026-11-10
@@ -946,6 +1017,7 @@ fn run_every_command(text: Str) {
   book = notebook.parse(text) catch _ { return }
   findings = survey.findings(book)
   _ = listing.text(book)
+  _ = progress.text(findings, 8)
   for output in [report.text(book.mirror, findings, 8), chart.svg(book.mirror, findings, 275)] {
     expect not output.contains("NaN") and not output.contains("Infinity")
   }

@@ -17,6 +17,7 @@ pub data Effect { since: Int, before: Figure, changes: List<Int> }
 
 pub data Finding {
   session: Int,  // counts from 1, in order of date
+  date: time.Date,
   title: Text,
   mask: Mask,
   pass_count: Int,
@@ -118,7 +119,7 @@ spec fn has_every_step(book: Notebook, session: Session, series: Series) -> Bool
 
 // Returns all that a series shows by itself, which leaves out only its effect.
 fn examine(book: Notebook, number: Int, session: Session, series: Series) -> Finding {
-  claim result.session == number and result.effect is none
+  claim result.session == number and result.date == session.date and result.effect is none
   claim result.mask == series.mask and result.pass_count == series.passes.size
   claim result.pinned_count == series.passes.count(pass => pass.is_pinned())
   claim result.flags
@@ -132,6 +133,7 @@ fn examine(book: Notebook, number: Int, session: Session, series: Series) -> Fin
 
   Finding {
     session: number,
+    date: session.date,
     title: "{session.date} {session.note}".trim_end(),
     mask: series.mask,
     pass_count: series.passes.size,

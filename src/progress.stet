@@ -1,0 +1,37 @@
+// The report at a glance, with a line for each of its sections.
+import ./rating
+import ./survey { Finding }
+import ./verdict { Wave }
+
+table Standing   | words: Str {
+  meets_goal     | "meets the goal"
+  keep_polishing | "keep polishing"
+  cant_tell      | "can't tell"
+}
+
+// This goes by the report's verdict and not by the peak alone, since a shape that's in doubt tells
+// nobody to polish or to stop.
+fn standing(finding: Finding, wave: Wave) -> Standing {
+  claim (result is :cant_tell) == not survey.is_trusted(finding)
+  claim if survey.is_trusted(finding) and finding.figure is some(figure) {
+    (result is :keep_polishing) == verdict.is_too_high(figure.peak(), wave)
+  }
+
+  figure = finding.figure else return :cant_tell
+  match verdict.decide(figure, finding.assumes_parabola, wave) {
+    :finished => :meets_goal
+    :polish(_) => :keep_polishing
+    :measure_again(_) | :add_expect_line => :cant_tell
+  }
+}
+
+fn line(finding: Finding, wave: Wave) -> Text {
+  var out = "Session {finding.session}, {finding.date}, mask {finding.mask.name}: "
+  if finding.figure?.peak() is some(peak) { out.add("{peak} nm, {rating.text(peak)}, ") }
+  out + standing(finding, wave).words + "\n"
+}
+
+pub fn text(findings: [Finding], wave: Wave) -> Text {
+  if findings.is_empty() { return "There are no passes yet.\n" }
+  findings.map(finding => line(finding, wave)).join("")
+}
