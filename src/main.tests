@@ -838,11 +838,142 @@ test "a full reading in a pass that isn't pinned refuses the notebook" with scen
   }, couder_header)
 }
 
+const finished = "The mirror is finished."
+const unfinished = "The mirror isn't finished yet."
+const unknown = "Can't tell yet whether the mirror is finished."
+
 fn expect_progress(sessions: Str, lines: [Str], options: Str = "", top: Str = couder_header) {
   with_notebook(sessions, () => {
     expect run_command("progress book {options}".trim())
       == CommandResult { stdout: lines.join("\n") + "\n" }
   }, top)
+}
+
+test "progress rates each session, and says when the mirror is finished" with scenarios {
+  sessions = """
+    session 2027-01-02
+    expect 0
+    pass couder outward 31 33 32 35 34
+    pass couder inward 39 38 37 36 36
+    session 2027-01-04 20 minutes of W strokes
+    expect 50
+    pass couder outward 72 2 22 38 51
+    pass couder inward 56 42 27 5 76
+    session 2027-01-08
+    expect 95
+    pass couder outward 88 39 80 17 39
+    pass couder inward 44 21 83 43 91
+    session 2027-01-09
+    pass couder outward 10 61 2 42 82
+    pass couder inward 13:82 42 2 61 12:10
+    """
+
+  expect_progress(sessions, [
+    "Session 1, 2027-01-02, mask couder: 227 nm, 1/1.2 wave, keep polishing",
+    "Session 2, 2027-01-04, mask couder: 132 nm, 1/2.0 wave, keep polishing",
+    "Session 3, 2027-01-08, mask couder: 37 nm, 1/7.4 wave, keep polishing",
+    "Session 4, 2027-01-09, mask couder: 7 nm, 1/39.2 wave, meets the goal",
+    finished,
+  ])
+}
+
+test "progress goes by the last session, and 34 nm just meets the goal" with scenarios {
+  sessions = """
+    session 2027-01-04
+    pass couder outward 7:28 7:70 8:04 8:43 8:77
+    session 2027-01-05
+    pass couder outward 7:54 7:97 8:34 8:70 9:02
+    """
+
+  expect_progress(sessions, [
+    "Session 1, 2027-01-04, mask couder: 34 nm, 1/8.0 wave, meets the goal",
+    "Session 2, 2027-01-05, mask couder: 35 nm, 1/7.8 wave, keep polishing",
+    unfinished,
+  ])
+}
+
+test "progress has the report's order and numbers, and follows the goal" with scenarios {
+  sessions = """
+    mask coarse 0 58 82 100
+    session 2027-01-08
+    pass couder outward 8:47 8:81 9:13 9:40 9:72
+    session 2027-01-02
+    expect 50
+    pass couder outward 72 2 22 38 51
+    pass coarse outward 40 84 18
+    session 2027-01-03
+    session 2027-01-05
+    pass couder outward 5:31 5:65 5:99 6:24 6:55
+    """
+
+  expect_progress(
+    sessions,
+    [
+      "Session 1, 2027-01-02, mask couder: 132 nm, 1/2.0 wave, keep polishing",
+      "Session 1, 2027-01-02, mask coarse: 114 nm, 1/2.4 wave, keep polishing",
+      "Session 3, 2027-01-05, mask couder: 69 nm, 1/3.9 wave, keep polishing",
+      "Session 4, 2027-01-08, mask couder: 68 nm, 1/4.0 wave, meets the goal",
+      finished,
+    ],
+    "--wave 4",
+  )
+}
+
+test "progress counts whole waves above 275 nm" with scenarios {
+  book = """
+    mirror M
+    diameter 300
+    radius 3000
+    source fixed
+    dial 25 0.635
+    mask seven 0 57 80 98 113 127 139 150
+    session 2027-01-02
+    pass seven outward 6:11 6:19 6:21 7:02 7:01 7:05 7:08
+    session 2027-01-03
+    pass seven outward 8:18 8:21 8:23 9:04 9:07 9:10 9:08
+    session 2027-01-04
+    pass seven outward 7:18 8:21 9:19 10:17 11:15 12:11 13:10
+    session 2027-01-05
+    pass seven outward 5:19 6:20 7:19 8:14 9:16 10:14 11:11
+    """
+
+  expect_progress(
+    book,
+    [
+      "Session 1, 2027-01-02, mask seven: 551 nm, 2.1 waves, keep polishing",
+      "Session 2, 2027-01-03, mask seven: 550 nm, 2.0 waves, keep polishing",
+      "Session 3, 2027-01-04, mask seven: 276 nm, 1.1 waves, keep polishing",
+      "Session 4, 2027-01-05, mask seven: 275 nm, 1/1.0 wave, keep polishing",
+      unfinished,
+    ],
+    top: "",
+  )
+}
+
+test "progress rates a perfect shape, and can't tell without one" with scenarios {
+  book = """
+    mirror M
+    diameter 200
+    radius 2000
+    source moving
+    dial 1000 1
+    mask two 0 60 100
+    session 2027-01-04
+    pass two outward 3:100 4:475
+    session 2027-01-05
+    expect 0
+    pass two outward 100 600
+    """
+
+  expect_progress(
+    book,
+    [
+      "Session 1, 2027-01-04, mask two: 0 nm, 1/275.0 wave, meets the goal",
+      "Session 2, 2027-01-05, mask two: can't tell",
+      unknown,
+    ],
+    top: "",
+  )
 }
 
 test "progress says if there are no passes" with scenarios {
@@ -865,14 +996,14 @@ test "progress fails as the report does" with scenarios {
 test "progress can't tell from turn counts that were only assumed" with scenarios {
   expect_progress(
     f8_sphere,
-    ["Session 1, 2026-11-02, mask m: 3 nm, 1/91.6 wave, can't tell"],
+    ["Session 1, 2026-11-02, mask m: 3 nm, 1/91.6 wave, can't tell", unknown],
     each("", "--wave 275"),
     f8_header,
   )
 
   expect_progress(
     "{f8_sphere}expect 0",
-    ["Session 1, 2026-11-02, mask m: 87 nm, 1/3.1 wave, keep polishing"],
+    ["Session 1, 2026-11-02, mask m: 87 nm, 1/3.1 wave, keep polishing", unfinished],
     top: f8_header,
   )
 }
@@ -880,7 +1011,7 @@ test "progress can't tell from turn counts that were only assumed" with scenario
 test "progress can't tell while a ring is unmeasured" with scenarios {
   expect_progress(
     "session 2026-11-02\nexpect 100\npass m inward 60 40 40 10",
-    ["Session 1, 2026-11-02, mask m: 0 nm, 1/275.0 wave, can't tell"],
+    ["Session 1, 2026-11-02, mask m: 0 nm, 1/275.0 wave, can't tell", unknown],
     top: header,
   )
 }
@@ -888,7 +1019,7 @@ test "progress can't tell while a ring is unmeasured" with scenarios {
 test "progress can't tell while a step is unsure" with scenarios {
   expect_progress(
     couder_session(tied_both_ways),
-    ["Session 1, 2026-11-02, mask couder: 107 nm, 1/2.5 wave, can't tell"],
+    ["Session 1, 2026-11-02, mask couder: 107 nm, 1/2.5 wave, can't tell", unknown],
     each("", "--wave 2"),
   )
 }
@@ -897,16 +1028,33 @@ test "progress can't tell from passes that disagree" with scenarios {
   // These two average to a parabola, though each shows high rings.
   expect_progress(
     "session 2026-11-02\nexpect 100\npass m outward 10 60 90 40\npass m outward 10 20 90 80",
-    ["Session 1, 2026-11-02, mask m: 0 nm, 1/275.0 wave, can't tell"],
+    ["Session 1, 2026-11-02, mask m: 0 nm, 1/275.0 wave, can't tell", unknown],
     top: header,
   )
 
   // This mirror is a parabola, and one misread pass makes it look high.
   expect_progress(
     "{parabola}pass m outward 10 40 90 0",
-    ["Session 1, 2026-11-09, mask m: 48 nm, 1/5.7 wave, can't tell"],
+    ["Session 1, 2026-11-09, mask m: 48 nm, 1/5.7 wave, can't tell", unknown],
     top: header,
   )
+}
+
+test "one mask can't finish the mirror while another of its session says otherwise" with scenarios {
+  top = "{f8_header}mask rim 96 98 100\n"
+  (rim, rim_line) = (
+    "pass rim outward 5 5\n",
+    "Session 1, 2026-11-02, mask rim: 1 nm, 1/275.0 wave, meets the goal",
+  )
+
+  high = "Session 1, 2026-11-02, mask m: 87 nm, 1/3.1 wave, keep polishing"
+  expect_progress("{f8_sphere}expect 0\n{rim}", [high, rim_line, unfinished], top: top)
+
+  assumed = "Session 1, 2026-11-02, mask m: 3 nm, 1/91.6 wave, can't tell"
+  expect_progress("{f8_sphere}{rim}", [assumed, rim_line, unknown], top: top)
+
+  level = "Session 1, 2026-11-02, mask m: 3 nm, 1/91.6 wave, meets the goal"
+  expect_progress("{f8_sphere}expect 100\n{rim}", [level, rim_line, finished], top: top)
 }
 
 test "check compares the simple sessions, and says why it skips the others" with scenarios {

@@ -3,10 +3,10 @@ import ./rating
 import ./survey { Finding }
 import ./verdict { Wave }
 
-table Standing   | words: Str {
-  meets_goal     | "meets the goal"
-  keep_polishing | "keep polishing"
-  cant_tell      | "can't tell"
+table Standing   | words: Str       | closing_line: Str {
+  meets_goal     | "meets the goal" | "The mirror is finished."
+  keep_polishing | "keep polishing" | "The mirror isn't finished yet."
+  cant_tell      | "can't tell"     | "Can't tell yet whether the mirror is finished."
 }
 
 // This goes by the report's verdict and not by the peak alone, since a shape that's in doubt tells
@@ -31,7 +31,22 @@ fn line(finding: Finding, wave: Wave) -> Text {
   out + standing(finding, wave).words + "\n"
 }
 
+// Goes by the last finding. But all of a session's masks show the same glass, so one of them can't
+// finish the mirror while another has a ring that's high or in doubt.
+fn overall(findings: [Finding], wave: Wave) -> Standing {
+  require findings.size > 0
+
+  last = findings[findings.size - 1]
+  if standing(last, wave) is not :meets_goal { return standing(last, wave) }
+
+  standings =
+    findings.filter(each => each.session == last.session).map(each => standing(each, wave))
+  if standings.has(:keep_polishing) { return :keep_polishing }
+  if standings.has(:cant_tell) { :cant_tell } else { :meets_goal }
+}
+
 pub fn text(findings: [Finding], wave: Wave) -> Text {
   if findings.is_empty() { return "There are no passes yet.\n" }
-  findings.map(finding => line(finding, wave)).join("")
+  lines = findings.map(finding => line(finding, wave))
+  "{lines.join("")}{overall(findings, wave).closing_line}\n"
 }
