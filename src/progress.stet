@@ -25,16 +25,58 @@ fn standing(finding: Finding, wave: Wave) -> Standing {
   }
 }
 
+fn label(finding: Finding) -> Text {
+  "Session {finding.session}, {finding.date}, mask {finding.mask.name}: "
+}
+
 fn line(finding: Finding, wave: Wave) -> Text {
-  var out = "Session {finding.session}, {finding.date}, mask {finding.mask.name}: "
+  // The nanometers are the same peak that the report shows, and the rating is of those.
+  claim result
+    == label(finding).bytes
+      + if finding.figure is some(figure) {
+        signed_decimal(figure.peak())
+          + " nm, "
+          + rating.text(figure.peak())
+          + ", "
+          + standing(finding, wave).words
+          + "\n"
+      } else {
+        "can't tell\n".bytes
+      }
+
+  var out = label(finding)
   if finding.figure?.peak() is some(peak) { out.add("{peak} nm, {rating.text(peak)}, ") }
   out + standing(finding, wave).words + "\n"
+}
+
+spec fn has_high_ring(finding: Finding, wave: Wave) -> Bool {
+  finding.figure is some(figure) and any ring in figure.rings { verdict.misses_goal(ring, wave) }
 }
 
 // Goes by the last finding. But all of a session's masks show the same glass, so one of them can't
 // finish the mirror while another has a ring that's high or in doubt.
 fn overall(findings: [Finding], wave: Wave) -> Standing {
   require findings.size > 0
+
+  // The mirror is finished just when no ring of the last session is high or in doubt.
+  claim (result is :meets_goal) == every finding in findings {
+    if finding.session == findings[findings.size - 1].session {
+      survey.is_trusted(finding) and not has_high_ring(finding, wave)
+    }
+  }
+
+  // It's only called unfinished for a high ring in one of that session's trusted shapes.
+  claim if result is :keep_polishing {
+    any finding in findings {
+      finding.session == findings[findings.size - 1].session
+        and survey.is_trusted(finding)
+        and has_high_ring(finding, wave)
+    }
+  }
+
+  claim if standing(findings[findings.size - 1], wave) is not :meets_goal {
+    result == standing(findings[findings.size - 1], wave)
+  }
 
   last = findings[findings.size - 1]
   if standing(last, wave) is not :meets_goal { return standing(last, wave) }
@@ -46,6 +88,14 @@ fn overall(findings: [Finding], wave: Wave) -> Standing {
 }
 
 pub fn text(findings: [Finding], wave: Wave) -> Text {
+  // The list is a line for each finding, and then the closing line.
+  claim if findings.size > 0 {
+    result
+      == findings.map(finding => line(finding, wave)).join("")
+        + overall(findings, wave).closing_line
+        + "\n"
+  }
+
   if findings.is_empty() { return "There are no passes yet.\n" }
   lines = findings.map(finding => line(finding, wave))
   "{lines.join("")}{overall(findings, wave).closing_line}\n"

@@ -34,7 +34,17 @@ fn rate(peak: Int) -> Rating {
 
 fn one_place(tenths: Int) -> Text { "{tenths / 10}.{tenths % 10}" }
 
+// A number of tenths, as it's written with one decimal place.
+spec fn written(tenths: Int) -> [u8] {
+  signed_decimal(tenths / 10) + "." + signed_decimal(tenths % 10)
+}
+
 pub fn text(peak: Int) -> Text {
+  claim match rate(peak) {
+    :fraction(tenths) => result == "1/".bytes + written(tenths) + " wave"
+    :waves(tenths) => result == written(tenths) + " waves"
+  }
+
   match rate(peak) {
     :fraction(tenths) => "1/{one_place(tenths)} wave"
     :waves(tenths) => "{one_place(tenths)} waves"

@@ -29,6 +29,10 @@ pub fn describe_goal(wave: Wave) -> Text {
 }
 
 pub fn describe_finding(finding: Finding) -> Text {
+  claim if finding.figure is some(figure) {
+    result.bytes.ends_with(" ".bytes + signed_decimal(figure.peak()) + " nm peak to valley")
+  }
+
   var passes = "Mask {finding.mask.name}, {finding.pass_count.with_noun("pass", "passes")}"
   if finding.pinned_count > 0 { passes.add(", {finding.pinned_count} pinned") }
   figure = finding.figure else return passes
