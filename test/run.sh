@@ -9,6 +9,9 @@ test "$(grep -c 'left out' out)" = 1
 "$PROGRAM" report book > out
 grep -qx 'Polish ring 5 (outer side).' out
 
+"$PROGRAM" progress book > out
+test "$(tail -n 1 out)" = "The mirror isn't finished yet."
+
 # The picture has to be well-formed XML, whatever a note holds.
 printf 'session 2026-12-01 <&\001\357\277\277\npass coarse inward 1 2 3\n' | cat book - > odd
 "$PROGRAM" chart odd > chart.svg
@@ -19,7 +22,9 @@ grep -qx '1 agreed, 0 differed, 3 skipped' out
 
 # Output that can't be written has its own exit code.
 if test -w /dev/full; then
-  status=0
-  "$PROGRAM" report book > /dev/full 2> err || status=$?
-  test "$status" = 3
+  for command in report progress; do
+    status=0
+    "$PROGRAM" "$command" book > /dev/full 2> err || status=$?
+    test "$status" = 3
+  done
 fi

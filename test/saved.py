@@ -52,7 +52,10 @@ class Saved(unittest.TestCase):
     def test_thousands_of_sessions_that_pass_zero(self):
         corrections = [day % 121 for day in range(3000)]
         save_history("long", 12, corrections, turn=1, lowest_zero=0, highest_zero=999)
-        self.assertEqual(corrections_in(run("report", "long")), corrections)
+        report = run("report", "long")
+        self.assertEqual(corrections_in(report), corrections)
+        peaks = re.findall(r"(\d+) nm peak to valley\n", report)
+        self.assertEqual(re.findall(r"(\d+) nm", run("progress", "long")), peaks)
         self.assertEqual(run("chart", "long").count("<polyline"), 2999)
         self.assertEqual(run("readings", "long").count("with mask m"), 18000)
 
@@ -65,6 +68,7 @@ class Saved(unittest.TestCase):
         report = run("report", "wide")
         self.assertEqual(corrections_in(report), [0, 100])
         self.assertTrue(report.endswith("Every ring of this mask meets the goal.\n"))
+        self.assertTrue(run("progress", "wide").endswith("\nThe mirror is finished.\n"))
 
     def test_large_notebooks_with_pinned_passes(self):
         for rings, corrections in [(12, [day % 121 for day in range(3000)]), (1000, [0, 100])]:
