@@ -15,6 +15,7 @@ the folder mirror.foreign beside the program.
     tmp/mirror report examples/eight-inch.txt                 # high rings, and each session's effect
     tmp/mirror report examples/eight-inch.txt --wave 4        # aim for 1/4 wave, and not 1/8
     tmp/mirror chart examples/eight-inch.txt > tmp/chart.svg  # the same as a picture
+    tmp/mirror progress examples/eight-inch.txt               # a line for each section, in waves
     tmp/mirror readings examples/eight-inch.txt               # each reading, with its turns restored
     tmp/mirror check examples/eight-inch.txt                  # compare with the Python reader
 
@@ -56,6 +57,33 @@ again:
 
 It exits with 1 if `check` finds a difference, with 2 for a bad command line or notebook, and with 3
 if output was lost.
+
+## Progress at a glance
+
+`progress` has a line for each section of the report, and takes `--wave` as `report` does:
+
+    Session 1, 2026-11-02, mask couder: 227 nm, 1/1.2 wave, keep polishing
+    Session 2, 2026-11-09, mask couder: 132 nm, 1/2.0 wave, keep polishing
+    Session 3, 2026-11-16, mask couder: 57 nm, 1/4.8 wave, keep polishing
+    Session 3, 2026-11-16, mask coarse: 47 nm, 1/5.8 wave, keep polishing
+    Session 4, 2026-11-23, mask couder: 37 nm, 1/7.4 wave, keep polishing
+    The mirror isn't finished yet.
+
+The nanometers are the report's peak to valley, and 275 nm of glass makes a whole wave. Up to that,
+the rating is `1/N wave`, with N rounded down to a tenth, and 0 nm is rated as 1 nm is. Above it,
+it's `N waves`, with N rounded up.
+
+| A line ends in | If | As the last line, it's followed by |
+|-|-|-|
+| `meets the goal` | The peak is within the goal's allowance. | `The mirror is finished.` |
+| `keep polishing` | It's over the allowance. | `The mirror isn't finished yet.` |
+| `can't tell` | There's no shape, or it's in doubt, whatever its peak. | `Can't tell yet whether the mirror is finished.` |
+
+A shape that's in doubt still has its nanometers and its rating, and the report says what to do
+about it. The mirror is only finished if every mask in the last session meets the goal. If the last
+one does and another doesn't, the closing line goes by any `keep polishing` in that session, or else
+by its `can't tell`. Glass outside that session's masks isn't judged. A notebook with no passes has
+just `There are no passes yet.`
 
 ## The notebook
 
@@ -194,6 +222,18 @@ and the spread is only tested. From there on:
 **Effects.** A shape has an effect just when nothing about it is in doubt, and an earlier session
 has such a shape with the same mask. The effect is since the last of those, and each change is the
 difference in that ring's height. It's called better or worse just when the peak fell or rose.
+
+**Progress.** The list has a line for each section of the report, in the same order, and then the
+closing line. How a line's session, date and mask are written is only tested, and so is that each
+ending and closing line has the right words.
+
+- A line's nanometers are the peak to valley that its section shows. Its rating is never better than
+  those nanometers. From 1 nm up, it's the best one, in tenths, that isn't.
+- A line can't tell just when there's no shape, or a ring or the turn counts are in doubt. Otherwise
+  it says to keep polishing just when the peak misses the goal.
+- The mirror is called finished just when every mask in the last session that has passes has a
+  shape, with nothing in doubt and no ring too high. It's only called unfinished if one of those
+  shapes has a ring that's too high, and nothing in doubt.
 
 **Checking.** `check` skips no simple session, and the shape that it compares is the report's. That
 the two readers agree is only tested, and is checked on your own notebook when you run it.
