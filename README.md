@@ -168,8 +168,18 @@ its ends in full still goes by its own guide, and still counts in the average.
 
 ## What's proved
 
-These hold for any run that doesn't stop with an internal error. They begin with the notebook as it
-was read, and end before the output is laid out.
+These hold for any run that doesn't stop with an internal error. They begin with the notebook and
+the goal as they were read, and end before the output is laid out.
+
+Three pieces of arithmetic in between are only tested:
+
+- The step that's expected between two rings, which is rounded to a whole division. That includes
+  where a guide puts the rings between full readings, and the average of the guides.
+- Averaging the passes, how far apart they are, and whether they can be lined up at all.
+- Turning that average into heights, slopes and a percentage of correction.
+
+So it's proved that the advice, the effects and whether the mirror is finished follow from the
+heights that were worked out. That those are the heights of the real glass is only tested.
 
 **Offsets.** Adding an offset to every reading, or a different one to each pass, changes nothing
 that's found: the shapes, which readings are left out, the doubts and the effects. The offset
@@ -183,20 +193,19 @@ comes from that session's passes with that mask, and from no others.
 they were written. Where a mask has a pinned pass in a session, no `expect` line changes its shape,
 flags or advice there, and it's never in doubt for want of one.
 
-**Turn counts.** A short reading is expected one step on from the last one that was kept. Working
-out that step, which is rounded to a whole division, is only tested. That includes where a guide
-puts the rings between full readings, and the average of the guides. From there on:
+**Turn counts.** A short reading is expected one step on from the last one that was kept.
 
-- A pass's first reading is kept. A count drops a later short one just when no turn count is nearer
-  than all the others to its expected place, by more than one division. An unpinned pass is counted
-  once. A pinned one is counted both ways by its own guide, and keeps a reading just when both
-  counts keep it on the same turn. The readings that are listed as left out are just the others.
+- A pass's first reading is kept. A later short one goes on the turn that's nearest to where it's
+  expected. In an unpinned pass, it's left out just when another turn is as near, to within one
+  division.
+- A pinned pass is counted that way from both ends, by its own guide. It keeps a reading just when
+  both counts keep it on the same turn.
+- The readings that are listed as left out are just those that weren't kept.
 - A restored position fits the digits, counting from the pass's first reading. It's the real one if
-  the full readings are right, and in each count, every step to a short one missed the expected step
-  by less than half a turn, with over half a division to spare.
-- A shape depends only on the positions that were kept. A ring's `used` counts all of its readings
-  but the flagged ones, and any that's the only one left in its pass. The averaging itself is only
-  tested, and so is whether the passes can be lined up at all.
+  the full readings are right, and every step to a short one is within half a turn of the expected
+  step, with over half a division to spare. In a pinned pass, that has to hold in both directions.
+- A shape depends only on the positions that were kept. A ring's `used` counts its readings that
+  were kept, apart from any that's the only one left in its pass.
 - A ring has an unsure step just when it and a neighbor each have a reading that's used, but no pass
   kept both. So there's no advice to polish or to stop, and no effect, unless every two neighboring
   rings were kept together in some pass.
@@ -204,20 +213,19 @@ puts the rings between full readings, and the average of the guides. From there 
   a parabola disagree on some reading. With neither the line nor the doubt, both give the very same
   shape.
 
-**Advice.** A ring's height is that of its higher edge above the lowest glass, and it's disputed
-just when its passes are spread over more than a quarter of a turn. Working out the edges' heights
-and the spread is only tested. From there on:
+**Advice.** A ring's height is that of its higher edge above the lowest glass. A ring is in doubt
+just when it's unmeasured, has an unsure step, or its passes differ by over a quarter of a turn.
 
 - The advice's words are proved in every case, and each section of the report ends with them. If
-  there's no shape, it's to measure again. If rings are unmeasured, disputed or have an unsure step,
-  it's to measure just those. Failing that, if turn counts are in doubt, it's to add an `expect`
-  line. Otherwise it's to polish just the rings that are too high, or, if there are none, that the
-  goal is met.
+  there's no shape, it's to measure again. If rings are in doubt, it's to measure just those.
+  Failing that, if turn counts are in doubt, it's to add an `expect` line. Otherwise it's to polish
+  just the rings that are too high, or, if there are none, that the goal is met.
 - A ring is to be polished whole only if both of its edges miss the goal. Otherwise the advice names
   the side that misses, and never the one that meets it.
-- A ring's row is marked `high` just when it's too high, and isn't in doubt. Its color in the chart
-  is gray just when it or the turn counts are in doubt, and otherwise orange just when it's too
-  high. That each row and color is put in its ring's place is only tested.
+- A ring's row is marked `high` just when it's too high, and isn't itself in doubt. It's marked even
+  if another ring or the turn counts are in doubt, so polish by the advice, and not by the marks.
+- In the chart, a ring is gray just when it or the turn counts are in doubt, and otherwise orange
+  just when it's too high. That each row and color is put in its ring's place is only tested.
 
 **Effects.** A shape has an effect just when nothing about it is in doubt, and an earlier session
 has such a shape with the same mask. The effect is since the last of those, and each change is the
@@ -229,19 +237,24 @@ ending and closing line has the right words.
 
 - A line's nanometers are the peak to valley that its section shows. Its rating is never better than
   those nanometers. From 1 nm up, it's the best one, in tenths, that isn't.
-- A line can't tell just when there's no shape, or a ring or the turn counts are in doubt. Otherwise
-  it says to keep polishing just when the peak misses the goal.
-- The mirror is called finished just when every mask in the last session that has passes has a
-  shape, with nothing in doubt and no ring too high. It's only called unfinished if one of those
-  shapes has a ring that's too high, and nothing in doubt.
+- A line ends in `can't tell` just when there's no shape, or a ring or the turn counts are in doubt.
+  Otherwise it says to keep polishing just when the peak misses the goal.
+- The closing line goes by the last session that has passes. The mirror is called finished just when
+  each mask used there has a shape with nothing in doubt and no ring too high. That says nothing of
+  glass outside those masks, or of any polishing since.
+- It's only called unfinished if one of that session's shapes is free of doubt, and has a ring
+  that's too high.
 
-**Checking.** `check` skips no simple session, and the shape that it compares is the report's. That
-the two readers agree is only tested, and is checked on your own notebook when you run it.
+**Checking.** `check` skips no simple session, and the shape that it compares is the report's. A
+session is simple if it uses one mask, and each pass is either all full, or all short with no
+reading left out and no crossing of the dial's zero. That goes by the turns as they were counted,
+even if those are in doubt. That the two readers agree is only tested, and so is that `check`
+notices when they don't.
 
 ## What's only tested
 
-The parts that are named above, and also reading the notebook, the `readings` listing, the layout of
-the report and the chart, the exit codes and the Python module.
+The parts that are named above, and also reading the notebook and the command line, the `readings`
+listing, the layout of the report and the chart, the exit codes and the Python module.
 
 | Part | It's compared with |
 |-|-|
