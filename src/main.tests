@@ -841,6 +841,7 @@ test "a full reading in a pass that isn't pinned refuses the notebook" with scen
 const finished = "The mirror is finished."
 const unfinished = "The mirror isn't finished yet."
 const unknown = "Can't tell yet whether the mirror is finished."
+const unmeasured = "Measure the whole mirror before calling it finished."
 
 fn expect_progress(sessions: Str, lines: [Str], options: Str = "", top: Str = couder_header) {
   with_notebook(sessions, () => {
@@ -1055,6 +1056,120 @@ test "one mask can't finish the mirror while another of its session says otherwi
 
   level = "Session 1, 2026-11-02, mask m: 3 nm, 1/91.6 wave, meets the goal"
   expect_progress("{f8_sphere}expect 100\n{rim}", [level, rim_line, finished], top: top)
+}
+
+const couder_parabola = "expect 100\npass couder outward 10 60 2 43 86\n"
+
+test "a mask over the center alone doesn't finish the mirror" with scenarios {
+  sessions = """
+    mask c 0 30 60
+    session 2027-01-04
+    expect 0
+    pass couder outward 30 30 30 30 30
+    session 2027-01-05
+    expect 0
+    pass c outward 30 30
+    """
+
+  expect_progress(sessions, [
+    "Session 1, 2027-01-04, mask couder: 231 nm, 1/1.1 wave, keep polishing",
+    "Session 2, 2027-01-05, mask c: 26 nm, 1/10.5 wave, meets the goal",
+    unmeasured,
+  ])
+}
+
+test "polishing that wasn't measured doesn't leave the mirror finished" with scenarios {
+  expect_progress("session 2027-01-04\n{couder_parabola}session 2027-01-05 30 more minutes\n", [
+    "Session 1, 2027-01-04, mask couder: 1 nm, 1/275.0 wave, meets the goal",
+    unmeasured,
+  ])
+}
+
+test "narrow masks don't add up to one that spans the mirror" with scenarios {
+  sessions = """
+    mask c 0 30 60
+    mask zone 60 70 80
+    mask rim 80 90 100
+    session 2027-01-04
+    expect 0
+    pass c outward 30 30
+    pass zone outward 30 30
+    pass rim outward 30 30
+    """
+
+  expect_progress(sessions, [
+    "Session 1, 2027-01-04, mask c: 26 nm, 1/10.5 wave, meets the goal",
+    "Session 1, 2027-01-04, mask zone: 19 nm, 1/14.4 wave, meets the goal",
+    "Session 1, 2027-01-04, mask rim: 31 nm, 1/8.8 wave, meets the goal",
+    unmeasured,
+  ])
+}
+
+const six_inch_header = "mirror M\ndiameter 150\nradius 2400\nsource moving\ndial 100 1\n"
+
+test "a mask from exactly 30% to exactly 95% spans the mirror" with scenarios {
+  sessions = """
+    mask m 22.5 40 52 62 71.25
+    mask rim 65 70 75
+    session 2027-01-04
+    expect 100
+    pass m outward 30 54 78 2
+    pass rim outward 5 20
+    """
+
+  lines = [
+    "Session 1, 2027-01-04, mask m: 0 nm, 1/275.0 wave, meets the goal",
+    "Session 1, 2027-01-04, mask rim: 0 nm, 1/275.0 wave, meets the goal",
+    finished,
+  ]
+
+  expect_progress(sessions, lines, top: six_inch_header)
+}
+
+test "a mask that just misses either limit doesn't span the mirror" with scenarios {
+  sessions = """
+    mask late 22.5001 41 54 65 75
+    mask short 0 36 50 62 71.2499
+    session 2027-01-04
+    expect 100
+    pass late outward 31 57 84 12
+    pass short outward 17 49 75 2
+    """
+
+  lines = [
+    "Session 1, 2027-01-04, mask late: 0 nm, 1/275.0 wave, meets the goal",
+    "Session 1, 2027-01-04, mask short: 1 nm, 1/275.0 wave, meets the goal",
+    unmeasured,
+  ]
+
+  expect_progress(sessions, lines, top: six_inch_header)
+}
+
+test "the last session is the last as they're numbered" with scenarios {
+  expect_progress("session 2027-01-05\nsession 2027-01-05\n{couder_parabola}session 2027-01-04\n", [
+    "Session 3, 2027-01-05, mask couder: 1 nm, 1/275.0 wave, meets the goal",
+    finished,
+  ])
+}
+
+const rim_session = "mask rim 80 90 100\nsession 2027-01-05\nexpect 0\npass rim outward 30 30\n"
+
+test "an earlier session's mask doesn't count as spanning the mirror" with scenarios {
+  lines = [
+    "Session 1, 2027-01-04, mask couder: 1 nm, 1/275.0 wave, meets the goal",
+    "Session 2, 2027-01-05, mask rim: 31 nm, 1/8.8 wave, meets the goal",
+    unmeasured,
+  ]
+
+  expect_progress("session 2027-01-04\n{couder_parabola}{rim_session}", lines, "--wave 4")
+}
+
+test "a narrow mask can still show that the mirror isn't finished" with scenarios {
+  expect_progress(
+    "{rim_session}session 2027-01-06\n",
+    ["Session 1, 2027-01-05, mask rim: 31 nm, 1/8.8 wave, keep polishing", unfinished],
+    "--wave 10",
+  )
 }
 
 test "check compares the simple sessions, and says why it skips the others" with scenarios {
