@@ -78,10 +78,7 @@ fn run(command: Command) {
       book = parse(read_text(file))
       print(chart.svg(book.mirror, survey.findings(book), goal.wave))
     }
-    :progress(file, goal) => {
-      book = parse(read_text(file))
-      print(progress.text(survey.findings(book), goal.wave))
-    }
+    :progress(file, goal) => print(progress.text(parse(read_text(file)), goal.wave))
     :readings(file) => print(listing.text(parse(read_text(file))))
     :check(file) => check_with_old_reader(read_text(file))
   }

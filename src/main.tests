@@ -1280,7 +1280,7 @@ fn run_every_command(text: Str) {
   book = notebook.parse(text) catch _ { return }
   findings = survey.findings(book)
   _ = listing.text(book)
-  _ = progress.text(findings, 8)
+  _ = progress.text(book, 8)
   for output in [report.text(book.mirror, findings, 8), chart.svg(book.mirror, findings, 275)] {
     expect not output.contains("NaN") and not output.contains("Infinity")
   }

@@ -1,4 +1,5 @@
 // The report at a glance, with a line for each of its sections.
+import ./notebook { Notebook }
 import ./rating
 import ./survey { Finding }
 import ./verdict { Wave }
@@ -87,15 +88,30 @@ fn overall(findings: [Finding], wave: Wave) -> Standing {
   if standings.has(:cant_tell) { :cant_tell } else { :meets_goal }
 }
 
-pub fn text(findings: [Finding], wave: Wave) -> Text {
+// The last session, even if it has no passes, has one whose mask begins within 30% of the way to
+// the rim, and ends at 95% or beyond.
+spec fn was_last_measured_whole(book: Notebook) -> Bool {
+  survey.by_date(book.sessions).last() is some(session) and any pass in session.passes {
+    edges = pass.mask.edges
+    edges[0] * 2 * 100 <= book.mirror.diameter * 30
+      and edges[edges.size - 1] * 2 * 100 >= book.mirror.diameter * 95
+  }
+}
+
+pub fn text(book: Notebook, wave: Wave) -> Text {
+  // Nobody is told that the mirror is finished on the strength of glass that wasn't measured.
+  claim if result.ends_with("The mirror is finished.\n") { was_last_measured_whole(book) }
+
   // The list is a line for each finding, and then the closing line.
-  claim if findings.size > 0 {
+  spec found = survey.findings(book)
+  claim if found.size > 0 {
     result
-      == findings.map(finding => line(finding, wave)).join("")
-        + overall(findings, wave).closing_line
+      == found.map(finding => line(finding, wave)).join("")
+        + overall(found, wave).closing_line
         + "\n"
   }
 
+  findings = survey.findings(book)
   if findings.is_empty() { return "There are no passes yet.\n" }
   lines = findings.map(finding => line(finding, wave))
   "{lines.join("")}{overall(findings, wave).closing_line}\n"

@@ -63,7 +63,7 @@ test "the list says what the report does" (evenings: List<Evening>, wave: Goal) 
   sections = report.text(book.mirror, found, wave).split_text("\nSession ")
   lines = sections[1..].map(section => by_hand(section))
   if lines.is_empty() {
-    expect text(found, wave) == "There are no passes yet.\n"
+    expect text(book, wave) == "There are no passes yet.\n"
     return
   }
 
@@ -77,7 +77,7 @@ test "the list says what the report does" (evenings: List<Evening>, wave: Goal) 
     "Can't tell yet whether the mirror is finished."
   }
 
-  expect text(found, wave) == "{lines.join("\n")}\n{closing}\n"
+  expect text(book, wave) == "{lines.join("\n")}\n{closing}\n"
 }
 
 test "the closing line for any three masks in one session" {

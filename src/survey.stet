@@ -231,7 +231,7 @@ fn date_order(dates: [time.Date]) -> List<Int> {
   List.filled_by(dates.size, at => at).sorted_by(at => dates[at])
 }
 
-fn by_date(sessions: [Session]) -> List<Session> {
+pub fn by_date(sessions: [Session]) -> List<Session> {
   claim every at in 1..result.size { result[at - 1].date <= result[at].date }
   claim result == date_order(sessions.map(session => session.date)).map(at => sessions[at])
 
