@@ -1,16 +1,7 @@
 # Notes
 
 ## Open questions
-The ticket for `progress` clashes with rules 5, 7 and 9 in two places, and there the rules win.
-
-- **What should a shape that's in doubt end in?** The ticket goes by the peak alone, which would call
-  a sphere finished if it reads like a parabola. For now the line keeps its nanometers and its
-  rating, but ends in `can't tell`, wherever the report says to measure again or to add an `expect`
-  line. That includes passes that disagree: their average can hide a high ring, or raise a low one.
-- **Should the last line alone finish the mirror?** The ticket says so, but another mask in the same
-  session may have a ring that's high or in doubt. For now, after `meets the goal`, the closing line
-  goes by that session's other lines too: by any `keep polishing`, or else by any `can't tell`.
-  Earlier sessions don't count, even if their masks cover more of the glass.
+None.
 
 ## Rules that must always hold
 1. Adding the same offset to a pass's readings, carrying into the turns of its full ones, never
@@ -36,6 +27,8 @@ The ticket for `progress` clashes with rules 5, 7 and 9 in two places, and there
     there, and it never gets the warning about a parabola or the advice to add the line.
 13. Any nanometers that `progress` shows me are the report's own.
 14. A rating never makes the mirror sound better than its nanometers do.
+15. I'm never told that the mirror is finished unless my last session measured it with a mask that
+    spans it.
 
 ## Other rules
 - A turn count is judged by how near it puts a reading to where the ring is expected, counting from

@@ -82,8 +82,15 @@ it's `N waves`, with N rounded up.
 A shape that's in doubt still has its nanometers and its rating, and the report says what to do
 about it. The mirror is only finished if every mask in the last session meets the goal. If the last
 one does and another doesn't, the closing line goes by any `keep polishing` in that session, or else
-by its `can't tell`. Glass outside that session's masks isn't judged. A notebook with no passes has
-just `There are no passes yet.`
+by its `can't tell`. A notebook with no passes has just `There are no passes yet.`
+
+To finish the mirror, the last session also has to use a mask that *spans* it. That's the last as
+they're numbered, even if it has no passes. Such a mask's first edge is at most 30% of the way from
+the center to the rim, and its last is at least 95% of the way, which allows for a diagonal and a
+bevel. Narrower masks don't add up to one, and glass outside the session's masks isn't judged.
+Without such a mask, `The mirror is finished.` becomes:
+
+    Measure the whole mirror before calling it finished.
 
 ## The notebook
 
@@ -239,11 +246,11 @@ ending and closing line has the right words.
   those nanometers. From 1 nm up, it's the best one, in tenths, that isn't.
 - A line ends in `can't tell` just when there's no shape, or a ring or the turn counts are in doubt.
   Otherwise it says to keep polishing just when the peak misses the goal.
-- The closing line goes by the last session that has passes. The mirror is called finished just when
-  each mask used there has a shape with nothing in doubt and no ring too high. That says nothing of
-  glass outside those masks, or of any polishing since.
-- It's only called unfinished if one of that session's shapes is free of doubt, and has a ring
-  that's too high.
+- The mirror is called finished just when the last session uses a mask that spans it, and each mask
+  used there has a shape with nothing in doubt and no ring too high. That says nothing of glass
+  outside those masks.
+- It's only called unfinished if the last session that has passes has a shape that's free of doubt,
+  with a ring that's too high.
 
 **Checking.** `check` skips no simple session, and the shape that it compares is the report's. A
 session is simple if it uses one mask, and each pass is either all full, or all short with no

@@ -1,5 +1,5 @@
 // The report at a glance, with a line for each of its sections.
-import ./notebook { Notebook }
+import ./notebook { Mask, Mirror, Notebook }
 import ./rating
 import ./survey { Finding }
 import ./verdict { Wave }
@@ -88,6 +88,12 @@ fn overall(findings: [Finding], wave: Wave) -> Standing {
   if standings.has(:cant_tell) { :cant_tell } else { :meets_goal }
 }
 
+// The limits allow for a diagonal over the center, and a bevel at the rim.
+fn spans(mask: Mask, mirror: Mirror) -> Bool {
+  (first, last) = (mask.edges[0], mask.edges[mask.ring_count()])
+  first * 20 <= mirror.diameter * 3 and last * 40 >= mirror.diameter * 19
+}
+
 // The last session, even if it has no passes, has one whose mask begins within 30% of the way to
 // the rim, and ends at 95% or beyond.
 spec fn was_last_measured_whole(book: Notebook) -> Bool {
@@ -96,6 +102,52 @@ spec fn was_last_measured_whole(book: Notebook) -> Bool {
     edges[0] * 2 * 100 <= book.mirror.diameter * 30
       and edges[edges.size - 1] * 2 * 100 >= book.mirror.diameter * 95
   }
+}
+
+fn is_measured_whole(book: Notebook, findings: [Finding]) -> Bool {
+  proved require survey.findings(book) returns _ and identical(findings, survey.findings(book))
+  claim result == was_last_measured_whole(book)
+
+  // So it's that very session that `overall` goes by.
+  claim if result {
+    findings.size > 0 and findings[findings.size - 1].session == book.sessions.size
+  }
+
+  prove every mask: Mask {
+    (any each in findings { each.session == book.sessions.size and each.mask == mask })
+      == (survey.by_date(book.sessions).last() is some(last)
+        and any pass in last.passes { pass.mask == mask })
+  } by {
+    survey.last_session_is_found(book, mask)
+  }
+
+  if findings.size > 0 {
+    proof survey.last_session_is_found(book, findings[0].mask)
+  }
+
+  findings.any(each => each.session == book.sessions.size and spans(each.mask, book.mirror))
+}
+
+fn closing_line(outcome: Standing, is_whole: Bool) -> Str {
+  if outcome is :meets_goal and not is_whole {
+    "Measure the whole mirror before calling it finished."
+  } else {
+    outcome.closing_line
+  }
+}
+
+fn with_closing_line(lines: Str, outcome: Standing, is_whole: Bool) -> Text {
+  claim result == lines + closing_line(outcome, is_whole) + "\n"
+  claim result.ends_with("The mirror is finished.\n") == (outcome is :meets_goal and is_whole)
+
+  out = "{lines}{closing_line(outcome, is_whole)}\n"
+
+  // The T of "The" and the s of "is" tell that line from the other three.
+  prove if out.ends_with("The mirror is finished.\n") {
+    out[out.size - 24] == 'T' and out[out.size - 12] == 's'
+  }
+
+  out
 }
 
 pub fn text(book: Notebook, wave: Wave) -> Text {
@@ -107,12 +159,12 @@ pub fn text(book: Notebook, wave: Wave) -> Text {
   claim if found.size > 0 {
     result
       == found.map(finding => line(finding, wave)).join("")
-        + overall(found, wave).closing_line
+        + closing_line(overall(found, wave), was_last_measured_whole(book))
         + "\n"
   }
 
   findings = survey.findings(book)
   if findings.is_empty() { return "There are no passes yet.\n" }
   lines = findings.map(finding => line(finding, wave))
-  "{lines.join("")}{overall(findings, wave).closing_line}\n"
+  with_closing_line(lines.join(""), overall(findings, wave), is_measured_whole(book, findings))
 }

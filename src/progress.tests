@@ -1,15 +1,16 @@
 import ./notebook
 import ./report
 
-// On this mirror, a parabola's rings focus at 10, 40, 90 and 160 divisions.
+// On this mirror, a parabola's rings focus at about 10, 40, 90 and 160 divisions. Masks a and b
+// span it, and c stops just short.
 const opening = """
   mirror M
-  diameter 200
+  diameter 189.5
   radius 2000
   source moving
   dial 100 1
-  mask a 10 30 50 70 90
-  mask b 10 30 50 70 90
+  mask a 10 30 50 70 90.02
+  mask b 10 30 50 70 90.02
   mask c 10 30 50 70 90
 
   """
@@ -70,7 +71,12 @@ test "the list says what the report does" (evenings: List<Evening>, wave: Goal) 
   last = lines[lines.size - 1]
   latest = lines.filter(each => each.cut(',').0 == last.cut(',').0)
   closing = if latest.all(each => each.ends_with("meets the goal")) {
-    "The mirror is finished."
+    is_last_session = last.starts_with("Session {book.sessions.size},")
+    if is_last_session and latest.any(each => not each.contains("mask c")) {
+      "The mirror is finished."
+    } else {
+      "Measure the whole mirror before calling it finished."
+    }
   } else if not last.ends_with("can't tell") and latest.any(each => each.ends_with("polishing")) {
     "The mirror isn't finished yet."
   } else {

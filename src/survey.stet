@@ -315,3 +315,34 @@ pub fn findings(book: Notebook) -> List<Finding> {
 
   found
 }
+
+// The findings end with the last session's, and those have just the masks that it used.
+pub proof fn last_session_is_found(book: Notebook, mask: Mask) {
+  require findings(book) returns _
+
+  spec found = findings(book)
+  claim every finding in found {
+    finding.session <= found[found.size - 1].session <= book.sessions.size
+  }
+
+  claim (any finding in found {
+    finding.session == book.sessions.size and finding.mask == mask
+  })
+    == (by_date(book.sessions).last() is some(last)
+      and any pass in last.passes { pass.mask == mask })
+
+  sessions = by_date(book.sessions)
+  prove sessions.size == book.sessions.size
+  prove every at, finding in found { headings(sessions)[at] == (finding.session, finding.mask) }
+  last_headings(sessions, mask)
+}
+
+proof fn last_headings(sessions: [Session], mask: Mask) {
+  claim headings(sessions).has((sessions.size, mask))
+    == (sessions.last() is some(last) and any pass in last.passes { pass.mask == mask })
+
+  if sessions.last() is some(last) {
+    prove not headings(sessions[..sessions.size - 1]).has((sessions.size, mask))
+    prove combine.masks_used(last.passes).has(mask) == last.passes.any(pass => pass.mask == mask)
+  }
+}
