@@ -7,7 +7,9 @@ import itertools
 import os
 import sys
 import tempfile
+import threading
 import unittest
+from concurrent.futures import ThreadPoolExecutor
 from pathlib import Path
 from unittest import mock
 
@@ -94,6 +96,19 @@ class WhatSavingChanges(unittest.TestCase):
                 with mock.patch(call, side_effect=error), self.assertRaises(type(error)):
                     old.save(sample(note="after"), name)
                 self.assertEqual(snapshot(top), expected, name)
+
+
+class SavingAtOnce(unittest.TestCase):
+    def test_two_threads_both_succeed(self):
+        top = Path(tempfile.mkdtemp(dir="."))
+        versions = [sample(note="short"), sample(note="Polished out, at long last")]
+
+        # Neither save replaces the file until both have written their text.
+        both_written = threading.Barrier(2, timeout=30)
+        with mock.patch("os.fsync", lambda _: both_written.wait()), ThreadPoolExecutor(2) as pool:
+            list(pool.map(old.save, versions, [top / "book"] * 2))
+        self.assertIn((top / "book").read_text(), map(old.dumps, versions))
+        self.assertEqual(os.listdir(top), ["book"])
 
 
 HEADER = "mirror M\ndiameter 200\nradius 2000\nsource moving\ndial 100 1\nmask m 0 50 100\n"
