@@ -5,6 +5,7 @@ import datetime
 import errno
 import itertools
 import os
+import random
 import sys
 import tempfile
 import threading
@@ -108,6 +109,45 @@ class SavingAtOnce(unittest.TestCase):
         with mock.patch("os.fsync", lambda _: both_written.wait()), ThreadPoolExecutor(2) as pool:
             list(pool.map(old.save, versions, [top / "book"] * 2))
         self.assertIn((top / "book").read_text(), map(old.dumps, versions))
+        self.assertEqual(os.listdir(top), ["book"])
+
+    def test_the_file_is_always_one_whole_version_however_saves_overlap(self):
+        for seed in range(60):
+            rng, top = random.Random(seed), Path(tempfile.mkdtemp(dir=".")).absolute()
+            book, link = top / "book", top / "link"
+            link.symlink_to("book")
+            versions = [sample(note=f"{at}" * rng.choice([1, 50, 20_000])) for at in range(rng.randint(3, 7))]
+            texts = [old.dumps(version) for version in versions]
+            if seed % 2:
+                old.save(versions[0], book)
+
+            # Each save is held up at drawn calls, and a reader looks at the file at each of those.
+            def dawdle(_frame, event, _argument):
+                if event == "c_return" and rng.random() < 0.05 and book.exists():
+                    seen.add(book.read_text())
+
+            def save(version):
+                start.wait()
+                sys.setprofile(dawdle)
+                old.save(version, rng.choice([book, link]))
+
+            seen, start = set(), threading.Barrier(len(versions) - 1, timeout=30)
+            with ThreadPoolExecutor(start.parties) as pool:
+                list(pool.map(save, versions[1:]))
+            self.assertTrue(seen.issubset(texts), seed)
+            self.assertTrue(book.read_text() in texts[1:], seed)
+            self.assertCountEqual(os.listdir(top), ["book", "link"], seed)
+
+    def test_a_save_that_fails_leaves_the_other_one_alone(self):
+        top = Path(tempfile.mkdtemp(dir="."))
+
+        def fail_another_save(_):
+            with mock.patch("os.fsync", side_effect=OSError(errno.ENOSPC, "the disk is full")):
+                self.assertRaises(OSError, old.save, sample(note="lost"), top / "book")
+
+        with mock.patch("os.fsync", fail_another_save):
+            old.save(sample(note="kept"), top / "book")
+        self.assertEqual(old.load(top / "book"), sample(note="kept"))
         self.assertEqual(os.listdir(top), ["book"])
 
 
