@@ -29,6 +29,7 @@ None.
 14. A rating never makes the mirror sound better than its nanometers do.
 15. I'm never told that the mirror is finished unless my last session measured it with a mask that
     spans it.
+16. Saving leaves one whole notebook.
 
 ## Other rules
 - A turn count is judged by how near it puts a reading to where the ring is expected, counting from

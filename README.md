@@ -126,7 +126,8 @@ To write one from Python, run this with `PYTHONPATH=legacy`:
 
 A notebook that was loaded keeps every comment when it's saved, ahead of the same line. Comments that
 ended the file stay there, ahead of any new session. Saving tidies spacing and blank lines, follows a
-link, and keeps the file's permissions.
+link, and keeps the file's permissions. Saves from several threads or programs at once all succeed,
+and leave all of one version.
 
 ## Counting turns
 

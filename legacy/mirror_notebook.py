@@ -212,12 +212,12 @@ def _parse(text):
 
 
 def save(notebook, path):
-    """Replaces the file in one step, so that a crash can't leave half a notebook."""
+    """Replaces the file in one step, so that neither a crash nor another save can leave half a notebook."""
     text = dumps(notebook)
     path = os.path.realpath(path)  # Replacing a link would leave the real notebook as it was.
-    temporary = f"{path}.{os.getpid()}.new"
+    temporary = os.path.join(os.path.dirname(path), f"notebook.{os.urandom(8).hex()}.new")
     try:
-        with open(temporary, "w", encoding="utf-8") as file:
+        with open(temporary, "x", encoding="utf-8") as file:
             if os.path.exists(path):
                 shutil.copymode(path, temporary)
             file.write(text)
