@@ -1,7 +1,9 @@
 # Notes
 
 ## Open questions
-None.
+- **Should saving refuse where it can't see a file's access list?** It only knows Linux's POSIX lists.
+  Python can't read those of macOS or Windows, and refusing there would stop every save. For now it
+  saves, and such a list is lost, as is an NFSv4 one. README.md says so.
 
 ## Rules that must always hold
 1. Adding the same offset to a pass's readings, carrying into the turns of its full ones, never

@@ -125,9 +125,14 @@ To write one from Python, run this with `PYTHONPATH=legacy`:
     m.save(book, "tmp/eight-inch.txt")
 
 A notebook that was loaded keeps every comment when it's saved, ahead of the same line. Comments that
-ended the file stay there, ahead of any new session. Saving tidies spacing and blank lines, follows a
-link, and keeps the file's permissions. Saves from several threads or programs at once all succeed,
-and leave all of one version.
+ended the file stay there, ahead of any new session. Saving tidies spacing and blank lines, and
+follows a link. Saves from several threads or programs at once all succeed, and leave all of one
+version.
+
+Saving keeps the file's mode, group and access list, and its owner too where the saver is allowed to.
+Otherwise the saver becomes the owner. If the mode, the group or the list can't be kept, it raises
+`OSError`, and leaves the file as it was. The list is the one that `getfacl` shows on Linux. Other
+kinds, as on macOS, Windows or NFSv4, aren't seen, and so aren't kept.
 
 ## Counting turns
 

@@ -6,15 +6,18 @@ full, or all short and never passes the dial's zero.
 """
 
 import datetime
+import errno
 import os
 import re
-import shutil
+import stat
 import sys
 from collections import defaultdict, deque
 from dataclasses import dataclass, field
 
 # A line that only looks empty is blank too. These are the characters of Stet's is_blank.
 _BLANK = re.compile(r"[\t-\r \x85\xa0\u1680\u2000-\u200d\u2028\u2029\u202f\u205f\u2060\u3000\ufeff]*")
+
+_ACCESS_LIST = "system.posix_acl_access"
 
 
 class NotebookError(ValueError):
@@ -212,21 +215,86 @@ def _parse(text):
 
 
 def save(notebook, path):
-    """Replaces the file in one step, so that neither a crash nor another save can leave half a notebook."""
+    """Replaces the file in one step, so that neither a crash nor another save can leave half a notebook.
+
+    Raises OSError, and leaves the file as it was, if its mode, group or access list can't be kept.
+    """
     text = dumps(notebook)
     path = os.path.realpath(path)  # Replacing a link would leave the real notebook as it was.
+    try:
+        owner, access = os.stat(path).st_uid, _Access.of(path)
+    except FileNotFoundError:
+        owner, access = None, None
+
+    # Whoever opens a file can go on using it, so it's private until it has the old one's permissions.
+    mode = 0o600 if access else 0o666
     temporary = os.path.join(os.path.dirname(path), f"notebook.{os.urandom(8).hex()}.new")
     try:
-        with open(temporary, "x", encoding="utf-8") as file:
-            if os.path.exists(path):
-                shutil.copymode(path, temporary)
+        with open(temporary, "x", encoding="utf-8", opener=lambda *how: os.open(*how, mode)) as file:
             file.write(text)
             file.flush()
+            if access:
+                _give_if_allowed(file.fileno(), owner)
+                access.apply(file.fileno(), path)
             os.fsync(file.fileno())
         os.replace(temporary, path)
     finally:
         if os.path.exists(temporary):
             os.remove(temporary)
+
+
+def _give_if_allowed(descriptor, owner):
+    try:
+        if os.stat(descriptor).st_uid != owner:
+            os.chown(descriptor, owner, -1)
+    except OSError as error:
+        # EINVAL is for an owner that a container has no number for.
+        if error.errno not in (errno.EPERM, errno.EACCES, errno.EINVAL, errno.ENOTSUP):
+            raise
+
+
+@dataclass
+class _Access:
+    """What decides who may use a file, apart from its owner."""
+
+    group: int
+    access_list: bytes | None
+    mode: int
+
+    @staticmethod
+    def of(file):
+        status = os.stat(file)
+        return _Access(status.st_gid, _access_list(file), stat.S_IMODE(status.st_mode))
+
+    def apply(self, descriptor, path):
+        """The mode comes last, since the others change it, and it would let the wrong group in."""
+        refusal = "it wasn't saved, since its mode, group or access list can't be kept"
+        try:
+            if os.stat(descriptor).st_gid != self.group:
+                os.chown(descriptor, -1, self.group)
+            if self.access_list is not None:
+                os.setxattr(descriptor, _ACCESS_LIST, self.access_list)
+            elif _access_list(descriptor) is not None:  # It came from the folder.
+                os.removexattr(descriptor, _ACCESS_LIST)
+            if stat.S_IMODE(os.stat(descriptor).st_mode) != self.mode:
+                os.chmod(descriptor, self.mode)
+        except OSError as error:
+            raise OSError(error.errno, f"{refusal} ({error.strerror})", path) from error
+
+        # Some file systems ignore what they can't do.
+        if _Access.of(descriptor) != self:
+            raise PermissionError(errno.EPERM, refusal, path)
+
+
+def _access_list(file):
+    if not hasattr(os, "getxattr"):  # Python can only see them on Linux.
+        return None
+    try:
+        return os.getxattr(file, _ACCESS_LIST)
+    except OSError as error:
+        if error.errno not in (errno.ENODATA, errno.ENOTSUP):
+            raise
+        return None
 
 
 def load(path):
