@@ -185,6 +185,35 @@ class Comments(unittest.TestCase):
         self.assertEqual(old.dumps(notebook), HEADER + "# first\n# second\n")
 
 
+class CommentsOfEditedLines(unittest.TestCase):
+    def test_two_sessions_that_each_move_a_day_later(self):
+        text = "\n# cold room, don't trust\nsession 2027-01-0{}\npass m outward 10 60\n"
+        text += "\n# steady air\nsession 2027-01-0{}\npass m outward 11 61\n"
+        notebook = old.loads(HEADER + text.format(4, 5))
+        for session in notebook.sessions:
+            session.date += datetime.timedelta(1)
+        self.assertEqual(old.dumps(notebook), HEADER + text.format(5, 6))
+
+    def test_a_session_whose_old_date_goes_to_a_new_one(self):
+        notebook = old.loads(HEADER + "# cold\nsession 2027-01-04")
+        notebook.sessions[0].date = datetime.date(2027, 1, 3)
+        notebook.sessions.append(old.Session(datetime.date(2027, 1, 4)))
+        self.assertEqual(old.dumps(notebook), HEADER + "\n# cold\nsession 2027-01-03\n\nsession 2027-01-04\n")
+
+    def test_a_pass_whose_old_readings_go_to_a_new_one(self):
+        notebook = old.loads(HEADER + "session 2027-01-04\n# bumped\npass m outward 10 60")
+        notebook.sessions[0].passes[0].readings[1] = 61
+        notebook.sessions[0].passes.append(old.Pass("m", "outward", [10, 60]))
+        expected = "\nsession 2027-01-04\n# bumped\npass m outward 10 61\npass m outward 10 60\n"
+        self.assertEqual(old.dumps(notebook), HEADER + expected)
+
+    def test_a_mask_that_follows_a_deleted_one(self):
+        notebook = old.loads(HEADER + "# cardboard\nmask a 0 1 2\n# brass\nmask b 0 1 3\nsession 2027-01-04")
+        del notebook.masks["a"]
+        notebook.masks["b"][2] = 4
+        self.assertEqual(old.dumps(notebook), HEADER + "# cardboard\n# brass\nmask b 0 1 4\n\nsession 2027-01-04\n")
+
+
 class Reading(unittest.TestCase):
     def test_passes_are_averaged_ring_by_ring(self):
         notebook = sample(old.Pass("a", "outward", [10, 20, 50]), old.Pass("a", "inward", [75, 35, 15]))
