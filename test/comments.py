@@ -9,6 +9,7 @@ import copy
 import dataclasses
 import datetime
 import itertools
+import pickle
 import random
 import sys
 import unittest
@@ -19,6 +20,7 @@ import mirror_notebook as old
 
 HEADER = ["mirror M #1", "diameter 200", "radius 2000", "source fixed", "dial 1000 1"]
 REMARKS = ["", " two  spaces ", "# pass m inward 1 2", " 18\xb0C\u2028\x85\v", "\rsession 2026-01-01"]
+COPIERS = [copy.copy, copy.deepcopy, lambda value: pickle.loads(pickle.dumps(value))]
 
 
 def draw_lines(rng, are_alike):
@@ -87,6 +89,39 @@ def edit(rng, notebook, are_alike):
     return notebook
 
 
+def rewrite(rng, notebook, _are_alike):
+    """Makes one change that often leaves a line reading as another used to. Nothing is rebuilt afresh."""
+
+    def change(items, new_fields):
+        at = rng.randrange(len(items))
+        if rng.random() < 0.5:
+            items[at] = tagged(dataclasses.replace(items[at], **new_fields(items[at])), items[at].tag)
+        else:
+            vars(items[at]).update(new_fields(items[at]))
+
+    sessions, number = notebook.sessions, rng.randint(1, 4)
+    passes = rng.choice(sessions).passes if sessions else []
+    match rng.randrange(12):
+        case 0 | 1 if sessions:
+            change(sessions, lambda session: {"note": str(number), "passes": rng.choice(COPIERS)(session.passes)})
+        case 2 if sessions:
+            change(sessions, lambda _: {"expect": number})
+        case 3 | 4 if passes:
+            change(passes, lambda _: {"readings": [0, number]})
+        case 5:
+            sessions.insert(number - 1, tagged(old.Session(datetime.date(2026, 11, 2), str(number), [], number), "new"))
+        case 6:
+            passes.insert(number - 1, tagged(old.Pass("m", "inward", [0, number]), "new"))
+        case 7:
+            names = rng.sample(list(notebook.masks), len(notebook.masks))
+            notebook.masks = {name: [0, 1, rng.randint(2, 3)] for name in names if name == "m" or rng.random() < 0.7}
+        case 8:
+            notebook.sessions = rng.choice(COPIERS)(sessions)
+        case _:
+            return edit(rng, notebook, are_alike=True)
+    return notebook
+
+
 def saved_tags(notebook):
     tags = HEADER + list(notebook.masks)
     for session in notebook.sessions:
@@ -108,7 +143,7 @@ def read_lines(path):
 
 
 class Drawn(unittest.TestCase):
-    def saves(self):
+    def saves(self, edit=edit, most_edits=4):
         """Yields a seed, the lines and comments that were drawn, and the edited notebook's lines."""
         path = Path("drawn.txt")
         for seed in range(1500):
@@ -119,14 +154,15 @@ class Drawn(unittest.TestCase):
             for at, session in enumerate(notebook.sessions):
                 for number, each in enumerate(tagged(session, at).passes):
                     tagged(each, (at, number))
-            for _ in range(rng.randrange(5)):
+            texts = {tag: dict(lines)[tag] for tag in saved_tags(notebook)[:-1]}
+            for _ in range(rng.randrange(most_edits + 1)):
                 notebook = edit(rng, notebook, are_alike)
             path.write_bytes(old.dumps(notebook).encode())
             self.assertEqual(old.load(path), notebook, seed)
-            yield seed, dict(lines), comments, list(zip(saved_tags(notebook), read_lines(path), strict=True))
+            yield seed, texts, comments, list(zip(saved_tags(notebook), read_lines(path), strict=True))
 
     def test_every_comment_is_saved_once_and_word_for_word(self):
-        for seed, _, comments, saved in self.saves():
+        for seed, _, comments, saved in itertools.chain(self.saves(), self.saves(rewrite, 10)):
             found = [comment for _, (_, ahead) in saved for comment in ahead]
             self.assertCountEqual(found, sum(comments.values(), []), seed)
 
@@ -135,6 +171,39 @@ class Drawn(unittest.TestCase):
             for tag, (text, ahead) in saved:
                 if lines.get(tag) == text:
                     self.assertEqual([each for each in ahead if each in comments[tag]], comments[tag], seed)
+
+    def test_a_line_keeps_its_comments_however_it_and_others_are_edited(self):
+        for seed, lines, comments, saved in self.saves(rewrite, 10):
+            for tag, (_, ahead) in saved:
+                if tag in lines:
+                    self.assertEqual(ahead[len(ahead) - len(comments[tag]) :], comments[tag], seed)
+
+    def test_with_no_new_line_those_of_a_deleted_one_go_to_the_next_that_is_left(self):
+        for seed, lines, comments, saved in self.saves(rewrite, 10):
+            found, waiting = {tag: ahead for tag, (_, ahead) in saved}, []
+            if found.keys() <= comments.keys():
+                for tag in [*lines, "end"]:
+                    waiting += comments[tag]
+                    if tag in found:
+                        self.assertEqual(found[tag], waiting, seed)
+                        waiting = []
+
+    def test_a_copy_never_takes_the_comments_of_a_line_that_is_still_there(self):
+        def add_copies(rng, notebook, _are_alike):
+            for items in [*(session.passes for session in notebook.sessions), notebook.sessions]:
+                for original in [each for each in items if each.tag != "new" and rng.random() < 0.5]:
+                    twin = tagged(rng.choice([*COPIERS, dataclasses.replace])(original), "new")
+                    items.insert(rng.randint(0, len(items)), twin)
+                    if rng.random() < 0.5:
+                        vars(original).update({"note": "changed"} if items is notebook.sessions else {"readings": [9, 9]})
+            return notebook
+
+        for seed, lines, comments, saved in self.saves(add_copies, 1):
+            session = None
+            for tag, (text, ahead) in saved:
+                session = tag[0] if text.startswith("session") else session
+                if tag in lines and session != "new":
+                    self.assertEqual(ahead, comments[tag], seed)
 
     def test_the_last_comments_follow_the_old_sessions(self):
         for seed, lines, comments, saved in self.saves():
