@@ -31,7 +31,7 @@
 14. A rating never makes the mirror sound better than its nanometers do.
 15. I'm never told that the mirror is finished unless my last session measured it with a mask that
     spans it.
-16. Saving leaves one whole notebook.
+16. Saving leaves one whole notebook, and editing a line never parts it from its comment.
 
 ## Other rules
 - A turn count is judged by how near it puts a reading to where the ring is expected, counting from
@@ -76,9 +76,9 @@
 - A mistake anywhere in a notebook refuses all of it, and names the line.
 - The command and the Python module accept the same notebooks. So a line with only Unicode spaces is
   blank to both, and a year is from 0001 to 9999.
-- Saving puts masks ahead of the sessions, and an `expect` line ahead of its session's passes. A
-  comment goes with its line, even if that's moved or changed. If the line is gone, the comment goes
-  ahead of the next line that's left, or of a new one that takes its place.
+- Saving puts masks ahead of the sessions, and an `expect` line ahead of its session's passes.
+- A new `Session` that holds just an old one's passes counts as a copy of it, and so does a new `Pass`
+  that holds an old one's own list of readings. Any other that's built afresh is a new line.
 - Comments that ended the file follow the last old session, and any passes that were added to it. So
   they aren't ahead of a new session that's put among the old ones.
 - Comments belong to the `Notebook` that was loaded, and to its copies. One that's built afresh has

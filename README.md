@@ -124,10 +124,18 @@ To write one from Python, run this with `PYTHONPATH=legacy`:
     book.sessions.append(m.Session(datetime.date(2026, 11, 30), "2 minutes on the edge", passes, 100))
     m.save(book, "tmp/eight-inch.txt")
 
-A notebook that was loaded keeps every comment when it's saved, ahead of the same line. Comments that
-ended the file stay there, ahead of any new session. Saving tidies spacing and blank lines, and
-follows a link. Saves from several threads or programs at once all succeed, and leave all of one
-version.
+A notebook that was loaded keeps every comment when it's saved, ahead of its own line, even if that's
+edited or moved. A mask is known by its name. A session or a pass is known as itself, or if it's gone,
+by a copy such as `copy.deepcopy` or `dataclasses.replace` makes. Where copies make it impossible to
+tell which line is which, **the first that still reads the same gets the comments, or else the
+first.** A pass is looked for in its own session before the others.
+
+A deleted line's comments go ahead of the next line that's left, unless a new line takes its place:
+one that reads the same, or for a mask, any new mask. Comments that ended the file stay there, ahead
+of any new session.
+
+Saving tidies spacing and blank lines, and follows a link. Saves from several threads or programs at
+once all succeed, and leave all of one version.
 
 Saving keeps the file's mode, group and access list, and its owner too where the saver is allowed to.
 Otherwise the saver becomes the owner. If the mode, the group or the list can't be kept, it raises
@@ -278,6 +286,8 @@ listing, the layout of the report and the chart, the exit codes and the Python m
 | Disputes | Exact arithmetic on whole passes, including a tie at a quarter of a turn |
 | Heights, slopes and sides | Rays traced off random glass, a sphere's textbook error, a raised zone and the Python reader |
 | Saving comments | Where each line really went, after random edits to random notebooks |
+| Saving at once | What a reader finds in the file while several threads save |
+| Saving permissions | Real files with each mix of owner, group, mode and list. An ordinary user's limits are only simulated. |
 | The whole report and chart | Simulated mirrors from a sphere to a parabola |
 
 The largest notebooks in the tests have 3,000 sessions, or 1,000 rings in a mask.

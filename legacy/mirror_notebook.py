@@ -7,6 +7,7 @@ full, or all short and never passes the dial's zero.
 
 import datetime
 import errno
+import itertools
 import os
 import re
 import stat
@@ -36,14 +37,20 @@ class Full:
 
 
 @dataclass
-class Pass:
+class _Marked:
+    # Says which loaded line this is. It's a field so that copies have it too.
+    _mark: str | None = field(default=None, compare=False, repr=False, kw_only=True)
+
+
+@dataclass
+class Pass(_Marked):
     mask: str
     direction: str  # "outward" runs from the center to the edge, and "inward" runs back.
     readings: list[int | Full]  # In the order in which they were taken.
 
 
 @dataclass
-class Session:
+class Session(_Marked):
     date: datetime.date
     note: str = ""
     passes: list[Pass] = field(default_factory=list)
@@ -70,26 +77,39 @@ class Notebook:
 
 @dataclass(slots=True)
 class _Line:
-    """A line as it's saved, with the session's title and the object that it comes from, if any."""
+    """A line as it's saved, with the object that it comes from and the index of its session's line."""
 
     text: str
-    title: str = ""
     source: Session | Pass | None = None
+    session_at: int | None = None
 
     @property
     def keyword(self):
         return self.text.partition(" ")[0]
 
+    @property
+    def identity(self):
+        if self.source is not None:
+            return id(self.source)
+        return self.text.split(" ")[1] if self.keyword == "mask" else self.keyword
+
+    @property
+    def contents(self):
+        """Identifies the very passes or readings that it holds, which a new object may be built around."""
+        if isinstance(self.source, Session):
+            return tuple(map(id, self.source.passes)) or id(self.source.passes)
+        return self.source and id(self.source.readings)
+
 
 _END = _Line("")  # This is what follows the file's last newline.
 
-# The ways to tell that a line is one that was loaded, surest first.
+# The ways to tell that a line is one that was loaded, surest first. None says nothing.
 _LIKENESSES = [
-    lambda line: (id(line.source), line.text),  # It's untouched, even if it moved or has a twin.
-    lambda line: (line.title, line.text),  # It's a copy.
-    # It was changed. A session is known by its list of passes, which dataclasses.replace keeps.
-    lambda line: (id(getattr(line.source, "passes", line.source)), line.keyword),
-    lambda line: line.text,  # It's a copy in a session with another title.
+    lambda line: line.identity,  # It's the line itself, even if it was changed or moved.
+    lambda line: line.source and line.source._mark,  # It's a copy.
+    lambda line: line.contents,  # It was rebuilt.
+    lambda line: line.text,  # It's new, and takes the place of one that read the same.
+    lambda line: line.keyword == "mask" or None,  # It's a new mask, in place of a deleted one.
 ]
 
 
@@ -118,28 +138,49 @@ def _lines(notebook):
     for name, edges in notebook.masks.items():
         lines.append(_Line(" ".join(["mask", name, *map(_format_length, edges)])))
     for session in notebook.sessions:
-        title = f"session {session.date} {session.note}".rstrip(" ")
-        lines.append(_Line(title, title, session))
+        session_at = len(lines)
+        lines.append(_Line(f"session {session.date} {session.note}".rstrip(" "), session))
         if session.expect is not None:
-            lines.append(_Line(f"expect {session.expect}", title, session))
+            lines.append(_Line(f"expect {session.expect}", session, session_at))
         for each in session.passes:
             text = " ".join(["pass", each.mask, each.direction, *map(str, each.readings)])
-            lines.append(_Line(text, title, each))
+            lines.append(_Line(text, each, session_at))
     return lines + [_END]
 
 
 def _find_loaded(loaded, lines):
     """Maps the index of each loaded line that's still there to its index in `lines`."""
-    places = {}
-    for likeness in _LIKENESSES:
-        taken, free = set(places.values()), defaultdict(deque)
-        for at, line in enumerate(lines):
-            if at not in taken:
-                free[likeness(line)].append(at)
-        for was, (line, _) in enumerate(loaded):
-            if was not in places and (found := free.get(likeness(line))):
-                places[was] = found.popleft()
+    lost, free, places = defaultdict(dict), defaultdict(dict), {}
+    for was, (line, _) in enumerate(loaded):
+        lost[line.keyword][was] = line
+    for at, line in enumerate(lines):
+        free[line.keyword][at] = line
+
+    # Sessions are found ahead of their own lines, since they were loaded ahead of them.
+    for keyword, likeness in itertools.product(lost, _LIKENESSES):
+        if lost[keyword]:
+            _pair_off(lost[keyword], free[keyword], likeness, places)
     return places
+
+
+def _pair_off(lost, free, likeness, places):
+    """Moves lines that are alike out of `lost` and `free`, and notes each pair in `places`.
+
+    Where there's a choice, it prefers a line in the same session, then one that reads the same, and
+    then the first.
+    """
+    wanted = {was: key for was, line in lost.items() if (key := likeness(line)) is not None}
+    keys = set(wanted.values())
+    offered = {at: key for at, line in free.items() if (key := likeness(line)) in keys}
+    for by_session, by_text in itertools.product([True, False], repeat=2):
+        alike = defaultdict(list)
+        for at, key in reversed(offered.items()):
+            alike[key, by_session and free[at].session_at, by_text and free[at].text].append(at)
+        for was, key in list(wanted.items()):
+            line = lost[was]
+            if found := alike.get((key, by_session and places.get(line.session_at), by_text and line.text)):
+                at = places[was] = found.pop()
+                del lost[was], wanted[was], free[at], offered[at]
 
 
 def _place_comments(loaded, lines):
@@ -171,6 +212,12 @@ def loads(text):
     if any(map(any, ahead.values())):
         # Saving may put masks and expect lines earlier, but lines of one kind stay in order.
         notebook._loaded = tuple((line, ahead[line.keyword].popleft()) for line in _lines(notebook))
+
+        # The prefix tells these lines from those of another notebook, which may be added to this one.
+        prefix = os.urandom(8).hex()
+        for at, (line, _) in enumerate(notebook._loaded):
+            if line.source is not None:
+                line.source._mark = f"{prefix}-{at}"
     return notebook
 
 

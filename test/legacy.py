@@ -1,6 +1,8 @@
 #!/usr/bin/env python3
 """Tests the Python module by itself. It runs in an empty folder."""
 
+import copy
+import dataclasses
 import datetime
 import errno
 import itertools
@@ -212,6 +214,46 @@ class CommentsOfEditedLines(unittest.TestCase):
         del notebook.masks["a"]
         notebook.masks["b"][2] = 4
         self.assertEqual(old.dumps(notebook), HEADER + "# cardboard\n# brass\nmask b 0 1 4\n\nsession 2027-01-04\n")
+
+
+class CommentsOfOtherLines(unittest.TestCase):
+    def cold(self):
+        notebook = old.loads(HEADER + "# cold\nsession 2027-01-04\n# bumped\npass m outward 10 60")
+        return notebook, notebook.sessions[0]
+
+    def commented(self, notebook):
+        """Returns the line that follows each comment, with its session's number."""
+        blocks = enumerate(old.dumps(notebook).split("\n\n"))
+        pairs = [(at, pair) for at, block in blocks for pair in itertools.pairwise(block.split("\n"))]
+        return [(at, line) for at, (comment, line) in pairs if comment.startswith("#")]
+
+    def test_of_several_copies_the_first_that_reads_the_same_gets_them_or_else_the_first(self):
+        for notes, at, title in [(["a", "", ""], 2, "session 2027-01-04"), (["a", "b"], 1, "session 2027-01-04 a")]:
+            notebook, session = self.cold()
+            notebook.sessions = [dataclasses.replace(copy.deepcopy(session), note=note) for note in notes]
+            self.assertEqual(self.commented(notebook), [(at, title), (at, "pass m outward 10 60")])
+
+    def test_a_line_that_is_rebuilt_around_its_contents_keeps_them(self):
+        notebook, session = self.cold()
+        session.passes[0] = old.Pass("m", "inward", session.passes[0].readings)
+        notebook.sessions = [old.Session(session.date), old.Session(session.date, "a", list(session.passes))]
+        self.assertEqual(self.commented(notebook), [(2, "session 2027-01-04 a"), (2, "pass m inward 10 60")])
+
+    def test_a_line_from_another_notebook_is_a_new_one(self):
+        notebook, session = self.cold()
+        other = old.loads(HEADER + "# warm\nsession 2020-01-01\npass m inward 1 2")
+        notebook.sessions = [*other.sessions, dataclasses.replace(copy.deepcopy(session), note="a")]
+        self.assertEqual(self.commented(notebook), [(2, "session 2027-01-04 a"), (2, "pass m outward 10 60")])
+
+    def test_a_new_line_takes_the_place_of_a_deleted_one_that_read_the_same(self):
+        notebook, session = self.cold()
+        notebook.sessions = [old.Session(session.date, note, [old.Pass("m", "outward", [10, 60])]) for note in ["a", ""]]
+        self.assertEqual(self.commented(notebook), [(2, "session 2027-01-04"), (2, "pass m outward 10 60")])
+
+    def test_a_new_mask_takes_the_place_of_a_deleted_one(self):
+        notebook = old.loads(HEADER + "# brass\nmask a 0 1 2\nsession 2027-01-04")
+        notebook.masks["b"] = notebook.masks.pop("a")
+        self.assertEqual(self.commented(notebook), [(0, "mask b 0 1 2")])
 
 
 class Reading(unittest.TestCase):
