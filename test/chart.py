@@ -1,0 +1,102 @@
+#!/usr/bin/env python3
+"""Has librsvg lay out the charts of the built program, $PROGRAM, and looks at where the text falls."""
+
+import ctypes
+import ctypes.util
+import itertools
+import os
+import shutil
+import subprocess
+import sys
+import unittest
+from pathlib import Path
+from typing import NamedTuple
+from xml.etree import ElementTree
+
+
+def output(*command):
+    return subprocess.run(command, check=True, capture_output=True).stdout.decode()
+
+
+LIBRARY = ctypes.util.find_library("rsvg-2")
+if not LIBRARY or not shutil.which("fc-match") or output("fc-match", "-f%{family}", "DejaVu Sans") != "DejaVu Sans":
+    Path(os.environ["SKIP_FILE"]).write_text("it needs librsvg and DejaVu Sans")
+    sys.exit()
+rsvg = ctypes.CDLL(LIBRARY)
+rsvg.rsvg_handle_new_from_data.restype = ctypes.c_void_p
+ElementTree.register_namespace("", "http://www.w3.org/2000/svg")
+
+
+class Box(NamedTuple):
+    left: float
+    top: float
+    right: float
+    bottom: float
+    text: str
+
+    def meets(self, other):
+        return self.left < other.right and other.left < self.right and self.top < other.bottom and other.top < self.bottom
+
+
+class Picture:
+    """Has a box around the ink of each line of prose, each plot, and each plot's edge labels."""
+
+    def __init__(self, svg):
+        root = ElementTree.fromstring(svg)
+        root.set("font-family", "DejaVu Sans")
+        for at, element in enumerate(root.iter()):
+            element.set("id", f"e{at}")
+        data = ElementTree.tostring(root)
+        self.handle = ctypes.c_void_p(rsvg.rsvg_handle_new_from_data(data, ctypes.c_size_t(len(data)), None))
+        self.width, self.height = float(root.get("width")), float(root.get("height"))
+
+        plots = root.findall("{*}g/{*}g")
+        self.prose = [self.box(each) for each in root.findall("{*}text") + root.findall("{*}g/{*}text")]
+        self.plots = [self.box(plot) for plot in plots]
+        self.edges = [[self.box(each) for each in plot.findall("{*}text[@y='254.0']")] for plot in plots]
+
+    def box(self, element):
+        page, ink, logical = ((ctypes.c_double * 4)(0, 0, self.width, self.height) for _ in range(3))
+        name = f"#{element.get('id')}".encode()
+        assert rsvg.rsvg_handle_get_geometry_for_layer(self.handle, name, page, ink, logical, None)
+        return Box(ink[0], ink[1], ink[0] + ink[2], ink[1] + ink[3], element.text or "")
+
+    def visible_words(self):
+        return " ".join(line.text for line in self.prose if line.right <= self.width)
+
+
+def run(command, book):
+    Path("book").write_bytes(book.encode())
+    return output(os.environ["PROGRAM"], command, "book")
+
+
+NOTE = "20 minutes of wide W strokes with the 60% lap, then 5 minutes on the 70% zone; mirror was still warm, don't trust"
+RIDGES = f"""mirror M
+diameter 400
+radius 3600
+source moving
+dial 100 1
+mask m 0 63 89 110 126 141 155 167 179 190 200
+session 2027-01-04 {NOTE}
+pass m outward -1:84 1:10 1:8 2:23 2:18 3:34 3:30 4:46 4:43 5:58
+"""
+
+
+class Ridges(unittest.TestCase):
+    def setUp(self):
+        self.picture = Picture(run("chart", RIDGES))
+
+    def test_the_whole_note_is_shown(self):
+        self.assertIn(NOTE, self.picture.visible_words())
+
+    def test_all_of_the_advice_is_shown(self):
+        self.assertIn("8 (inner side), 9 (outer side), 10 (inner side).", self.picture.visible_words())
+
+    def test_the_labels_of_the_edges_stand_apart(self):
+        labels = self.picture.edges[0]
+        self.assertEqual(" ".join(label.text for label in labels), "0 63 89 110 126 141 155 179 200")
+        for label, after in itertools.pairwise(labels):
+            self.assertGreater(after.left - label.right, 3)
+
+
+unittest.main()
