@@ -3,8 +3,11 @@
 
 import ctypes
 import ctypes.util
+import functools
 import itertools
 import os
+import random
+import re
 import shutil
 import subprocess
 import sys
@@ -97,6 +100,66 @@ class Ridges(unittest.TestCase):
         self.assertEqual(" ".join(label.text for label in labels), "0 63 89 110 126 141 155 179 200")
         for label, after in itertools.pairwise(labels):
             self.assertGreater(after.left - label.right, 3)
+
+
+# These have the font's widest and narrowest letters, pairs that it spreads apart, and what's escaped
+# or replaced on the way out.
+ALPHABETS = ["etaoin,", "W@m%", "il.'", "A", "-J", "<&>\"", "ЩЖшыѸ", "e\u0301öǄ", "\x01\v\x85", "‱ᙱ’—\xa0", "😴😀"]
+
+
+def draw_words(rng, most):
+    letters = rng.choice([*ALPHABETS, "".join(ALPHABETS)])
+    sizes = [rng.choice([1, 3, 5, 8, 20, rng.randrange(250)]) for _ in range(rng.randint(1, most))]
+    return " ".join("x" + "".join(rng.choices(letters, k=size)) for size in sizes)
+
+
+def draw_notebook(rng):
+    """Returns its text and its mask's edges. Some sessions have no shape, and some are in doubt."""
+    rim, places = rng.choice([75, 200, 1250]), rng.choice([0, 1, 4])
+    low, high = rng.choice([(0, 1), (0, 1), (0.3, 0.95), (0.9, 1), (0.96, 1)])
+    drawn = [rng.uniform(low, high) * rim for _ in range(rng.choice([1, 4, 10, 30]))]
+    edges = sorted({round(edge, places) for edge in [low * rim, (low + high) / 2 * rim, high * rim - 0.0001, *drawn]})
+    edges, mask = [f"{edge:.4f}".rstrip("0").rstrip(".") for edge in edges], draw_words(rng, 1)
+    lines = [f"mirror {draw_words(rng, 6)}", f"diameter {2 * rim}", f"radius {rng.choice([12, 18]) * rim}"]
+    lines += ["source moving", "dial 100 1", f"mask {mask} {' '.join(edges)}"]
+    for _ in range(3):
+        turns = rng.choice(["", "0:", "0:"])
+        lines.append(f"session 2027-01-04 {draw_words(rng, 12)}")
+        lines.append(f"pass {mask} outward {' '.join(f'{turns}{rng.randrange(100)}' for _ in edges[1:])}")
+    return "\n".join(lines), edges
+
+
+@functools.cache
+def drawn():
+    """Returns each notebook's seed, mask edges, report and picture."""
+    books = [draw_notebook(random.Random(seed)) for seed in range(40)]
+    return [(seed, edges, run("report", book), Picture(run("chart", book))) for seed, (book, edges) in enumerate(books)]
+
+
+class Drawn(unittest.TestCase):
+    def test_all_prose_is_inside_the_picture_and_clear_of_everything_else(self):
+        for seed, _, _, picture in drawn():
+            for at, line in enumerate(picture.prose):
+                self.assertTrue(0 < line.left < line.right < picture.width, (seed, line))
+                self.assertTrue(0 < line.top < line.bottom < picture.height, (seed, line))
+                self.assertEqual([each for each in picture.prose[:at] + picture.plots if each.meets(line)], [], (seed, line))
+            self.assertTrue(all(plot.bottom < picture.height for plot in picture.plots), seed)
+
+    def test_the_words_are_the_reports_and_only_long_ones_are_broken(self):
+        for seed, _, report, picture in drawn():
+            lines = report.split("\n")
+            wanted = [line for line in lines if re.match("Session|Mask|Since|Polish|Measure|Add|Every|The turn", line)]
+            shown = picture.visible_words()
+            for line in [lines[0].rpartition(": ")[0], *wanted]:
+                self.assertIn(line.replace(" ", ""), shown.replace(" ", ""), seed)
+                self.assertLessEqual({word for word in line.split(" ") if len(word) <= 21}, set(shown.split(" ")), seed)
+
+    def test_the_labels_of_edges_are_inside_the_picture_and_apart(self):
+        for seed, _, _, picture in drawn():
+            for label, after in itertools.pairwise(label for labels in picture.edges for label in labels):
+                if abs(after.top - label.top) < 10:
+                    self.assertGreater(after.left - label.right, 3, (seed, label, after))
+            self.assertTrue(all(0 < each.left < each.right < picture.width for each in sum(picture.edges, [])), seed)
 
 
 unittest.main()
