@@ -4,6 +4,8 @@
 - **Should saving refuse where it can't see a file's access list?** It only knows Linux's POSIX lists.
   Python can't read those of macOS or Windows, and refusing there would stop every save. For now it
   saves, and such a list is lost, as is an NFSv4 one. README.md says so.
+- **Should the chart show the note of a session with no passes?** Rule 17 could be read that way. For
+  now such a session has no row, as it has no section in the report.
 
 ## Rules that must always hold
 1. Adding the same offset to a pass's readings, carrying into the turns of its full ones, never
@@ -32,6 +34,7 @@
 15. I'm never told that the mirror is finished unless my last session measured it with a mask that
     spans it.
 16. Saving leaves one whole notebook, and editing a line never parts it from its comment.
+17. The chart shows every word of my notes and its advice.
 
 ## Other rules
 - A turn count is judged by how near it puts a reading to where the ring is expected, counting from

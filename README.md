@@ -58,6 +58,13 @@ again:
 It exits with 1 if `check` finds a difference, with 2 for a bad command line or notebook, and with 3
 if output was lost.
 
+## The chart
+
+Long headings, notes and advice wrap at spaces, or within a word that's too long for a line, and the
+plots move down to make room. Fonts differ, so the layout goes by **DejaVu Sans**. The picture asks
+for the viewer's own sans-serif font, and a wider one may not fit. A character beyond the common
+Latin, Greek and Cyrillic ones is given as much room as the font's widest, so such text wraps early.
+
 ## Progress at a glance
 
 `progress` has a line for each section of the report, and takes `--wave` as `report` does:
@@ -266,6 +273,9 @@ ending and closing line has the right words.
 - It's only called unfinished if the last session that has passes has a shape that's free of doubt,
   with a ring that's too high.
 
+**Wrapping.** Breaking the chart's text into lines loses, adds and moves nothing. That the lines fit,
+and that each is drawn in its place, is only tested.
+
 **Checking.** `check` skips no simple session, and the shape that it compares is the report's. A
 session is simple if it uses one mask, and each pass is either all full, or all short with no
 reading left out and no crossing of the dial's zero. That goes by the turns as they were counted,
@@ -288,6 +298,7 @@ listing, the layout of the report and the chart, the exit codes and the Python m
 | Saving comments | Where each line really went, after random edits to random notebooks |
 | Saving at once | What a reader finds in the file while several threads save |
 | Saving permissions | Real files with each mix of owner, group, mode and list. An ordinary user's limits are only simulated. |
+| Where the chart's text falls | librsvg's layout in DejaVu Sans, on random notebooks |
 | The whole report and chart | Simulated mirrors from a sphere to a parabola |
 
 The largest notebooks in the tests have 3,000 sessions, or 1,000 rings in a mask.

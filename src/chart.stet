@@ -2,14 +2,21 @@
 // left and the session's effect on the right.
 import markup
 import ./figure { Figure, Ring }
+import ./lettering { Style }
 import ./notebook { Length, Mask, Mirror }
 import ./report
 import ./survey { Effect, Finding }
 import ./verdict { Wave }
 
 const page_width = 960
+const margin = 20
+const right_margin = page_width - margin
+
+// These heights, and the others below, are for text that doesn't wrap. Each line more adds to them.
 const heading_height = 100
 const row_height = 290
+
+const effect_left = 535
 
 // Both plots have this size. Their tops are measured from the top of the row.
 const plot_width = 400.0
@@ -35,6 +42,32 @@ fn pixel(value: F64) -> Text { report.fixed(value, 1) }
 fn label(x: F64, y: F64, anchor: Str, text: Str) -> Html {
   "<text x='{pixel(x)}' y='{pixel(y)}' text-anchor='{anchor}'>{text}</text>"
 }
+
+// Text that's drawn in lines, and how far its last line is below its first.
+data Paragraph { lines: List<Html>, overhang: Int }
+
+fn paragraph(
+  text: Str,
+  style: Style,
+  y: Int,
+  left: Int = margin,
+  right: Int = right_margin,
+) -> Paragraph {
+  weight = if style.is_bold { "bold" } else { "normal" }
+  var lines = List<Html>(), overhang = 0
+  for at, line in style.wrap(text, F64(right - left)) {
+    overhang = at * style.line_height
+    words = line.trim_suffix(" ")
+    lines.push(
+      "<text x='{left}' y='{y + overhang}' font-size='{style.size}' font-weight='{weight}'>{words}</text>"
+    )
+  }
+
+  Paragraph { lines, overhang }
+}
+
+// Parts that are drawn downward from y = 0.
+data Band { parts: List<Html>, height: Int }
 
 fn ring_color(finding: Finding, ring: Ring, wave: Wave) -> Str {
   // The chart's heading says that gray rings are in doubt, and that orange ones are high.
@@ -109,32 +142,67 @@ fn effect_bars(scale: Scale, mask: Mask, effect: Effect) -> List<Html> {
   parts
 }
 
-fn row(scale: Scale, finding: Finding, wave: Wave) -> List<Html> {
-  title = "Session {finding.session}: {finding.title}"
+fn row(scale: Scale, finding: Finding, wave: Wave) -> Band {
   var notes = report.advice(finding, wave)
   if not finding.flags.is_empty() {
     notes.add(" Left out {finding.flags.size.with_noun("reading", "readings")}.")
   }
 
-  var parts: List<Html> = [
-    "<path d='M20 0H{page_width - 20}' stroke='#ddd'/>",
-    "<text x='20' y='24' font-size='15' font-weight='bold'>{title}</text>",
-    label(20.0, 44.0, "start", report.describe_finding(finding)),
-    "<text x='20' y='62' font-weight='bold'>{notes}</text>",
-  ]
+  title = paragraph("Session {finding.session}: {finding.title}", :title, 24)
+  var parts: List<Html> = ["<path d='M{margin} 0H{right_margin}' stroke='#ddd'/>"]
+  parts += title.lines
 
-  figure = finding.figure else return parts
-  parts.push("<g transform='translate(70)'>{cross_section(scale, finding, figure, wave)}</g>")
-  if finding.assumes_parabola {
-    parts.push(label(20.0, 276.0, "start", report.parabola_warning))
+  // The summary shares its lines with the effect, if there is one.
+  summary_right = if finding.effect is none { right_margin } else { effect_left - margin }
+  summary =
+    paragraph(report.describe_finding(finding), :plain, 44 + title.overhang, right: summary_right)
+  var since = ""
+  if finding.figure is some(figure) and finding.effect is some(effect) {
+    since = report.describe_effect(effect, figure)
   }
 
-  if finding.effect is some(effect) {
-    parts.push(label(535.0, 44.0, "start", report.describe_effect(effect, figure)))
-    parts.push("<g transform='translate(535)'>{effect_bars(scale, finding.mask, effect)}</g>")
+  outcome = paragraph(since, :plain, 44 + title.overhang, left: effect_left)
+  above_advice = title.overhang + max(summary.overhang, outcome.overhang)
+  advice = paragraph(notes, :strong, 62 + above_advice)
+  parts += summary.lines + outcome.lines + advice.lines
+
+  drop = above_advice + advice.overhang
+  if finding.figure is some(figure) {
+    parts.push(
+      "<g transform='translate(70 {drop})'>{cross_section(scale, finding, figure, wave)}</g>"
+    )
+    if finding.assumes_parabola {
+      parts.push(label(F64(margin), F64(276 + drop), "start", report.parabola_warning))
+    }
+
+    if finding.effect is some(effect) {
+      bars = effect_bars(scale, finding.mask, effect)
+      parts.push("<g transform='translate({effect_left} {drop})'>{bars}</g>")
+    }
   }
 
-  parts
+  Band { parts, height: row_height + drop }
+}
+
+const legend = [
+  "Left: the glass above a parabola, by mm from the center. Right: the change in each ring's height, in nm.",
+  "Orange rings are high, gray ones are in doubt, and dashes show the earlier shape.",
+]
+
+fn heading(mirror: Mirror, wave: Wave) -> Band {
+  name = paragraph(mirror.name, :name, 30)
+  setup = paragraph(
+    "{report.describe_mirror(mirror)}. {report.describe_goal(wave)}.",
+    :plain,
+    50 + name.overhang,
+  )
+  drop = name.overhang + setup.overhang
+  var parts = name.lines + setup.lines
+  for at, line in legend {
+    parts.push(label(F64(margin), F64(70 + 16 * at + drop), "start", line))
+  }
+
+  Band { parts, height: heading_height + drop }
 }
 
 pub fn svg(mirror: Mirror, findings: [Finding], wave: Wave) -> Text {
@@ -143,23 +211,19 @@ pub fn svg(mirror: Mirror, findings: [Finding], wave: Wave) -> Text {
     tallest: F64(report.tallest(findings, wave)),
   }
 
-  var rows = List<Html>()
-  for at, finding in findings {
-    top = heading_height + at * row_height
-    rows.push("<g transform='translate(0 {top})'>{row(scale, finding, wave)}</g>\n")
+  top = heading(mirror, wave)
+  var rows = List<Html>(), height = top.height
+  for finding in findings {
+    band = row(scale, finding, wave)
+    rows.push("<g transform='translate(0 {height})'>{band.parts}</g>\n")
+    height += band.height
   }
 
-  height = heading_height + findings.size * row_height
   page: Html = """
     <svg xmlns='http://www.w3.org/2000/svg' width='{page_width}' height='{height}'
       viewBox='0 0 {page_width} {height}' font-family='sans-serif' font-size='12'>
     <rect width='100%' height='100%' fill='white'/>
-    <text x='20' y='30' font-size='20' font-weight='bold'>{mirror.name}</text>
-    <text x='20' y='50'>{report.describe_mirror(mirror)}. {report.describe_goal(wave)}.</text>
-    <text x='20' y='70'>Left: the glass above a parabola, by mm from the center. Right: the change in
-      each ring's height, in nm.</text>
-    <text x='20' y='86'>Orange rings are high, gray ones are in doubt, and dashes show the earlier
-      shape.</text>
+    {top.parts}
     {rows}</svg>
 
     """

@@ -55,7 +55,7 @@ class Picture:
 
         plots = root.findall("{*}g/{*}g")
         self.prose = [self.box(each) for each in root.findall("{*}text") + root.findall("{*}g/{*}text")]
-        self.plots = [self.box(plot) for plot in plots]
+        self.plots = [self.plot_box(plot) for plot in plots]
         self.edges = [[self.box(each) for each in plot.findall("{*}text[@y='254.0']")] for plot in plots]
 
     def box(self, element):
@@ -63,6 +63,10 @@ class Picture:
         name = f"#{element.get('id')}".encode()
         assert rsvg.rsvg_handle_get_geometry_for_layer(self.handle, name, page, ink, logical, None)
         return Box(ink[0], ink[1], ink[0] + ink[2], ink[1] + ink[3], element.text or "")
+
+    def plot_box(self, plot):
+        """librsvg stretches a straight line's box up to its origin, so the top is the highest label's."""
+        return self.box(plot)._replace(top=min(self.box(each).top for each in plot.findall("{*}text")))
 
     def visible_words(self):
         return " ".join(line.text for line in self.prose if line.right <= self.width)
