@@ -65,6 +65,9 @@ plots move down to make room. Fonts differ, so the layout goes by **DejaVu Sans*
 for the viewer's own sans-serif font, and a wider one may not fit. A character beyond the common
 Latin, Greek and Cyrillic ones is given as much room as the font's widest, so such text wraps early.
 
+Where the edges' labels would come within a space of each other, just enough are left out to keep the
+rest apart. The first is always kept, and so is the last where both fit.
+
 ## Progress at a glance
 
 `progress` has a line for each section of the report, and takes `--wave` as `report` does:

@@ -79,10 +79,43 @@ fn ring_color(finding: Finding, ring: Ring, wave: Wave) -> Str {
   if verdict.is_high(ring, wave) { high_color } else { level_color }
 }
 
+// How far a label may reach from a plot's left side. For the right plot, that's the picture's edge.
+const label_reach = F64(page_width - effect_left - 1)
+
+data EdgeLabel { text: Text, left: F64, right: F64 }
+
+fn EdgeLabel.new(scale: Scale, edge: Length) -> EdgeLabel {
+  text = report.length(edge)
+  width = Style.plain.width(text)
+  right = min(scale.x(edge) + width / 2.0, label_reach)
+  EdgeLabel { text, left: right - width, right }
+}
+
+fn EdgeLabel.is_clear_of(self, next: EdgeLabel) -> Bool {
+  @right + Style.plain.width(" ") <= next.left
+}
+
+// Returns the first label, the last if it fits too, and as many others as can stand apart.
+fn uncrowded(labels: [EdgeLabel]) -> List<EdgeLabel> {
+  [first, .., last] = labels else panic("a mask has three edges or more")
+  has_last = first.is_clear_of(last)
+  var kept: List<EdgeLabel> = [first]
+
+  // Taking the one that ends soonest leaves the most room for the rest.
+  for each in labels[1..labels.size - 1].sorted_by(each => each.right) {
+    if kept[kept.size - 1].is_clear_of(each) and (not has_last or each.is_clear_of(last)) {
+      kept.push(each)
+    }
+  }
+
+  if has_last { kept.push(last) }
+  kept
+}
+
 fn edge_labels(scale: Scale, mask: Mask) -> List<Html> {
   var labels = List<Html>()
-  for edge in mask.edges {
-    labels.push(label(scale.x(edge), plot_bottom + 34.0, "middle", report.length(edge)))
+  for each in uncrowded(mask.edges.map(edge => EdgeLabel(scale, edge))) {
+    labels.push(label((each.left + each.right) / 2.0, plot_bottom + 34.0, "middle", each.text))
   }
 
   labels

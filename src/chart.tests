@@ -48,3 +48,38 @@ test "a shape is warned of just when its turn counts were assumed" {
   picture = svg(mirror, [Finding { ..finding(), assumes_parabola, effect: none }], 8)
   expect picture.contains("The turn counts assume a near parabola.") == assumes_parabola
 }
+
+type Center = Int where 0 <= it <= 150
+type Width = Int where 4 <= it <= 40
+
+fn stand_apart(labels: [EdgeLabel]) -> Bool {
+  // A space is 3.8 pixels wide, and these labels' sides are whole pixels.
+  List
+    .filled_by(labels.size - 1, at => labels[at + 1].left - labels[at].right)
+    .all(gap => gap >= 4.0)
+}
+
+test "no other choice of labels with those ends has more that stand apart" (
+  drawn: [(Center, Width); 7],
+) {
+  labels = drawn.sorted().map(((center, half)) => EdgeLabel {
+    text: "",
+    left: F64(center - half),
+    right: F64(center + half),
+  })
+
+  (first, last) = (labels[0], labels[6])
+  kept = uncrowded(labels)
+  expect stand_apart(kept) and kept[0] == first
+
+  ending: List<EdgeLabel> = if stand_apart([first, last]) { [last] } else { [] }
+  expect kept.last_items(ending.size) == ending
+  for choice in 0..32 {
+    var others: List<EdgeLabel> = [first]
+    for at in 0..5 {
+      if (choice >> at) & 1 == 1 { others.push(labels[at + 1]) }
+    }
+
+    if stand_apart(others + ending) { expect others.size + ending.size <= kept.size }
+  }
+}

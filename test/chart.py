@@ -165,5 +165,14 @@ class Drawn(unittest.TestCase):
                     self.assertGreater(after.left - label.right, 3, (seed, label, after))
             self.assertTrue(all(0 < each.left < each.right < picture.width for each in sum(picture.edges, [])), seed)
 
+    def test_the_first_and_last_edges_have_labels_where_both_fit(self):
+        for seed, edges, _, picture in drawn():
+            # The last edge is near the rim, which is 400 pixels out. No digit is 8 pixels wide.
+            room = 380 * (1 - float(edges[0]) / float(edges[-1])) - 4 * len(edges[0]) - 8 * len(edges[-1])
+            for labels in picture.edges:
+                self.assertEqual(labels[0].text, edges[0], seed)
+                if room > 4:
+                    self.assertEqual(labels[-1].text, edges[-1], seed)
+
 
 unittest.main()
