@@ -43,7 +43,7 @@ fn label(x: F64, y: F64, anchor: Str, text: Str) -> Html {
   "<text x='{pixel(x)}' y='{pixel(y)}' text-anchor='{anchor}'>{text}</text>"
 }
 
-// Text that's drawn in lines, and how far its last line is below its first.
+// Text that's drawn in lines, and how much taller it is than one plain line.
 data Paragraph { lines: List<Html>, overhang: Int }
 
 fn paragraph(
@@ -56,11 +56,14 @@ fn paragraph(
   weight = if style.is_bold { "bold" } else { "normal" }
   var lines = List<Html>(), overhang = 0
   for at, line in style.wrap(text, F64(right - left)) {
-    overhang = at * style.line_height
+    padding = style.padding(line)
+    overhang += padding + if at > 0 { style.line_height } else { 0 }
     words = line.trim_suffix(" ")
     lines.push(
       "<text x='{left}' y='{y + overhang}' font-size='{style.size}' font-weight='{weight}'>{words}</text>"
     )
+
+    overhang += padding
   }
 
   Paragraph { lines, overhang }

@@ -26,6 +26,18 @@ pub fn Style.width(self, text: Str) -> F64 {
   total
 }
 
+// Returns how much more room a line needs, both above and below, for accents that stack up. The
+// line height allows for one, and each of the others takes under a third of an em.
+pub fn Style.padding(self, line: Str) -> Int {
+  var stacked = 0, most = 1
+  for letter in line.chars {
+    stacked = if unicode.category(letter) is :nonspacing_mark { stacked + 1 } else { 0 }
+    most = max(most, stacked)
+  }
+
+  (most - 1) * @size.ceil_div(3)
+}
+
 // Returns how many bytes go on the first line. That's at least one character.
 fn Style.first_line_size(self, text: Str, room: F64) -> Int {
   var used = 0.0, after_space = 0

@@ -5,6 +5,8 @@ expect plain.wrap("", 50.0) == []
 expect plain.wrap("12 345 6789", 50.0) == ["12 345 ", "6789"]
 expect plain.wrap("123456 7", 47.0) == ["123456 ", "7"]
 expect plain.wrap("1 23456789012345 6", 50.0) == ["1 ", "234567", "890123", "45 6"]
+expect plain.padding("e\u{301} o\u{308}") == 0
+expect plain.padding("e\u{301}\u{301}\u{301} o\u{308}\u{308}") == 8
 
 test "a hyphen, a slash or a no-break space isn't a place to break" {
   word = "23{each("-", "/", "\u{a0}")}45"

@@ -106,6 +106,14 @@ class Ridges(unittest.TestCase):
             self.assertGreater(after.left - label.right, 3)
 
 
+class Accents(unittest.TestCase):
+    def test_a_stack_of_them_is_clear_of_the_lines_around_it(self):
+        for accent, count in itertools.product("\u0301\u0323", [2, 4, 30]):
+            note = "Jog " * 40 + "E" + accent * count + " Jog" * 40
+            picture = Picture(run("chart", RIDGES.replace(NOTE, note)))
+            self.assertFalse(any(one.meets(other) for one, other in itertools.combinations(picture.prose, 2)), count)
+
+
 # These have the font's widest and narrowest letters, pairs that it spreads apart, and what's escaped
 # or replaced on the way out.
 ALPHABETS = ["etaoin,", "W@m%", "il.'", "A", "-J", "<&>\"", "ЩЖшыѸ", "e\u0301öǄ", "\x01\v\x85", "‱ᙱ’—\xa0", "😴😀"]
