@@ -48,8 +48,9 @@ fn Style.first_line_size(self, text: Str, room: F64) -> Int {
     } else if used > room and at > 0 {
       if after_space > 0 { return after_space }
 
-      // A letter stays with its accents, unless they fill the line by themselves.
-      start = unicode.grapheme_start(text, at)
+      // A letter stays with its accents, unless they fill the line by themselves. The search
+      // would read on to the last of them, so it's only shown this line.
+      start = unicode.grapheme_start(text[..at + letter.utf8_size()], at)
       return if start > 0 { start } else { at }
     }
   }

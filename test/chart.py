@@ -11,6 +11,7 @@ import re
 import shutil
 import subprocess
 import sys
+import time
 import unittest
 from pathlib import Path
 from typing import NamedTuple
@@ -112,6 +113,15 @@ class Accents(unittest.TestCase):
             note = "Jog " * 40 + "E" + accent * count + " Jog" * 40
             picture = Picture(run("chart", RIDGES.replace(NOTE, note)))
             self.assertFalse(any(one.meets(other) for one, other in itertools.combinations(picture.prose, 2)), count)
+
+
+class Large(unittest.TestCase):
+    def test_a_note_of_megabytes_is_wrapped_whole_and_soon(self):
+        for piece in ["word ", "w", "\U0001f1eb\U0001f1f7", "\u20d7"]:
+            note, start = piece * (5_000_000 // len(piece.encode())), time.monotonic()
+            lines = re.findall("font-size='15'[^>]*>([^<]*)<", run("chart", RIDGES.replace(NOTE, note)))
+            self.assertLess(time.monotonic() - start, 30, piece)
+            self.assertTrue("".join(lines).replace(" ", "") == "Session1:2027-01-04" + note.replace(" ", ""), piece)
 
 
 # These have the font's widest and narrowest letters, pairs that it spreads apart, and what's escaped
