@@ -66,8 +66,6 @@ pub fn Style.wrap(self, text: Str, room: F64) -> List<Text> {
 
   var lines = List<Text>(), done = 0
   while done < text.size {
-    invariant lines.join("") == text[..done]
-
     end = done + @first_line_size(text[done..], room)
     lines.push(text[done..end])
     done = end

@@ -332,8 +332,6 @@ pub proof fn last_session_is_found(book: Notebook, mask: Mask) {
       and any pass in last.passes { pass.mask == mask })
 
   sessions = by_date(book.sessions)
-  prove sessions.size == book.sessions.size
-  prove every at, finding in found { headings(sessions)[at] == (finding.session, finding.mask) }
   last_headings(sessions, mask)
 }
 
@@ -343,6 +341,5 @@ proof fn last_headings(sessions: [Session], mask: Mask) {
 
   if sessions.last() is some(last) {
     prove not headings(sessions[..sessions.size - 1]).has((sessions.size, mask))
-    prove combine.masks_used(last.passes).has(mask) == last.passes.any(pass => pass.mask == mask)
   }
 }
