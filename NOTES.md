@@ -1,11 +1,11 @@
 # Notes
 
 ## Open questions
-- **Should saving refuse where it can't see a file's access list?** It only knows Linux's POSIX lists.
-  Python can't read those of macOS or Windows, and refusing there would stop every save. For now it
-  saves, and such a list is lost, as is an NFSv4 one. README.md says so.
-- **Should the chart show the note of a session with no passes?** Rule 17 could be read that way. For
-  now such a session has no row, as it has no section in the report.
+- **Should saving refuse where it can't see a file's access list?** It only knows Linux's POSIX
+  lists. Python can't read those of macOS or Windows, and refusing there would stop every save. For
+  now it saves, and such a list is lost, as is an NFSv4 one. README.md says so.
+- **Should the chart show the note of a session with no passes?** Rule 17 could be read that way.
+  For now such a session has no row, as it has no section in the report.
 
 ## Rules that must always hold
 1. Adding the same offset to a pass's readings, carrying into the turns of its full ones, never
@@ -80,8 +80,8 @@
 - The command and the Python module accept the same notebooks. So a line with only Unicode spaces is
   blank to both, and a year is from 0001 to 9999.
 - Saving puts masks ahead of the sessions, and an `expect` line ahead of its session's passes.
-- A new `Session` that holds just an old one's passes counts as a copy of it, and so does a new `Pass`
-  that holds an old one's own list of readings. Any other that's built afresh is a new line.
+- A new `Session` that holds just an old one's passes counts as a copy of it, and so does a new
+  `Pass` that holds an old one's own list of readings. Any other that's built afresh is a new line.
 - Comments that ended the file follow the last old session, and any passes that were added to it. So
   they aren't ahead of a new session that's put among the old ones.
 - Comments belong to the `Notebook` that was loaded, and to its copies. One that's built afresh has

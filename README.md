@@ -65,8 +65,8 @@ plots move down to make room. Fonts differ, so the layout goes by **DejaVu Sans*
 for the viewer's own sans-serif font, and a wider one may not fit. A character beyond the common
 Latin, Greek and Cyrillic ones is given as much room as the font's widest, so such text wraps early.
 
-Where the edges' labels would come within a space of each other, just enough are left out to keep the
-rest apart. The first is always kept, and so is the last where both fit.
+Where the edges' labels would come within a space of each other, just enough are left out to keep
+the rest apart. The first is always kept, and so is the last where both fit.
 
 ## Progress at a glance
 
@@ -134,11 +134,11 @@ To write one from Python, run this with `PYTHONPATH=legacy`:
     book.sessions.append(m.Session(datetime.date(2026, 11, 30), "2 minutes on the edge", passes, 100))
     m.save(book, "tmp/eight-inch.txt")
 
-A notebook that was loaded keeps every comment when it's saved, ahead of its own line, even if that's
-edited or moved. A mask is known by its name. A session or a pass is known as itself, or if it's gone,
-by a copy such as `copy.deepcopy` or `dataclasses.replace` makes. Where copies make it impossible to
-tell which line is which, **the first that still reads the same gets the comments, or else the
-first.** A pass is looked for in its own session before the others.
+A notebook that was loaded keeps every comment when it's saved, ahead of its own line, even if
+that's edited or moved. A mask is known by its name. A session or a pass is known as itself, or if
+it's gone, by a copy such as `copy.deepcopy` or `dataclasses.replace` makes. Where copies make it
+impossible to tell which line is which, **the first that still reads the same gets the comments, or
+else the first.** A pass is looked for in its own session before the others.
 
 A deleted line's comments go ahead of the next line that's left, unless a new line takes its place:
 one that reads the same, or for a mask, any new mask. Comments that ended the file stay there, ahead
@@ -147,10 +147,10 @@ of any new session.
 Saving tidies spacing and blank lines, and follows a link. Saves from several threads or programs at
 once all succeed, and leave all of one version.
 
-Saving keeps the file's mode, group and access list, and its owner too where the saver is allowed to.
-Otherwise the saver becomes the owner. If the mode, the group or the list can't be kept, it raises
-`OSError`, and leaves the file as it was. The list is the one that `getfacl` shows on Linux. Other
-kinds, as on macOS, Windows or NFSv4, aren't seen, and so aren't kept.
+Saving keeps the file's mode, group and access list, and its owner too where the saver is allowed
+to. Otherwise the saver becomes the owner. If the mode, the group or the list can't be kept, it
+raises `OSError`, and leaves the file as it was. The list is the one that `getfacl` shows on Linux.
+Other kinds, as on macOS, Windows or NFSv4, aren't seen, and so aren't kept.
 
 ## Counting turns
 
@@ -168,8 +168,8 @@ line, and a sphere would give other counts, that mask's shape in that session is
 half a turn or more from the real one, the shape can be wrong with no warning. So can a shape with
 no `expect` line, if a real step is that far from both a sphere's and a parabola's.
 
-**A dial that runs backward gives a wrong shape.** There's no warning of that, or of any shape that's
-far from its `expect` line.
+**A dial that runs backward gives a wrong shape.** There's no warning of that, or of any shape
+that's far from its `expect` line.
 
 ## Pinning the turns
 
@@ -276,8 +276,8 @@ ending and closing line has the right words.
 - It's only called unfinished if the last session that has passes has a shape that's free of doubt,
   with a ring that's too high.
 
-**Wrapping.** Breaking the chart's text into lines loses, adds and moves nothing. That the lines fit,
-and that each is drawn in its place, is only tested.
+**Wrapping.** Breaking the chart's text into lines loses, adds and moves nothing. That the lines
+fit, and that each is drawn in its place, is only tested.
 
 **Checking.** `check` skips no simple session, and the shape that it compares is the report's. A
 session is simple if it uses one mask, and each pass is either all full, or all short with no
@@ -304,4 +304,6 @@ listing, the layout of the report and the chart, the exit codes and the Python m
 | Where the chart's text falls | librsvg's layout in DejaVu Sans, on random notebooks |
 | The whole report and chart | Simulated mirrors from a sphere to a parabola |
 
-The largest notebooks in the tests have 3,000 sessions, or 1,000 rings in a mask.
+The largest notebooks in the tests have 3,000 sessions, or 1,000 rings in a mask, or a note of 5 MB.
+test/chart.py needs librsvg and DejaVu Sans, and test/permissions.py needs root on Linux. Without
+those, they're skipped.
