@@ -1347,3 +1347,267 @@ test "the ends of every range give numbers" {
   expect notebook.parse(text).sessions.size == 3
   run_every_command(text)
 }
+
+const plain_header = "mirror M\ndiameter 200\nradius 2400\nsource moving\ndial 100 1\n"
+const m_header = "{plain_header}mask m 0 45 63 77 89 100\n"
+
+test "a session can make the mirror worse, or no different" with scenarios {
+  sessions = """
+    session 2027-01-04
+    expect 100
+    pass m outward 10 60 2 43 86
+    session 2027-01-05
+    expect 100
+    pass m outward 10 60 2 43 20
+    session 2027-01-06
+    expect 100
+    pass m inward 57 80 39 97 47
+
+    """
+
+  expected = """
+    M: 200 mm, radius of curvature 2400 mm, moving source
+    Goal: 1/8 wave, so no ring more than 34 nm above the lowest glass
+
+    Session 1: 2027-01-04
+    Mask m, 1 pass: 100% corrected, 1 nm peak to valley
+    ring  radius  used  focus  parabola  slope  height
+              mm           mm        mm  nm/mm      nm
+       1    0-45     1  0.000     0.000   0.01       0
+       2   45-63     1  0.500     0.502   0.03       1  #
+       3   63-77     1  0.920     0.915  -0.04       1  #
+       4   77-89     1  1.330     1.330   0.02       1  #
+       5  89-100     1  1.760     1.755  -0.06       1  #
+    Every ring of this mask meets the goal.
+
+    Session 2: 2027-01-05
+    Mask m, 1 pass: 116% corrected, 55 nm peak to valley
+    ring  radius  used  focus  parabola  slope  height
+              mm           mm        mm  nm/mm      nm
+       1    0-45     1  0.000     0.000   0.17      33  ############
+       2   45-63     1  0.500     0.502   0.42      41  ############### high
+       3   63-77     1  0.920     0.915   0.46      47  ################## high
+       4   77-89     1  1.330     1.330   0.61      55  #################### high
+       5  89-100     1  2.100     1.755  -4.97      55  #################### high
+    Since session 1: 1 to 55 nm peak to valley, worse
+    ring   nm                 lower|higher
+       1  +33                      |############
+       2  +40                      |###############
+       3  +46                      |#################
+       4  +54                      |####################
+       5  +54                      |####################
+    Polish rings 2 (outer side), 3, 4, 5 (inner side).
+
+    Session 3: 2027-01-06
+    Mask m, 1 pass: 116% corrected, 55 nm peak to valley
+    ring  radius  used  focus  parabola  slope  height
+              mm           mm        mm  nm/mm      nm
+       1    0-45     1  0.000     0.000   0.17      33  ############
+       2   45-63     1  0.500     0.502   0.42      41  ############### high
+       3   63-77     1  0.920     0.915   0.46      47  ################## high
+       4   77-89     1  1.330     1.330   0.61      55  #################### high
+       5  89-100     1  2.100     1.755  -4.97      55  #################### high
+    Since session 2: 55 to 55 nm peak to valley, no different
+    ring  nm                 lower|higher
+       1   0                      |
+       2   0                      |
+       3   0                      |
+       4   0                      |
+       5   0                      |
+    Polish rings 2 (outer side), 3, 4, 5 (inner side).
+
+    """
+
+  expect report_on(sessions, top: m_header) == expected
+}
+
+test "just the ring whose passes disagree is to be measured again" with scenarios {
+  sessions = """
+    session 2027-01-04
+    expect 100
+    pass m outward 10 60 2 43 86
+    pass m inward 90 47 46 64 14
+
+    """
+
+  expected = """
+    M: 200 mm, radius of curvature 2400 mm, moving source
+    Goal: 1/8 wave, so no ring more than 34 nm above the lowest glass
+
+    Session 1: 2027-01-04
+    Mask m, 2 passes: 100% corrected, 25 nm peak to valley
+    ring  radius  used  focus  parabola  slope  height
+              mm           mm        mm  nm/mm      nm
+       1    0-45     2  0.000     0.000   0.23      15  #########
+       2   45-63     2  0.500     0.502   0.56      25  ###############
+       3   63-77     2  1.120     0.915  -1.78      25  ############### passes disagree
+       4   77-89     2  1.330     1.330   0.83      10  ######
+       5  89-100     2  1.760     1.755   0.87      20  ############
+    Measure ring 3 again before trusting this shape.
+
+    """
+
+  expect report_on(sessions, top: m_header) == expected
+}
+
+test "an untidy notebook gets a tidy report, in order of date" with scenarios {
+  lines = [
+    "# My first mirror",
+    "mirror Eight-inch  f/6",
+    "diameter 200",
+    "radius 2400",
+    "source moving",
+    "dial 100 1",
+    "mask m 0 45 63 77 89 100",
+    "",
+    "session 2027-01-08 5 minutes  on ring #5",
+    "\tpass m outward 88 39 80 17 39",
+    "expect 95",
+    "  # cold room",
+    "session 2027-01-02 Polished out",
+    "expect 0",
+    "pass m outward 31 33 32 35 34",
+    "session 2027-01-05 not measured",
+  ]
+
+  expected = """
+    Eight-inch f/6: 200 mm, radius of curvature 2400 mm, moving source
+    Goal: 1/4 wave, so no ring more than 68 nm above the lowest glass
+
+    Session 1: 2027-01-02 Polished out
+    Mask m, 1 pass: 2% corrected, 227 nm peak to valley
+    ring  radius  used  focus  parabola  slope  height
+              mm           mm        mm  nm/mm      nm
+       1    0-45     1  0.000     0.000  -3.50     227  #################### high
+       2   45-63     1  0.020     0.502  -3.87      70  ####### high
+       3   63-77     1  0.010     0.915   0.12       2  #
+       4   77-89     1  0.040     1.330   5.69      70  ####### high
+       5  89-100     1  0.030     1.755  13.61     220  #################### high
+    Polish rings 1, 2 (inner side), 4 (outer side), 5.
+
+    Session 3: 2027-01-08 5 minutes on ring #5
+    Mask m, 1 pass: 88% corrected, 38 nm peak to valley
+    ring  radius  used  focus  parabola  slope  height
+              mm           mm        mm  nm/mm      nm
+       1    0-45     1  0.000     0.000  -0.14      21  ##
+       2   45-63     1  0.510     0.502  -0.41      14  ##
+       3   63-77     1  0.920     0.915  -0.49       7  #
+       4   77-89     1  1.290     1.330   0.05       1  #
+       5  89-100     1  1.510     1.755   3.43      38  ####
+    Since session 1: 227 to 38 nm peak to valley, better
+    ring    nm                 lower|higher
+       1  -206   ###################|
+       2   -56                 #####|
+       3    +5                      |#
+       4   -69               #######|
+       5  -182     #################|
+    Every ring of this mask meets the goal.
+
+    """
+
+  expect report_on(lines.join("\r\n") + "\r\n", "--wave 4", top: "") == expected
+}
+
+test "a session with only an expect line has no passes" with scenarios {
+  expected = """
+    M: 200 mm, radius of curvature 2400 mm, moving source
+    Goal: 1/8 wave, so no ring more than 34 nm above the lowest glass
+
+    There are no passes yet.
+
+    """
+
+  expect report_on("session 2027-01-04\nexpect 50\n", top: m_header) == expected
+}
+
+test "check goes in the notebook's order" with scenarios {
+  sessions = """
+    session 2027-01-06
+    session 2027-01-04
+    expect 100
+    pass m outward 0 50 41 85 28
+    session 2027-01-05
+    expect 0
+    pass m outward 31 33 32 35 34
+    pass m inward 39 38 37 36 36
+
+    """
+
+  expected = """
+    2027-01-06 skipped, since it has no passes
+    2027-01-04 skipped, since a reading was left out
+    2027-01-05 agrees
+    1 agreed, 0 differed, 2 skipped
+
+    """
+
+  with_notebook(sessions, () => {
+    expect run_command("check book") == CommandResult { stdout: expected }
+  }, m_header)
+}
+
+test "a full reading's sign belongs to its turns alone" with scenarios {
+  session = """
+    session 2027-01-04
+    pass m outward -0:24 0:74 1:16 1:57 2:00
+    pass m outward -1:76 26 68 9 1:52
+
+    """
+
+  expected = """
+    2027-01-04, line 8: outward with mask m
+    ring  digits  turns     mm
+       1      24      0  0.240  full
+       2      74      0  0.740  full
+       3      16      1  1.160  full
+       4      57      1  1.570  full
+       5       0      2  2.000  full
+
+    2027-01-04, line 9: outward with mask m
+    ring  digits  turns      mm
+       1      76     -1  -0.240  full
+       2      26      0   0.260
+       3      68      0   0.680
+       4       9      1   1.090
+       5      52      1   1.520  full
+
+    """
+
+  with_notebook(session, () => {
+    expect run_command("readings book") == CommandResult { stdout: expected }
+  }, m_header)
+}
+
+test "a mask has to come before its passes" with scenarios {
+  session = """
+    session 2027-01-04
+    expect 50
+    pass late outward 1 2
+    mask late 0 50 100
+
+    """
+
+  with_notebook(session, () => {
+    message = "mirror: line 9: no mask named \"late\" comes before this line\n"
+    expect run_command("chart book") == CommandResult { exit_code: 2, stderr: message }
+  }, m_header)
+}
+
+const wrapped_note: Str = embed "golden/wrapped-note.svg"
+
+test "a long note wraps, and moves the rest of its row down" with scenarios {
+  sessions = """
+    mask m 0 58 82 100
+    session 2027-01-04
+    expect 0
+    pass m outward 40 42 41
+    session 2027-01-05 20 minutes of wide W strokes with the 60% lap, then 5 minutes on the 70% zone; mirror was still warm & wet
+    expect 80
+    pass m outward 40 14 66
+
+    """
+
+  with_notebook(sessions, () => {
+    expect run_command("chart book") == CommandResult { stdout: wrapped_note }
+  }, plain_header)
+}
