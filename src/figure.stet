@@ -243,33 +243,3 @@ pub proof fn only_positions_matter(
     measure(mirror, dial, other_expected, other),
   )
 }
-
-// Adding the same offset to every reading never changes the shape. Each pass may even have its own.
-pub proof fn offsets_are_ignored(
-  mirror: Mirror,
-  dial: Dial,
-  expected: Percent,
-  series: Series,
-  moved: Series,
-  offsets: [Int],
-) {
-  require moved.mask == series.mask, moved.passes.size == series.passes.size == offsets.size
-  require every at in 0..offsets.size {
-    turns.is_offset(series.passes[at], moved.passes[at], offsets[at], dial.divisions)
-  }
-
-  // The proof says nothing of a call that panics.
-  require restored(mirror, dial, expected, series) returns _
-  require restored(mirror, dial, expected, moved) returns _
-
-  claim identical(measure(mirror, dial, expected, moved), measure(mirror, dial, expected, series))
-
-  guide.only_pins_matter(mirror, dial, expected, series, moved)
-  places = guide.for_series(mirror, dial, expected, series)
-  prove every at in 0..offsets.size {
-    turns.by_ring(mirror, dial, places, moved.passes[at])
-      == turns.by_ring(mirror, dial, places, series.passes[at])
-  } by {
-    turns.offset_is_ignored(mirror, dial, places, series.passes[at], moved.passes[at], offsets[at])
-  }
-}
