@@ -1,7 +1,6 @@
 // Checks this program against the old reader, on the sessions that are simple enough for it.
 import ./combine
 import ./figure
-import ./guide
 import ./notebook { Notebook, Pass, Session }
 import ./old_reader { OldSession }
 import ./turns
@@ -21,38 +20,36 @@ fn is_part_full(pass: Pass) -> Bool {
 // The old reader takes readings at face value, so that has to be right for every one of them.
 fn why_not_simple(book: Notebook, session: Session) -> Skip? {
   // No simple session escapes the comparison.
+  spec has_one_mask = session.passes.all(pass => pass.mask == session.passes[0].mask)
   claim (result is none)
-    == (session.passes.size > 0 and every pass in session.passes {
-      series = combine.with_mask(session.passes, pass.mask)
-      places =
-        guide.for_series(book.mirror, book.dial, session.expected_correction else 100, series)
-      positions = turns.restore(book.mirror, book.dial, places, pass)
-      pass.mask == session.passes[0].mask and every at, reading in pass.readings {
+    == (session.passes.size > 0 and has_one_mask and every done, pass in session.passes {
+      series = combine.with_mask(session.passes, session.passes[0].mask)
+      positions = turns.count(book.mirror, book.dial, session.expected_correction else 100, series)
+      every at, reading in pass.readings {
         (reading.turns is none) == (pass.readings[0].turns is none)
           and (reading.turns is not none
-            or (positions[at] is some(from_first)
+            or (positions[done][at] is some(from_first)
               and from_first == reading.digits - pass.readings[0].digits))
       }
     })
 
   // Only a second mask comes ahead of a pass with both kinds of reading.
   claim (result is some(:part_full))
-    == (session.passes.all(pass => pass.mask == session.passes[0].mask)
-      and session.passes.any(pass => {
-        pass.readings.any(reading => reading.turns is none)
-          and pass.readings.any(reading => reading.turns is not none)
-      }))
+    == (has_one_mask and session.passes.any(pass => {
+      pass.readings.any(reading => reading.turns is none)
+        and pass.readings.any(reading => reading.turns is not none)
+    }))
 
   first = session.passes.first() else return :no_passes
   if session.passes.any(pass => pass.mask != first.mask) { return :mixed_masks }
   if session.passes.any(pass => is_part_full(pass)) { return :part_full }
 
   series = combine.with_mask(session.passes, first.mask)
-  expected = guide.for_series(book.mirror, book.dial, turns.expected_correction(session), series)
-  for pass in session.passes {
+  positions = turns.count(book.mirror, book.dial, turns.expected_correction(session), series)
+  for done, pass in session.passes {
     // It's all full, so its face values are its positions.
     if pass.is_pinned() { continue }
-    for at, position in turns.restore(book.mirror, book.dial, expected, pass) {
+    for at, position in positions[done] {
       from_first = position else return :flagged
       if pass.readings[0].digits + from_first != pass.readings[at].digits { return :turned }
     }
@@ -78,8 +75,8 @@ fn compare(book: Notebook, session: Session, theirs: OldSession) -> Outcome {
   // What agrees is the shape that the report shows.
   claim if result is :agrees {
     series = combine.with_mask(session.passes, session.passes[0].mask)
-    figure.measure(book.mirror, book.dial, session.expected_correction else 100, series)
-        is some(shape)
+    positions = turns.count(book.mirror, book.dial, session.expected_correction else 100, series)
+    figure.measure(book.mirror, book.dial, series, positions) is some(shape)
       and are_close(shape.rings.filter_map(ring => ring.measured?.focus), theirs.focus)
       and are_close(shape.profile, theirs.profile)
   }
@@ -88,7 +85,8 @@ fn compare(book: Notebook, session: Session, theirs: OldSession) -> Outcome {
   if why_not_simple(book, session) is some(skip) { return :skipped(skip) }
 
   series = combine.by_mask(session.passes)[0]
-  ours = figure.measure(book.mirror, book.dial, turns.expected_correction(session), series)
+  positions = turns.count(book.mirror, book.dial, turns.expected_correction(session), series)
+  ours = figure.measure(book.mirror, book.dial, series, positions)
     else panic("whole passes always give a shape")
 
   focus = ours.rings.filter_map(ring => ring.measured?.focus)

@@ -50,6 +50,14 @@ pub data Average { position: F64, spread: F64, readings: Int, has_unsure_step: B
 // A row has one pass's position for each ring, from the center out, or none for a flagged reading.
 type Row = List<Int?>
 
+// Returns a row for each pass, from its positions in the order taken.
+pub fn Series.rows(self, positions: [List<Int?>]) -> List<List<Int?>> {
+  claim result.size == @passes.size
+  claim every at, pass in @passes { result[at] == pass.by_ring(positions[at]) }
+
+  List.filled_by(@passes.size, at => @passes[at].by_ring(positions[at]))
+}
+
 // The row has a reading for the ring, and another to compare it with.
 pub spec fn counts_toward(row: [Int?], ring: Int) -> Bool {
   0 <= ring < row.size

@@ -1,9 +1,7 @@
 // Works out the mirror's shape, which opticians call its figure, by comparing it with a parabola.
 import ./combine { Average, Series }
-import ./guide
-import ./notebook { Dial, Mask, Mirror, Percent }
+import ./notebook { Dial, Mask, Mirror }
 import ./parabola
-import ./turns
 
 // `focus` and `ideal` are in millimeters beyond the innermost measured ring, and `spread` is in
 // turns of the dial.
@@ -152,21 +150,16 @@ fn from_averages(mirror: Mirror, dial: Dial, mask: Mask, averages: [Average?]) -
   Figure { rings, profile: heights, correction: 100.0 * gradient(points) }
 }
 
-fn restored(mirror: Mirror, dial: Dial, expected: Percent, series: Series) -> List<List<Int?>> {
-  places = guide.for_series(mirror, dial, expected, series)
-  series.passes.map(pass => turns.by_ring(mirror, dial, places, pass))
-}
+// Takes the positions that `turns.count` gives. Returns none if too many readings were left out to
+// compare any rings.
+pub fn measure(mirror: Mirror, dial: Dial, series: Series, positions: [List<Int?>]) -> Figure? {
+  proved require positions.size == series.passes.size
+  proved require every at, pass in series.passes { positions[at].size == pass.readings.size }
 
-// Returns none if too many readings were left out to compare any rings.
-pub fn measure(mirror: Mirror, dial: Dial, expected: Percent, series: Series) -> Figure? {
   // Each ring is made from the readings that count, and never from a flagged one.
   claim if result is some(figure) {
-    places = guide.for_series(mirror, dial, expected, series)
     figure.rings.size == series.mask.ring_count() and every at, ring in figure.rings {
-      used = series.passes.count(pass => {
-        combine.counts_toward(turns.by_ring(mirror, dial, places, pass), at)
-      })
-
+      used = series.rows(positions).count(row => combine.counts_toward(row, at))
       (ring.measured?.readings else 0) == used and (ring.measured is none) == (used == 0)
     }
   }
@@ -181,15 +174,14 @@ pub fn measure(mirror: Mirror, dial: Dial, expected: Percent, series: Series) ->
 
   // A ring's spread is that of its own readings, in turns of the dial.
   claim if result is some(figure) {
-    combine.average(restored(mirror, dial, expected, series)) is some(fits)
-      and every at, ring in figure.rings {
-        identical(ring.measured?.spread, fits[at].map(fit => fit.spread / F64(dial.divisions)))
-      }
+    combine.average(series.rows(positions)) is some(fits) and every at, ring in figure.rings {
+      identical(ring.measured?.spread, fits[at].map(fit => fit.spread / F64(dial.divisions)))
+    }
   }
 
   // A measured ring has an unsure step just when the step to either of its neighbors is unsure.
   claim if result is some(figure) {
-    rows = restored(mirror, dial, expected, series)
+    rows = series.rows(positions)
     every at, ring in figure.rings {
       if ring.measured is some(measured) {
         measured.has_unsure_step
@@ -201,15 +193,15 @@ pub fn measure(mirror: Mirror, dial: Dial, expected: Percent, series: Series) ->
   // So a step that no pass kept leaves one of its rings unmeasured, or else unsure.
   claim if result is some(figure) {
     every at in 0..figure.rings.size - 1 {
-      restored(mirror, dial, expected, series).any(row => combine.has_step(row, at))
+      series.rows(positions).any(row => combine.has_step(row, at))
         or figure.rings[at + 1].measured is none
         or (figure.rings[at].measured?.has_unsure_step else true)
     }
   }
 
-  claim (result is none) == (combine.average(restored(mirror, dial, expected, series)) is none)
+  claim (result is none) == (combine.average(series.rows(positions)) is none)
 
-  averages = try combine.average(restored(mirror, dial, expected, series))
+  averages = try combine.average(series.rows(positions))
   from_averages(mirror, dial, series.mask, averages)
 }
 
@@ -218,28 +210,19 @@ pub fn measure(mirror: Mirror, dial: Dial, expected: Percent, series: Series) ->
 pub proof fn only_positions_matter(
   mirror: Mirror,
   dial: Dial,
-  expected: Percent,
   series: Series,
-  other_expected: Percent,
+  positions: [List<Int?>],
   other: Series,
+  other_positions: [List<Int?>],
 ) {
-  require other.mask == series.mask, other.passes.size == series.passes.size
-  require every at in 0..series.passes.size {
-    turns.by_ring(mirror, dial, guide.for_series(mirror, dial, expected, series), series.passes[at])
-      == turns.by_ring(
-        mirror,
-        dial,
-        guide.for_series(mirror, dial, other_expected, other),
-        other.passes[at],
-      )
-  }
+  require other.mask == series.mask, other.rows(other_positions) == series.rows(positions)
 
   // The proof says nothing of a call that panics.
-  require measure(mirror, dial, expected, series) returns _
-  require measure(mirror, dial, other_expected, other) returns _
+  require measure(mirror, dial, series, positions) returns _
+  require measure(mirror, dial, other, other_positions) returns _
 
   claim identical(
-    measure(mirror, dial, expected, series),
-    measure(mirror, dial, other_expected, other),
+    measure(mirror, dial, series, positions),
+    measure(mirror, dial, other, other_positions),
   )
 }

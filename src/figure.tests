@@ -1,5 +1,6 @@
 import ./helpers { short_readings }
-import ./notebook { Digits, Direction, Pass, Source }
+import ./notebook { Digits, Direction, Pass, Percent, Source }
+import ./turns
 
 const mirror = Mirror { name: "Test", diameter: 200, radius: 2000, source: :moving }
 const dial = Dial { divisions: 100, turn: 1 }
@@ -7,7 +8,12 @@ const dial = Dial { divisions: 100, turn: 1 }
 // A parabola's rings focus at 10, 40, 90 and 160 divisions.
 const mask = Mask { name: "m", edges: [10, 30, 50, 70, 90] }
 
-fn figure_of(expected: Percent, passes: [(Direction, [Digits; 4])]) -> Figure? {
+fn measure_passes(glass: Mirror, scale: Dial, correction: Percent, passes: [Pass]) -> Figure? {
+  series = combine.by_mask(passes)[0]
+  measure(glass, scale, series, turns.count(glass, scale, correction, series))
+}
+
+fn figure_of(correction: Percent, passes: [(Direction, [Digits; 4])]) -> Figure? {
   all = passes.map(((direction, digits)) => Pass {
     line: 1,
     mask,
@@ -15,7 +21,7 @@ fn figure_of(expected: Percent, passes: [(Direction, [Digits; 4])]) -> Figure? {
     readings: short_readings(digits),
   })
 
-  measure(mirror, dial, expected, combine.by_mask(all)[0])
+  measure_passes(mirror, dial, correction, all)
 }
 
 test "a parabola is level" {
@@ -28,7 +34,7 @@ test "a sphere is high at the center and the edge, by the textbook amount" {
   fine = Mask { name: "fine", edges: List.filled_by(101, at => notebook.Length(at)) }
   pass = Pass { line: 1, mask: fine, direction: :inward, readings: short_readings([7; 100]) }
   sphere = Mirror { ..mirror, source: each(Source.all) }
-  figure = measure(sphere, dial, 0, combine.by_mask([pass])[0]) else panic("it's measured")
+  figure = measure_passes(sphere, dial, 0, [pass]) else panic("it's measured")
 
   // That's r^4 / 32R^3, with the lowest glass 70.7% of the way out.
   expect (figure.peak() - 391).abs() <= 1
@@ -53,7 +59,7 @@ test "a raised zone is found where it is, and as high as it is" {
 
   fine = Mask { name: "fine", edges: List.filled_by(51, at => notebook.Length(2 * at)) }
   pass = Pass { line: 1, mask: fine, direction: :outward, readings: short_readings(readings) }
-  figure = measure(mirror, Dial { divisions: 1000, turn: 1 }, 100, combine.by_mask([pass])[0])
+  figure = measure_passes(mirror, Dial { divisions: 1000, turn: 1 }, 100, [pass])
     else panic("it's measured")
   expect figure.profile.find_max_by(height => height) == 30
   expect (figure.profile[30] - (figure.profile[20] + figure.profile[40]) / 2.0 - 100.0).abs() < 2.0
@@ -107,7 +113,7 @@ test "an offset never changes the shape" (
   first: (Direction, [Reading; 4]),
   others: List<(Direction, [Reading; 4])>,
   offset: i16,
-  expected: Percent,
+  correction: Percent,
 ) {
   var plain = List<(Direction, [Digits; 4])>(), moved = List<(Direction, [Digits; 4])>()
   for (direction, readings) in List.filled(1, first) + others {
@@ -121,5 +127,5 @@ test "an offset never changes the shape" (
     moved.push((direction, shifted))
   }
 
-  expect figure_of(expected, plain) == figure_of(expected, moved)
+  expect figure_of(correction, plain) == figure_of(correction, moved)
 }

@@ -85,6 +85,16 @@ pub fn Pass.ring_at(self, at: Int) -> Int {
   }
 }
 
+// Takes a position for each reading in the order taken, and returns them from the center out.
+pub fn Pass.by_ring(self, positions: [Int?]) -> List<Int?> {
+  claim result.size == positions.size
+  claim if positions.size == @readings.size {
+    every at, position in positions { result[@ring_at(at)] == position }
+  }
+
+  @direction.reorder(copy positions)
+}
+
 type Line { number: Int, words: List<Text> }
 
 fn Line.error(self, message: Str) -> BadLine { BadLine { line: @number, message } }

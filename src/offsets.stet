@@ -91,21 +91,28 @@ proof fn same_selection(passes: [Pass], moved: [Pass], mask: Mask, divisions: Di
   }
 }
 
-proof fn same_turns(mirror: Mirror, dial: Dial, expected: [F64], passes: [Pass], moved: [Pass]) {
+proof fn same_turns(
+  mirror: Mirror,
+  dial: Dial,
+  series_guide: [F64],
+  passes: [Pass],
+  moved: [Pass],
+) {
   require are_offset(passes, moved, dial.divisions)
   claim every at, pass in passes {
-    turns.restore(mirror, dial, expected, moved[at]) == turns.restore(mirror, dial, expected, pass)
+    turns.restore(mirror, dial, series_guide, moved[at])
+      == turns.restore(mirror, dial, series_guide, pass)
   }
 
   prove every at, pass in passes {
     every offset: Int {
       if turns.is_offset(pass, moved[at], offset, dial.divisions) {
-        turns.restore(mirror, dial, expected, moved[at])
-          == turns.restore(mirror, dial, expected, pass)
+        turns.restore(mirror, dial, series_guide, moved[at])
+          == turns.restore(mirror, dial, series_guide, pass)
       }
     }
   } by {
-    turns.offset_is_ignored(mirror, dial, expected, pass, moved[at], offset)
+    turns.offset_is_ignored(mirror, dial, series_guide, pass, moved[at], offset)
   }
 }
 
@@ -115,24 +122,21 @@ proof fn same_pins(passes: [Pass], moved: [Pass], divisions: Divisions) {
 }
 
 proof fn same_positions(
-  book: Notebook,
-  moved: Notebook,
+  mirror: Mirror,
+  dial: Dial,
   correction: Percent,
   series: Series,
   other: Series,
 ) {
-  require moved.mirror == book.mirror, moved.dial == book.dial, other.mask == series.mask
-  require are_offset(series.passes, other.passes, book.dial.divisions)
-  require restored(book, correction, series) returns _, restored(moved, correction, other) returns _
-  claim identical(
-    guide.for_series(book.mirror, book.dial, correction, other),
-    guide.for_series(book.mirror, book.dial, correction, series),
-  )
-  claim restored(moved, correction, other) == restored(book, correction, series)
+  require other.mask == series.mask, are_offset(series.passes, other.passes, dial.divisions)
+  require turns.count(mirror, dial, correction, series) returns _
+  require turns.count(mirror, dial, correction, other) returns _
+  claim turns.count(mirror, dial, correction, other)
+    == turns.count(mirror, dial, correction, series)
 
-  guide.only_pins_matter(book.mirror, book.dial, correction, series, other)
-  expected = guide.for_series(book.mirror, book.dial, correction, series)
-  same_turns(book.mirror, book.dial, expected, series.passes, other.passes)
+  guide.only_pins_matter(mirror, dial, correction, series, other)
+  series_guide = guide.for_series(mirror, dial, correction, series)
+  same_turns(mirror, dial, series_guide, series.passes, other.passes)
 }
 
 proof fn same_places(pass: Pass, moved: Pass, positions: [Int?]) {
@@ -173,11 +177,14 @@ proof fn same_examination(
   )
 
   (a, b) = (examine(book, number, session, series), examine(moved, number, other, moved_series))
-  expected = turns.expected_correction(session)
-  same_positions(book, moved, expected, series, moved_series)
-  if session.expected_correction is none { same_positions(book, moved, 0, series, moved_series) }
-  figure.only_positions_matter(book.mirror, book.dial, expected, series, expected, moved_series)
-  positions = restored(book, expected, series)
+  correction = turns.expected_correction(session)
+  same_positions(book.mirror, book.dial, correction, series, moved_series)
+  if session.expected_correction is none {
+    same_positions(book.mirror, book.dial, 0, series, moved_series)
+  }
+
+  positions = turns.count(book.mirror, book.dial, correction, series)
+  figure.only_positions_matter(book.mirror, book.dial, series, positions, moved_series, positions)
   same_flags(series.passes, moved_series.passes, positions, book.dial.divisions)
   prove a.assumes_parabola == b.assumes_parabola
   same_pins(series.passes, moved_series.passes, book.dial.divisions)

@@ -44,18 +44,6 @@ spec fn all_left_out(passes: [Pass], positions: [List<Int?>]) -> [Flag] {
   all_left_out(passes[..last], positions) + left_out(passes[last], positions[last])
 }
 
-// Returns each pass's positions, in the order taken.
-fn restored(book: Notebook, correction: Percent, series: Series) -> List<List<Int?>> {
-  claim result.size == series.passes.size
-  claim every at, pass in series.passes {
-    places = guide.for_series(book.mirror, book.dial, correction, series)
-    result[at] == turns.restore(book.mirror, book.dial, places, pass)
-  }
-
-  expected = guide.for_series(book.mirror, book.dial, correction, series)
-  series.passes.map(pass => turns.restore(book.mirror, book.dial, expected, pass))
-}
-
 fn flags(passes: [Pass], positions: [List<Int?>]) -> List<Flag> {
   proved require positions.size == passes.size
   proved require every at, pass in passes { positions[at].size == pass.readings.size }
@@ -80,40 +68,39 @@ fn flags(passes: [Pass], positions: [List<Int?>]) -> List<Flag> {
   found
 }
 
-// Returns whether the session doesn't say what to expect, though it matters to the turn counts.
-fn assumes_parabola(book: Notebook, session: Session, series: Series) -> Bool {
-  // A flagged reading has no position, so it also counts if just one of the two leaves it out.
-  claim result
-    == (session.expected_correction is none and any done, pass in series.passes {
-      (as_sphere, as_parabola) =
-        (restored(book, 0, series)[done], restored(book, 100, series)[done])
-      any at in 0..pass.readings.size { as_sphere[at] != as_parabola[at] }
-    })
-
-  session.expected_correction is none and restored(book, 0, series) != restored(book, 100, series)
+// The session doesn't say what to expect, though it matters to the turn counts. A flagged reading
+// has no position, so it also matters if just one of a sphere and a parabola leaves it out.
+spec fn needs_expect_line(book: Notebook, session: Session, series: Series) -> Bool {
+  session.expected_correction is none and any done, pass in series.passes {
+    as_sphere = turns.count(book.mirror, book.dial, 0, series)[done]
+    as_parabola = turns.count(book.mirror, book.dial, 100, series)[done]
+    any at in 0..pass.readings.size { as_sphere[at] != as_parabola[at] }
+  }
 }
 
 // With neither an expect line nor a doubt, expecting a sphere would give the very same shape.
 pub proof fn guess_does_no_harm(book: Notebook, session: Session, series: Series) {
-  require session.expected_correction is none, not assumes_parabola(book, session, series)
-  require figure.measure(book.mirror, book.dial, 100, series) returns _
-  require figure.measure(book.mirror, book.dial, 0, series) returns _
+  require session.expected_correction is none, not needs_expect_line(book, session, series)
 
+  // The proof says nothing of a call that panics.
+  require turns.count(book.mirror, book.dial, 0, series) returns _
+  require turns.count(book.mirror, book.dial, 100, series) returns _
+
+  spec as_sphere = turns.count(book.mirror, book.dial, 0, series)
+  spec as_parabola = turns.count(book.mirror, book.dial, 100, series)
   claim identical(
-    figure.measure(book.mirror, book.dial, 100, series),
-    figure.measure(book.mirror, book.dial, 0, series),
+    figure.measure(book.mirror, book.dial, series, as_parabola),
+    figure.measure(book.mirror, book.dial, series, as_sphere),
   )
 
-  figure.only_positions_matter(book.mirror, book.dial, 100, series, 0, series)
+  prove as_sphere == as_parabola
 }
 
 // Every two neighboring rings were kept together in one of the passes.
 spec fn has_every_step(book: Notebook, session: Session, series: Series) -> Bool {
-  expected = guide.for_series(book.mirror, book.dial, session.expected_correction else 100, series)
+  positions = turns.count(book.mirror, book.dial, session.expected_correction else 100, series)
   every ring in 0..series.mask.ring_count() - 1 {
-    series.passes.any(pass => {
-      combine.has_step(turns.by_ring(book.mirror, book.dial, expected, pass), ring)
-    })
+    series.rows(positions).any(row => combine.has_step(row, ring))
   }
 }
 
@@ -122,14 +109,18 @@ fn examine(book: Notebook, number: Int, session: Session, series: Series) -> Fin
   claim result.session == number and result.date == session.date and result.effect is none
   claim result.mask == series.mask and result.pass_count == series.passes.size
   claim result.pinned_count == series.passes.count(pass => pass.is_pinned())
-  claim result.flags
-    == all_left_out(series.passes, restored(book, session.expected_correction else 100, series))
-  claim result.assumes_parabola == assumes_parabola(book, session, series)
+  claim result.assumes_parabola == needs_expect_line(book, session, series)
   claim if is_trusted(result) { has_every_step(book, session, series) }
-  claim identical(
-    result.figure,
-    figure.measure(book.mirror, book.dial, session.expected_correction else 100, series),
-  )
+
+  spec counted = turns.count(book.mirror, book.dial, session.expected_correction else 100, series)
+  claim result.flags == all_left_out(series.passes, counted)
+  claim identical(result.figure, figure.measure(book.mirror, book.dial, series, counted))
+
+  positions = turns.count(book.mirror, book.dial, turns.expected_correction(session), series)
+
+  // With no expect line, those are a parabola's counts, and a sphere's may differ.
+  assumes_parabola = session.expected_correction is none
+    and positions != turns.count(book.mirror, book.dial, 0, series)
 
   Finding {
     session: number,
@@ -138,9 +129,9 @@ fn examine(book: Notebook, number: Int, session: Session, series: Series) -> Fin
     mask: series.mask,
     pass_count: series.passes.size,
     pinned_count: series.passes.count(pass => pass.is_pinned()),
-    flags: flags(series.passes, restored(book, turns.expected_correction(session), series)),
-    assumes_parabola: assumes_parabola(book, session, series),
-    figure: figure.measure(book.mirror, book.dial, turns.expected_correction(session), series),
+    flags: flags(series.passes, positions),
+    assumes_parabola,
+    figure: figure.measure(book.mirror, book.dial, series, positions),
     effect: none,
   }
 }

@@ -1,4 +1,5 @@
 // Restores the whole turns that the dial's last digits leave out. Positions are in divisions.
+import ./combine { Series }
 import ./guide
 import ./notebook { Dial, Divisions, Mirror, Pass, Percent, Reading, Session }
 
@@ -213,9 +214,9 @@ fn unwrap_both_ways(
 }
 
 // Returns the position of each reading, in the order taken and counting from the first. A flagged
-// reading has none. `expected` is its series' guide, which a pinned pass has no need of.
-pub fn restore(mirror: Mirror, dial: Dial, expected: [F64], pass: Pass) -> List<Int?> {
-  spec places = pass.direction.reorder(copy expected)
+// reading has none. A pinned pass has no need of its series' guide.
+pub fn restore(mirror: Mirror, dial: Dial, series_guide: [F64], pass: Pass) -> List<Int?> {
+  spec places = pass.direction.reorder(copy series_guide)
   claim result.size == pass.readings.size and result[0] == 0
 
   // Whatever is kept fits the digits.
@@ -293,17 +294,20 @@ pub fn restore(mirror: Mirror, dial: Dial, expected: [F64], pass: Pass) -> List<
     return unwrap_both_ways(from_first, pins, pass.direction.reorder(own), dial.divisions)
   }
 
-  unwrap(from_first, pins, pass.direction.reorder(copy expected), dial.divisions)
+  unwrap(from_first, pins, pass.direction.reorder(copy series_guide), dial.divisions)
 }
 
-// Returns the same positions as `restore`, from the center out.
-pub fn by_ring(mirror: Mirror, dial: Dial, expected: [F64], pass: Pass) -> List<Int?> {
-  claim result.size == pass.readings.size
-  claim every at, position in restore(mirror, dial, expected, pass) {
-    result[pass.ring_at(at)] == position
+// Returns each pass's positions, as `restore` gives them. Every command counts its turns here, so
+// they all go by the same guide.
+pub fn count(mirror: Mirror, dial: Dial, correction: Percent, series: Series) -> List<List<Int?>> {
+  claim result.size == series.passes.size
+  claim every at, pass in series.passes { result[at].size == pass.readings.size }
+  claim every at, pass in series.passes {
+    result[at] == restore(mirror, dial, guide.for_series(mirror, dial, correction, series), pass)
   }
 
-  pass.direction.reorder(restore(mirror, dial, expected, pass))
+  series_guide = guide.for_series(mirror, dial, correction, series)
+  series.passes.map(pass => restore(mirror, dial, series_guide, pass))
 }
 
 // `moved` is the same pass with `offset` added to every reading, as the dial would show it. That
@@ -326,14 +330,15 @@ pub spec fn is_offset(pass: Pass, moved: Pass, offset: Int, divisions: Int) -> B
 pub proof fn offset_is_ignored(
   mirror: Mirror,
   dial: Dial,
-  expected: [F64],
+  series_guide: [F64],
   pass: Pass,
   moved: Pass,
   offset: Int,
 ) {
   require is_offset(pass, moved, offset, dial.divisions)
-  claim restore(mirror, dial, expected, moved) == restore(mirror, dial, expected, pass)
-  claim by_ring(mirror, dial, expected, moved) == by_ring(mirror, dial, expected, pass)
+  claim restore(mirror, dial, series_guide, moved) == restore(mirror, dial, series_guide, pass)
+  claim moved.by_ring(restore(mirror, dial, series_guide, moved))
+    == pass.by_ring(restore(mirror, dial, series_guide, pass))
 
   prove every at in 0..pass.readings.size {
     (moved.readings[at].digits - moved.readings[0].digits).floor_mod(dial.divisions)

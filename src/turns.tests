@@ -96,8 +96,7 @@ test "ties are those that exact arithmetic finds" (
   dial = Dial { divisions, turn: notebook.Millimeters(divisions).div(100, :half_even) }
   mask = Mask { name: "m", edges: edges.map(edge => notebook.Length(edge)) }
   pass = Pass { line: 1, mask, direction, readings: short_readings(readings) }
-  expected = guide.for_series(mirror, dial, correction, combine.with_mask([pass], mask))
-  positions = restore(mirror, dial, expected, pass)
+  positions = count(mirror, dial, correction, combine.with_mask([pass], mask))[0]
 
   division = 32 * radius.pow(3)
   places = direction.reorder(List.filled_by(4, ring => {
