@@ -3,6 +3,9 @@
 Run it with a notebook's name to get the old report. The old reader takes readings at face value,
 turns included. So it's only right about a session that uses one mask, where each pass is either all
 full, or all short and never passes the dial's zero.
+
+After the notebook's types, there's a section for each of its four jobs: the format, comments, safe
+saving and optics. They share this one file so that a script can still copy it, or load it by its path.
 """
 
 import datetime
@@ -14,11 +17,6 @@ import stat
 import sys
 from collections import defaultdict, deque
 from dataclasses import dataclass, field
-
-# A line that only looks empty is blank too. These are the characters of Stet's is_blank.
-_BLANK = re.compile(r"[\t-\r \x85\xa0\u1680\u2000-\u200d\u2028\u2029\u202f\u205f\u2060\u3000\ufeff]*")
-
-_ACCESS_LIST = "system.posix_acl_access"
 
 
 class NotebookError(ValueError):
@@ -75,136 +73,17 @@ class Notebook:
     _loaded: tuple = field(default=(), compare=False, repr=False, kw_only=True)
 
 
-@dataclass(slots=True)
-class _Line:
-    """A line as it's saved, with the object that it comes from and the index of its session's line."""
+# --------------------------------------------------------------------------------------------------
+# The format: reading a notebook's text, and writing it
+# --------------------------------------------------------------------------------------------------
 
-    text: str
-    source: Session | Pass | None = None
-    session_at: int | None = None
-
-    @property
-    def keyword(self):
-        return self.text.partition(" ")[0]
-
-    @property
-    def identity(self):
-        if self.source is not None:
-            return id(self.source)
-        return self.text.split(" ")[1] if self.keyword == "mask" else self.keyword
-
-    @property
-    def contents(self):
-        """Identifies the very passes or readings that it holds, which a new object may be built around."""
-        if isinstance(self.source, Session):
-            return tuple(map(id, self.source.passes)) or id(self.source.passes)
-        return self.source and id(self.source.readings)
+# A line that only looks empty is blank too. These are the characters of Stet's is_blank.
+_BLANK = re.compile(r"[\t-\r \x85\xa0\u1680\u2000-\u200d\u2028\u2029\u202f\u205f\u2060\u3000\ufeff]*")
 
 
-_END = _Line("")  # This is what follows the file's last newline.
-
-# The ways to tell that a line is one that was loaded, surest first. None says nothing.
-_LIKENESSES = [
-    lambda line: line.identity,  # It's the line itself, even if it was changed or moved.
-    lambda line: line.source and line.source._mark,  # It's a copy.
-    lambda line: line.contents,  # It was rebuilt.
-    lambda line: line.text,  # It's new, and takes the place of one that read the same.
-    lambda line: line.keyword == "mask" or None,  # It's a new mask, in place of a deleted one.
-]
-
-
-def dumps(notebook):
-    """Returns the notebook's text. Refuses a notebook that wouldn't read back the same."""
-    lines, written = _lines(notebook), []
-    for line, comments in zip(lines, _place_comments(notebook._loaded, lines)):
-        if line.keyword == "session":
-            written.append("")
-        written += [*comments, line.text]
-
-    text = "\n".join(written)
-    if _parse(text)[0] != notebook:
-        raise NotebookError("a name, a note or a length can't be saved exactly")
-    return text
-
-
-def _lines(notebook):
-    lines = [
-        _Line(f"mirror {notebook.name}"),
-        _Line(f"diameter {_format_length(notebook.diameter)}"),
-        _Line(f"radius {_format_length(notebook.radius)}"),
-        _Line(f"source {notebook.source}"),
-        _Line(f"dial {notebook.divisions} {_format_length(notebook.turn)}"),
-    ]
-    for name, edges in notebook.masks.items():
-        lines.append(_Line(" ".join(["mask", name, *map(_format_length, edges)])))
-    for session in notebook.sessions:
-        session_at = len(lines)
-        lines.append(_Line(f"session {session.date} {session.note}".rstrip(" "), session))
-        if session.expect is not None:
-            lines.append(_Line(f"expect {session.expect}", session, session_at))
-        for each in session.passes:
-            text = " ".join(["pass", each.mask, each.direction, *map(str, each.readings)])
-            lines.append(_Line(text, each, session_at))
-    return lines + [_END]
-
-
-def _find_loaded(loaded, lines):
-    """Maps the index of each loaded line that's still there to its index in `lines`."""
-    lost, free, places = defaultdict(dict), defaultdict(dict), {}
-    for was, (line, _) in enumerate(loaded):
-        lost[line.keyword][was] = line
-    for at, line in enumerate(lines):
-        free[line.keyword][at] = line
-
-    # Sessions are found ahead of their own lines, since they were loaded ahead of them.
-    for keyword, likeness in itertools.product(lost, _LIKENESSES):
-        if lost[keyword]:
-            _pair_off(lost[keyword], free[keyword], likeness, places)
-    return places
-
-
-def _pair_off(lost, free, likeness, places):
-    """Moves lines that are alike out of `lost` and `free`, and notes each pair in `places`.
-
-    Where there's a choice, it prefers a line in the same session, then one that reads the same, and
-    then the first.
-    """
-    wanted = {was: key for was, line in lost.items() if (key := likeness(line)) is not None}
-    keys = set(wanted.values())
-    offered = {at: key for at, line in free.items() if (key := likeness(line)) in keys}
-    for by_session, by_text in itertools.product([True, False], repeat=2):
-        alike = defaultdict(list)
-        for at, key in reversed(offered.items()):
-            alike[key, by_session and free[at].session_at, by_text and free[at].text].append(at)
-        for was, key in list(wanted.items()):
-            line = lost[was]
-            if found := alike.get((key, by_session and places.get(line.session_at), by_text and line.text)):
-                at = places[was] = found.pop()
-                del lost[was], wanted[was], free[at], offered[at]
-
-
-def _place_comments(loaded, lines):
-    """Returns the comments to write ahead of each line."""
-    ahead = [()] * len(lines)
-    if not loaded:
-        return ahead
-    places = _find_loaded(loaded, lines)
-
-    # The loaded file ends where the new sessions at the end of this one begin.
-    taken = set(places.values())
-    for at in reversed(range(len(lines))):
-        if lines[at].keyword == "session":
-            if at in taken:
-                break
-            places[len(loaded) - 1] = at
-
-    # If a line is gone, its comments wait for the next one that's left.
-    waiting = []
-    for was, (_, comments) in enumerate(loaded):
-        waiting += comments
-        if waiting and was in places:
-            ahead[places[was]], waiting = waiting, []
-    return ahead
+def load(path):
+    with open(path, encoding="utf-8", newline="") as file:
+        return loads(file.read())
 
 
 def loads(text):
@@ -259,6 +138,197 @@ def _parse(text):
         except ValueError as error:
             raise NotebookError(f"line {number}: {error}") from None
     return notebook, ahead
+
+
+def _add_line(notebook, words):
+    session = notebook.sessions[-1] if notebook.sessions else None
+    match words:
+        case ["mask", name, *edges] if name not in notebook.masks:
+            edges = [_length(edge) for edge in edges]
+            if len(edges) < 3 or edges != sorted(set(edges)) or edges[-1] > notebook.diameter / 2:
+                raise NotebookError("a mask needs three or more rising edges, all on the mirror")
+            notebook.masks[name] = edges
+        case ["session", date, *note] if re.fullmatch(r"\d{4}-\d\d-\d\d", date):
+            notebook.sessions.append(Session(datetime.date.fromisoformat(date), " ".join(note)))
+        case ["expect", percent] if session and session.expect is None:
+            session.expect = _integer(percent, -1000, 1000)
+        case ["pass", mask, "inward" | "outward" as direction, *readings] if session:
+            if mask not in notebook.masks or len(readings) != len(notebook.masks[mask]) - 1:
+                raise NotebookError("a pass needs a known mask, and one reading for each ring")
+            session.passes.append(Pass(mask, direction, _readings(readings, notebook.divisions)))
+        case _:
+            raise NotebookError("this line is malformed, repeated or out of place")
+
+
+def _readings(words, divisions):
+    if ":" in "".join(words) and not (":" in words[0] and ":" in words[-1]):
+        raise NotebookError("a pass with a full reading has to begin and end with one")
+    return [_full(word, divisions) if ":" in word else _integer(word, 0, divisions - 1) for word in words]
+
+
+def _full(word, divisions):
+    turns, _, digits = word.partition(":")
+    return Full(_integer(turns, -999, 999), _integer(digits, 0, divisions - 1))
+
+
+def _integer(word, low, high):
+    if not re.fullmatch(r"[+-]?[0-9]+", word) or not low <= int(word) <= high:
+        raise NotebookError(f"{word!r} isn't a whole number from {low} to {high}")
+    return int(word)
+
+
+def _length(word):
+    if not re.fullmatch(r"[0-9]+\.?|[0-9]*\.[0-9]{1,4}0*", word) or float(word) > 1_000_000:
+        raise NotebookError(f"{word!r} isn't a length in millimeters")
+    return float(word)
+
+
+@dataclass(slots=True)
+class _Line:
+    """A line as it's saved, with the object that it comes from and the index of its session's line."""
+
+    text: str
+    source: Session | Pass | None = None
+    session_at: int | None = None
+
+    @property
+    def keyword(self):
+        return self.text.partition(" ")[0]
+
+    @property
+    def identity(self):
+        if self.source is not None:
+            return id(self.source)
+        return self.text.split(" ")[1] if self.keyword == "mask" else self.keyword
+
+    @property
+    def contents(self):
+        """Identifies the very passes or readings that it holds, which a new object may be built around."""
+        if isinstance(self.source, Session):
+            return tuple(map(id, self.source.passes)) or id(self.source.passes)
+        return self.source and id(self.source.readings)
+
+
+_END = _Line("")  # This is what follows the file's last newline.
+
+
+def dumps(notebook):
+    """Returns the notebook's text. Refuses a notebook that wouldn't read back the same."""
+    lines, written = _lines(notebook), []
+    for line, comments in zip(lines, _place_comments(notebook._loaded, lines)):
+        if line.keyword == "session":
+            written.append("")
+        written += [*comments, line.text]
+
+    text = "\n".join(written)
+    if _parse(text)[0] != notebook:
+        raise NotebookError("a name, a note or a length can't be saved exactly")
+    return text
+
+
+def _lines(notebook):
+    lines = [
+        _Line(f"mirror {notebook.name}"),
+        _Line(f"diameter {_format_length(notebook.diameter)}"),
+        _Line(f"radius {_format_length(notebook.radius)}"),
+        _Line(f"source {notebook.source}"),
+        _Line(f"dial {notebook.divisions} {_format_length(notebook.turn)}"),
+    ]
+    for name, edges in notebook.masks.items():
+        lines.append(_Line(" ".join(["mask", name, *map(_format_length, edges)])))
+    for session in notebook.sessions:
+        session_at = len(lines)
+        lines.append(_Line(f"session {session.date} {session.note}".rstrip(" "), session))
+        if session.expect is not None:
+            lines.append(_Line(f"expect {session.expect}", session, session_at))
+        for each in session.passes:
+            text = " ".join(["pass", each.mask, each.direction, *map(str, each.readings)])
+            lines.append(_Line(text, each, session_at))
+    return lines + [_END]
+
+
+def _format_length(length):
+    return f"{length:.4f}".rstrip("0").rstrip(".")
+
+
+# --------------------------------------------------------------------------------------------------
+# Comments: keeping each one ahead of its own line, however the notebook is edited
+# --------------------------------------------------------------------------------------------------
+
+# The ways to tell that a line is one that was loaded, surest first. None says nothing.
+_LIKENESSES = [
+    lambda line: line.identity,  # It's the line itself, even if it was changed or moved.
+    lambda line: line.source and line.source._mark,  # It's a copy.
+    lambda line: line.contents,  # It was rebuilt.
+    lambda line: line.text,  # It's new, and takes the place of one that read the same.
+    lambda line: line.keyword == "mask" or None,  # It's a new mask, in place of a deleted one.
+]
+
+
+def _place_comments(loaded, lines):
+    """Returns the comments to write ahead of each line."""
+    ahead = [()] * len(lines)
+    if not loaded:
+        return ahead
+    places = _find_loaded(loaded, lines)
+
+    # The loaded file ends where the new sessions at the end of this one begin.
+    taken = set(places.values())
+    for at in reversed(range(len(lines))):
+        if lines[at].keyword == "session":
+            if at in taken:
+                break
+            places[len(loaded) - 1] = at
+
+    # If a line is gone, its comments wait for the next one that's left.
+    waiting = []
+    for was, (_, comments) in enumerate(loaded):
+        waiting += comments
+        if waiting and was in places:
+            ahead[places[was]], waiting = waiting, []
+    return ahead
+
+
+def _find_loaded(loaded, lines):
+    """Maps the index of each loaded line that's still there to its index in `lines`."""
+    lost, free, places = defaultdict(dict), defaultdict(dict), {}
+    for was, (line, _) in enumerate(loaded):
+        lost[line.keyword][was] = line
+    for at, line in enumerate(lines):
+        free[line.keyword][at] = line
+
+    # Sessions are found ahead of their own lines, since they were loaded ahead of them.
+    for keyword, likeness in itertools.product(lost, _LIKENESSES):
+        if lost[keyword]:
+            _pair_off(lost[keyword], free[keyword], likeness, places)
+    return places
+
+
+def _pair_off(lost, free, likeness, places):
+    """Moves lines that are alike out of `lost` and `free`, and notes each pair in `places`.
+
+    Where there's a choice, it prefers a line in the same session, then one that reads the same, and
+    then the first.
+    """
+    wanted = {was: key for was, line in lost.items() if (key := likeness(line)) is not None}
+    keys = set(wanted.values())
+    offered = {at: key for at, line in free.items() if (key := likeness(line)) in keys}
+    for by_session, by_text in itertools.product([True, False], repeat=2):
+        alike = defaultdict(list)
+        for at, key in reversed(offered.items()):
+            alike[key, by_session and free[at].session_at, by_text and free[at].text].append(at)
+        for was, key in list(wanted.items()):
+            line = lost[was]
+            if found := alike.get((key, by_session and places.get(line.session_at), by_text and line.text)):
+                at = places[was] = found.pop()
+                del lost[was], wanted[was], free[at], offered[at]
+
+
+# --------------------------------------------------------------------------------------------------
+# Safe saving: replacing the file in one step, and keeping who may use it
+# --------------------------------------------------------------------------------------------------
+
+_ACCESS_LIST = "system.posix_acl_access"
 
 
 def save(notebook, path):
@@ -344,56 +414,9 @@ def _access_list(file):
         return None
 
 
-def load(path):
-    with open(path, encoding="utf-8", newline="") as file:
-        return loads(file.read())
-
-
-def _add_line(notebook, words):
-    session = notebook.sessions[-1] if notebook.sessions else None
-    match words:
-        case ["mask", name, *edges] if name not in notebook.masks:
-            edges = [_length(edge) for edge in edges]
-            if len(edges) < 3 or edges != sorted(set(edges)) or edges[-1] > notebook.diameter / 2:
-                raise NotebookError("a mask needs three or more rising edges, all on the mirror")
-            notebook.masks[name] = edges
-        case ["session", date, *note] if re.fullmatch(r"\d{4}-\d\d-\d\d", date):
-            notebook.sessions.append(Session(datetime.date.fromisoformat(date), " ".join(note)))
-        case ["expect", percent] if session and session.expect is None:
-            session.expect = _integer(percent, -1000, 1000)
-        case ["pass", mask, "inward" | "outward" as direction, *readings] if session:
-            if mask not in notebook.masks or len(readings) != len(notebook.masks[mask]) - 1:
-                raise NotebookError("a pass needs a known mask, and one reading for each ring")
-            session.passes.append(Pass(mask, direction, _readings(readings, notebook.divisions)))
-        case _:
-            raise NotebookError("this line is malformed, repeated or out of place")
-
-
-def _readings(words, divisions):
-    if ":" in "".join(words) and not (":" in words[0] and ":" in words[-1]):
-        raise NotebookError("a pass with a full reading has to begin and end with one")
-    return [_full(word, divisions) if ":" in word else _integer(word, 0, divisions - 1) for word in words]
-
-
-def _full(word, divisions):
-    turns, _, digits = word.partition(":")
-    return Full(_integer(turns, -999, 999), _integer(digits, 0, divisions - 1))
-
-
-def _integer(word, low, high):
-    if not re.fullmatch(r"[+-]?[0-9]+", word) or not low <= int(word) <= high:
-        raise NotebookError(f"{word!r} isn't a whole number from {low} to {high}")
-    return int(word)
-
-
-def _length(word):
-    if not re.fullmatch(r"[0-9]+\.?|[0-9]*\.[0-9]{1,4}0*", word) or float(word) > 1_000_000:
-        raise NotebookError(f"{word!r} isn't a length in millimeters")
-    return float(word)
-
-
-def _format_length(length):
-    return f"{length:.4f}".rstrip("0").rstrip(".")
+# --------------------------------------------------------------------------------------------------
+# Optics: the old reader. `check` compares the command with it, so the two share no code
+# --------------------------------------------------------------------------------------------------
 
 
 def _face_values(readings, divisions):
