@@ -86,35 +86,35 @@ def load(path):
         return loads(file.read())
 
 
-def loads(text):
-    notebook, ahead = _parse(text)
-    if any(map(any, ahead.values())):
-        # Saving may put masks and expect lines earlier, but lines of one kind stay in order.
-        notebook._loaded = tuple((line, ahead[line.keyword].popleft()) for line in _lines(notebook))
+def loads(text, *, keep_comments=True):
+    """Returns the notebook. A caller that won't save it can skip the work of keeping its comments."""
+    lines, comments = _split(text)
+    notebook = _parse(lines)
 
-        # The prefix tells these lines from those of another notebook, which may be added to this one.
-        prefix = os.urandom(8).hex()
-        for at, (line, _) in enumerate(notebook._loaded):
-            if line.source is not None:
-                line.source._mark = f"{prefix}-{at}"
+    # With no comments to put back, saving has no need to know which line was which.
+    if keep_comments and comments:
+        _remember_comments(notebook, lines, comments)
     return notebook
 
 
-def _parse(text):
-    """Returns the notebook, and for each keyword, the comments ahead of each line that it begins."""
-    lines, ahead, comments = [], defaultdict(deque), []
+def _split(text):
+    """Returns the number and words of each line that's neither blank nor a comment, and the comments.
+
+    Those are keyed by the index of the line that they're ahead of. The file's end has the next index.
+    """
+    lines, comments = [], defaultdict(list)
     for number, line in enumerate(text.removeprefix("\ufeff").split("\n"), 1):
         if _BLANK.fullmatch(line):
             continue
         words = re.findall(r"[^ \t\r\f]+", line)
         if words[0].startswith("#"):
-            comments.append(line.rstrip("\r"))
+            comments[len(lines)].append(line.rstrip("\r"))
         else:
             lines.append((number, words))
-            ahead[words[0]].append(tuple(comments))
-            comments.clear()
-    ahead[_END.keyword].append(tuple(comments))
+    return lines, comments
 
+
+def _parse(lines):
     match [words for _, words in lines[:5]]:
         case [
             ["mirror", *name],
@@ -137,7 +137,7 @@ def _parse(text):
             _add_line(notebook, words)
         except ValueError as error:
             raise NotebookError(f"line {number}: {error}") from None
-    return notebook, ahead
+    return notebook
 
 
 def _add_line(notebook, words):
@@ -221,7 +221,7 @@ def dumps(notebook):
         written += [*comments, line.text]
 
     text = "\n".join(written)
-    if _parse(text)[0] != notebook:
+    if loads(text, keep_comments=False) != notebook:
         raise NotebookError("a name, a note or a length can't be saved exactly")
     return text
 
@@ -263,6 +263,21 @@ _LIKENESSES = [
     lambda line: line.text,  # It's new, and takes the place of one that read the same.
     lambda line: line.keyword == "mask" or None,  # It's a new mask, in place of a deleted one.
 ]
+
+
+def _remember_comments(notebook, lines, comments):
+    """Notes each line of a notebook that was just read, with its comments. It takes what `_split` gave."""
+    # Saving may put masks and expect lines earlier, but lines with one keyword stay in order.
+    keywords, ahead = [words[0] for _, words in lines] + [_END.keyword], defaultdict(deque)
+    for at, keyword in enumerate(keywords):
+        ahead[keyword].append(tuple(comments.get(at, ())))
+    notebook._loaded = tuple((line, ahead[line.keyword].popleft()) for line in _lines(notebook))
+
+    # The prefix tells these lines from those of another notebook, which may be added to this one.
+    prefix = os.urandom(8).hex()
+    for at, (line, _) in enumerate(notebook._loaded):
+        if line.source is not None:
+            line.source._mark = f"{prefix}-{at}"
 
 
 def _place_comments(loaded, lines):

@@ -5,8 +5,7 @@ from stet import OldSession
 
 
 def read(text):
-    # Nothing is saved from here, so this skips the work of tying comments to their lines.
-    notebook, _ = mirror_notebook._parse(text)
+    notebook = mirror_notebook.loads(text, keep_comments=False)  # Nothing is saved from here.
     return [read_session(notebook, session) for session in notebook.sessions]
 
 

@@ -177,6 +177,10 @@ class Comments(unittest.TestCase):
         expected = "\nsession 2026-11-02\npass m inward 1 2\n\n# next, the edge\nsession 2026-11-09\n"
         self.assertEqual(old.dumps(notebook), HEADER + expected)
 
+    def test_a_notebook_can_be_read_without_them(self):
+        notebook = old.loads("# first\n" + HEADER + "# last", keep_comments=False)
+        self.assertEqual(old.dumps(notebook), HEADER)
+
     def test_a_comment_outlives_its_line(self):
         passes = "# first\npass m inward 1 2\n# second\npass m inward 1 2\n"
         notebook = old.loads(HEADER + "session 2026-11-02\n" + passes)
