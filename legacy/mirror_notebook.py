@@ -264,6 +264,14 @@ _LIKENESSES = [
     lambda line: line.keyword == "mask" or None,  # It's a new mask, in place of a deleted one.
 ]
 
+# Several lines may be alike, as copies are. These say what else a pair has to share, strictest first.
+_PREFERENCES = [
+    lambda session_at, text: (session_at, text),  # It's in the same session, and reads the same.
+    lambda session_at, text: session_at,  # It's in the same session.
+    lambda session_at, text: text,  # It reads the same.
+    lambda session_at, text: None,  # Any will do.
+]
+
 
 def _remember_comments(notebook, lines, comments):
     """Notes each line of a notebook that was just read, with its comments. It takes what `_split` gave."""
@@ -322,19 +330,21 @@ def _find_loaded(loaded, lines):
 def _pair_off(lost, free, likeness, places):
     """Moves lines that are alike out of `lost` and `free`, and notes each pair in `places`.
 
-    Where there's a choice, it prefers a line in the same session, then one that reads the same, and
-    then the first.
+    `lost` has the loaded lines that aren't found yet, and `free` the lines to save that aren't taken,
+    each by its index. Where there's a choice, it goes by `_PREFERENCES`, and then takes the first.
     """
     wanted = {was: key for was, line in lost.items() if (key := likeness(line)) is not None}
     keys = set(wanted.values())
     offered = {at: key for at, line in free.items() if (key := likeness(line)) in keys}
-    for by_session, by_text in itertools.product([True, False], repeat=2):
-        alike = defaultdict(list)
+    for preference in _PREFERENCES:
+        candidates = defaultdict(list)  # Each list is backward, so that `pop` gives the first.
         for at, key in reversed(offered.items()):
-            alike[key, by_session and free[at].session_at, by_text and free[at].text].append(at)
+            line = free[at]
+            candidates[key, preference(line.session_at, line.text)].append(at)
         for was, key in list(wanted.items()):
             line = lost[was]
-            if found := alike.get((key, by_session and places.get(line.session_at), by_text and line.text)):
+            session_at = places.get(line.session_at)  # This is where its session is now.
+            if found := candidates.get((key, preference(session_at, line.text))):
                 at = places[was] = found.pop()
                 del lost[was], wanted[was], free[at], offered[at]
 
