@@ -79,6 +79,8 @@ class Notebook:
 
 # A line that only looks empty is blank too. These are the characters of Stet's is_blank.
 _BLANK = re.compile(r"[\t-\r \x85\xa0\u1680\u2000-\u200d\u2028\u2029\u202f\u205f\u2060\u3000\ufeff]*")
+_WORD = re.compile(r"[^ \t\r\f]+")
+_INTEGER = re.compile(r"[+-]?[0-9]+")
 
 
 def load(path):
@@ -106,7 +108,7 @@ def _split(text):
     for number, line in enumerate(text.removeprefix("\ufeff").split("\n"), 1):
         if _BLANK.fullmatch(line):
             continue
-        words = re.findall(r"[^ \t\r\f]+", line)
+        words = _WORD.findall(line)
         if words[0].startswith("#"):
             comments[len(lines)].append(line.rstrip("\r"))
         else:
@@ -172,7 +174,7 @@ def _full(word, divisions):
 
 
 def _integer(word, low, high):
-    if not re.fullmatch(r"[+-]?[0-9]+", word) or not low <= int(word) <= high:
+    if not _INTEGER.fullmatch(word) or not low <= int(word) <= high:
         raise NotebookError(f"{word!r} isn't a whole number from {low} to {high}")
     return int(word)
 
