@@ -1,21 +1,11 @@
 // These tests run the real main on a simulated machine.
 import glue
 import server/scenarios { CommandResult, run_command, write_file }
-
-// On this mirror, a parabola's rings focus at 10, 40, 90 and 160 divisions.
-const header = """
-  mirror Test
-  diameter 200
-  radius 2000
-  source moving
-  dial 100 1
-  mask m 10 30 50 70 90
-
-  """
-
-fn with_notebook(sessions: Str, scene: fn(), top: Str = header) {
-  scenarios.run(main, autostart: false, files: [("book", top + sessions)], scene)
+import ./books {
+  couder_header, couder_session, couder_ties, f8_header, f8_sphere, header, m_header, round_header,
+  round_parabola, round_sphere,
 }
+import ./commands/harness { couder_report, report_on, with_notebook }
 
 test "readings shows the turns and the flags" with scenarios {
   expected = """
@@ -28,14 +18,15 @@ test "readings shows the turns and the flags" with scenarios {
 
     """
 
-  with_notebook("session 2026-11-02\npass m inward 20 50 50 70", () => {
+  with_notebook(round_header + "session 2026-11-02\npass m inward 20 50 50 70", () => {
     expect run_command("readings book") == CommandResult { stdout: expected }
   })
 }
 
 test "an expect line changes the turn counts" with scenarios {
   pass = "pass m outward 5 5 5 5"
-  with_notebook("session 2026-11-02\n{pass}\nexpect 0\nsession 2026-11-03\n{pass}", () => {
+  book = round_header + "session 2026-11-02\n{pass}\nexpect 0\nsession 2026-11-03\n{pass}"
+  with_notebook(book, () => {
     last_rings =
       run_command("readings book").stdout.lines().filter(line => line.starts_with("   4"))
     expect last_rings == ["   4       5      0  0.050", "   4       5      1  1.050"]
@@ -43,14 +34,15 @@ test "an expect line changes the turn counts" with scenarios {
 }
 
 test "a name can't control the terminal" with scenarios {
-  with_notebook("mask \u{1b}c 0 1 2\nsession 2026-11-02\npass \u{1b}c inward 0 0", () => {
+  book = round_header + "mask \u{1b}c 0 1 2\nsession 2026-11-02\npass \u{1b}c inward 0 0"
+  with_notebook(book, () => {
     result = run_command("readings book")
     expect result.exit_code == 0 and not result.stdout.has(0x1b)
   })
 }
 
 test "a notebook that can't be read exits with 2" with scenarios {
-  with_notebook("session today", () => {
+  with_notebook(round_header + "session today", () => {
     message = "mirror: line 7: \"today\" isn't a date such as 2026-11-02\n"
     expect run_command("readings book") == CommandResult { exit_code: 2, stderr: message }
     expect run_command("readings x")
@@ -59,27 +51,13 @@ test "a notebook that can't be read exits with 2" with scenarios {
 }
 
 test "a note that isn't UTF-8 is refused with its line" with scenarios {
-  with_notebook("", () => {
+  with_notebook(round_header, () => {
     // This is how an old Windows editor saves a degree sign.
-    write_file("book", concat([header, "session 2026-11-02 at 18", [0xb0], "C\n"]))
+    write_file("book", concat([round_header, "session 2026-11-02 at 18", [0xb0], "C\n"]))
     expect run_command("{each("report", "chart", "progress", "readings", "check")} book")
       == CommandResult { exit_code: 2, stderr: "mirror: line 7: this line isn't UTF-8 text\n" }
   })
 }
-
-fn report_on(sessions: Str, options: Str = "", top: Str = header) -> Text {
-  var output = ""
-  with_notebook(sessions, () => {
-    result = run_command("report book {options}".trim())
-    expect result.exit_code == 0 and result.stderr == ""
-    output = result.stdout
-  }, top)
-
-  output
-}
-
-const sphere = "session 2026-11-02 sphere\nexpect 0\npass m outward 5 5 5 5\n"
-const parabola = "session 2026-11-09 parabola\nexpect 100\npass m outward 10 40 90 60\n"
 
 test "the report charts the high rings" with scenarios {
   expected = """
@@ -98,68 +76,76 @@ test "the report charts the high rings" with scenarios {
 
     """
 
-  expect report_on(sphere) == expected
+  expect report_on(round_header + round_sphere) == expected
 }
 
 test "the goal can be changed" with scenarios {
   half_corrected = "session 2026-11-02\nexpect 50\npass m outward 5 20 45 80"
-  expect report_on(half_corrected, "--wave 2").contains("Polish ring 1 (inner side).")
-  expect report_on(half_corrected, "--wave 1").contains("Every ring of this mask meets the goal.")
+  expect report_on(round_header + half_corrected, "--wave 2")
+    .contains("Polish ring 1 (inner side).")
+  expect report_on(round_header + half_corrected, "--wave 1")
+    .contains("Every ring of this mask meets the goal.")
 }
 
 test "sessions are numbered by date" with scenarios {
-  titles = report_on(parabola + sphere).lines().filter(line => line.starts_with("Session"))
+  titles = report_on(round_header + round_parabola + round_sphere)
+    .lines()
+    .filter(line => line.starts_with("Session"))
   expect titles == ["Session 1: 2026-11-02 sphere", "Session 2: 2026-11-09 parabola"]
 }
 
 test "a second mask gets its own shape, and leaves the first one's alone" with scenarios {
-  both = report_on("{sphere}mask n 10 30 50 70 91\npass n outward 10 40 90 60")
+  both = report_on(round_header + "{round_sphere}mask n 10 30 50 70 91\npass n outward 10 40 90 60")
   expect both.contains("Mask m, 1 pass: 0% corrected") and both.contains("Mask n, 1 pass")
 }
 
 test "a tie is reported, and another pass makes up for it" with scenarios {
-  output = report_on("{parabola}pass m inward 60 40 40 10")
+  output = report_on(round_header + "{round_parabola}pass m inward 60 40 40 10")
   expect output.contains("Left out: 40 for ring 3 on line 10, since two turn counts are equally")
   expect output.contains("2 passes: 100% corrected, 0 nm") and output.contains("meets the goal")
 }
 
 test "a tie is left out, wherever the two rings fall between the dial's marks" with scenarios {
   // Rings 3 and 4 are expected at 62.5 and 122.5 divisions, so steps of 10 and 110 both miss by 50.
-  top = header.replace("2000", "1200").replace("10 30 50 70 90", "0 20 40 60 80 100")
-  output = report_on("session 2026-11-02\nexpect 60\npass m outward 0 20 60 70 0", top: top)
+  top = round_header.replace("2000", "1200").replace("10 30 50 70 90", "0 20 40 60 80 100")
+  output = report_on(top + "session 2026-11-02\nexpect 60\npass m outward 0 20 60 70 0")
   expect output.contains("Left out: 70 for ring 4") and output.contains("Measure ring 4 again")
 }
 
 test "a near tie is left out, and its neighbor is kept" with scenarios {
   // Rings 4 and 5 are expected at 136.34 and 176.74 divisions. A step of 90 or -10 misses by 49.6
   // or 50.4, and one of 91 or -9 by 50.6 or 49.4.
-  top = header.replace("2000", "2400").replace("10 30 50 70 90", "0 45 63 77 89 100")
+  top = round_header.replace("2000", "2400").replace("10 30 50 70 90", "0 45 63 77 89 100")
   start = "session 2026-11-02\nexpect 95\npass m outward 10 58 97 36"
-  expect report_on("{start} 26", top: top).contains("Left out: 26 for ring 5")
-  expect not report_on("{start} 27", top: top).contains("Left out")
+  expect report_on(top + "{start} 26").contains("Left out: 26 for ring 5")
+  expect not report_on(top + "{start} 27").contains("Left out")
 }
 
 test "a ring with nothing left is to be measured again" with scenarios {
-  output = report_on("session 2026-11-02\npass m inward 60 40 40 10")
+  output = report_on(round_header + "session 2026-11-02\npass m inward 60 40 40 10")
   expect output.contains("not measured") and output.contains("Measure ring 3 again")
 }
 
 test "passes that differ by a turn are to be measured again" with scenarios {
-  output = report_on("session 2026-11-02\npass m outward 10 40 39 9\npass m outward 10 40 41 11")
+  output = report_on(
+    round_header + "session 2026-11-02\npass m outward 10 40 39 9\npass m outward 10 40 41 11"
+  )
   expect output.contains("passes disagree") and not output.contains("Polish")
 }
 
 test "a session with no shape says so" with scenarios {
-  output = report_on("session 2026-11-02\npass m outward 10 90 40 10")
+  output = report_on(round_header + "session 2026-11-02\npass m outward 10 90 40 10")
   expect output.count("Left out") == 3 and output.contains("too few readings are left")
 }
 
 test "a sphere that could pass for a parabola gets a warning" with scenarios {
-  expect report_on(sphere.replace("expect 0\n", "")).contains("add an expect line")
+  expect report_on(round_header + round_sphere.replace("expect 0\n", ""))
+    .contains("add an expect line")
 }
 
 test "an empty notebook says so" with scenarios {
-  expect report_on(each("", "session 2026-11-02")).ends_with("There are no passes yet.\n")
+  expect report_on(round_header + each("", "session 2026-11-02"))
+    .ends_with("There are no passes yet.\n")
 }
 
 test "a session's effect is charted ring by ring" with scenarios {
@@ -172,21 +158,22 @@ test "a session's effect is charted ring by ring" with scenarios {
        4  -210       ###############|
     """
 
-  expect report_on(sphere + parabola).contains(improved)
+  expect report_on(round_header + round_sphere + round_parabola).contains(improved)
 
-  spoiled = report_on(sphere + parabola.replace("11-09", "11-01"))
+  spoiled = report_on(round_header + round_sphere + round_parabola.replace("11-09", "11-01"))
   expect spoiled.contains("0 to 285 nm peak to valley, worse")
   expect spoiled.contains("   3   +53                      |####\n")
 }
 
 test "an effect skips sessions with another mask or a doubtful shape" with scenarios {
   between = each("mask n 10 30 50 70 90\npass n outward 10 40 90 60", "pass m inward 60 40 40 10")
-  output = report_on("{sphere}session 2026-11-05\n{between}\n{parabola}")
+  output = report_on(round_header + "{round_sphere}session 2026-11-05\n{between}\n{round_parabola}")
   expect output.count("Since") == 1 and output.contains("Since session 1: 285 to 0")
 }
 
 test "the picture colors the high rings, and shows the effect" with scenarios {
-  with_notebook(sphere + parabola.replace("parabola", "<b> & co"), () => {
+  book = round_header + round_sphere + round_parabola.replace("parabola", "<b> & co")
+  with_notebook(book, () => {
     picture = run_command("chart book").stdout
     expect picture.count("fill='#e08a3c'") == 4 and picture.count("fill='#a9c7dd'") == 4
     expect picture.count("<polyline") == 1 and picture.contains(">-285</text>")
@@ -195,32 +182,19 @@ test "the picture colors the high rings, and shows the effect" with scenarios {
 }
 
 test "the picture follows the goal" with scenarios {
-  with_notebook("session 2026-11-02\nexpect 50\npass m outward 5 20 45 80", () => {
+  with_notebook(round_header + "session 2026-11-02\nexpect 50\npass m outward 5 20 45 80", () => {
     picture = run_command("chart book --wave 2").stdout
     expect picture.count("fill='#e08a3c'") == 1 and picture.contains("Polish ring 1 (inner side).")
   })
 }
 
 test "the picture draws no glass where there's no shape" with scenarios {
-  with_notebook("session 2026-11-02\npass m outward 10 90 40 10", () => {
+  with_notebook(round_header + "session 2026-11-02\npass m outward 10 90 40 10", () => {
     picture = run_command("chart book").stdout
     expect picture.contains("too few readings are left to give a shape. Left out 3 readings.")
     expect not picture.contains("<polygon") and not picture.contains("assume a near parabola")
   })
 }
-
-// On this mirror, a parabola's rings focus about a turn apart, so its digits are a sphere's too.
-const f8_header = """
-  mirror M
-  diameter 200
-  radius 3200
-  source fixed
-  dial 25 0.635
-  mask m 20 48 65 78 90 100
-
-  """
-
-const f8_sphere = "session 2026-11-02\npass m outward 5 5 5 5 5\npass m inward 7 7 7 7 7\n"
 
 const f8_opening = """
   M: 200 mm, radius of curvature 3200 mm, fixed source
@@ -259,8 +233,7 @@ const warning = "The turn counts assume a near parabola. If it isn't one yet, ad
 const refusal = "Add an expect line before trusting this shape."
 
 test "a sphere that reads like a parabola isn't called finished" with scenarios {
-  expect report_on(f8_sphere, top: f8_header)
-    == "{f8_opening}{read_as_parabola}{warning}\n{refusal}\n"
+  expect report_on(f8_header + f8_sphere) == "{f8_opening}{read_as_parabola}{warning}\n{refusal}\n"
 }
 
 test "a sphere that reads like a near parabola gets no advice to polish" with scenarios {
@@ -279,12 +252,12 @@ test "a sphere that reads like a near parabola gets no advice to polish" with sc
 
     """
 
-  expect report_on(f8_sphere, top: f6_header) == f8_opening.replace("3200", "2400") + expected
+  expect report_on(f6_header + f8_sphere) == f8_opening.replace("3200", "2400") + expected
 }
 
 test "an expect line is believed, right or wrong" with scenarios {
-  expect report_on("{f8_sphere}expect 0", top: f8_header) == f8_opening + read_as_sphere
-  expect report_on("{f8_sphere}expect 100", top: f8_header)
+  expect report_on(f8_header + "{f8_sphere}expect 0") == f8_opening + read_as_sphere
+  expect report_on(f8_header + "{f8_sphere}expect 100")
     == "{f8_opening}{read_as_parabola}Every ring of this mask meets the goal.\n"
 }
 
@@ -330,7 +303,7 @@ test "a shape that needs an expect line has no effect, and is passed over" with 
 
     """
 
-  expect report_on(sessions, top: f8_header) == "{f8_opening}{read_as_sphere}\n{later}"
+  expect report_on(f8_header + sessions) == "{f8_opening}{read_as_sphere}\n{later}"
 }
 
 test "no expect line is needed if a sphere and a parabola give the same turns" with scenarios {
@@ -373,7 +346,7 @@ test "no expect line is needed if a sphere and a parabola give the same turns" w
     """
 
   long_turn = f8_header.replace("25 0.635", "100 2.54")
-  expect report_on(sessions, top: long_turn) == f8_opening + expected
+  expect report_on(long_turn + sessions) == f8_opening + expected
 }
 
 const one_pass = "session 2026-11-02\npass m outward 5 5 5 5 5\n"
@@ -404,7 +377,7 @@ test "a doubt about turn counts leaves the session's other masks alone" with sce
 
     """
 
-  expect report_on("mask rim 96 98 100\n{one_pass}pass rim outward 5 5", top: f8_header)
+  expect report_on(f8_header + "mask rim 96 98 100\n{one_pass}pass rim outward 5 5")
     == "{f8_opening}{one_pass_refused}\n{rim}"
 }
 
@@ -418,12 +391,12 @@ test "with no shape, the advice is still to measure again" with scenarios {
 
     """
 
-  expect report_on("mask edge 90 95 100\n{one_pass}pass edge outward 5 5", top: f8_header)
+  expect report_on(f8_header + "mask edge 90 95 100\n{one_pass}pass edge outward 5 5")
     == "{f8_opening}{one_pass_refused}\n{edge}"
 }
 
 test "a ring to measure again comes before an expect line, but every ring is gray" with scenarios {
-  with_notebook("session 2026-11-02\npass m inward 60 40 40 10", () => {
+  with_notebook(round_header + "session 2026-11-02\npass m inward 60 40 40 10", () => {
     advice = "Measure ring 3 again before trusting this shape."
     expect run_command("report book").stdout.ends_with("{warning}\n{advice}\n")
 
@@ -435,26 +408,8 @@ test "a ring to measure again comes before an expect line, but every ring is gra
 test "one pass that a sphere would count differently is enough for a doubt" with scenarios {
   // A parabola's step is 30 divisions. A sphere would count 48 alike, but not 50 or 52.
   passes = "pass n outward 0 48\npass n outward 0 {each(50, 52)}\npass n inward 48 0"
-  expect report_on("mask n 10 30 50\nsession 2026-11-02\n{passes}").ends_with("{refusal}\n")
-}
-
-// This is the mirror in examples/eight-inch.txt.
-const couder_header = """
-  mirror M
-  diameter 200
-  radius 2400
-  source moving
-  dial 100 1
-  mask couder 0 45 63 77 89 100
-
-  """
-
-fn couder_session(passes: [Str], date: Str = "2026-11-02", expected: Int = 100) -> Text {
-  "session {date}\nexpect {expected}\n{passes.map(pass => "pass couder {pass}\n").join("")}"
-}
-
-fn couder_report(passes: [Str], options: Str = "") -> Text {
-  report_on(couder_session(passes), options, couder_header)
+  expect report_on(round_header + "mask n 10 30 50\nsession 2026-11-02\n{passes}")
+    .ends_with("{refusal}\n")
 }
 
 test "close passes are averaged, even if each alone misses the goal" with scenarios {
@@ -464,7 +419,7 @@ test "close passes are averaged, even if each alone misses the goal" with scenar
 }
 
 test "a pass's only remaining reading isn't used or listed" with scenarios {
-  output = report_on("{parabola}pass m outward 10 90 40 10")
+  output = report_on(round_header + "{round_parabola}pass m outward 10 90 40 10")
   expect output.contains("   1   10-30     1 ") and not output.contains("for ring 1")
   expect output.count("Left out") == 3
 }
@@ -485,10 +440,10 @@ test "a turned-down edge is polished on its inner side only" with scenarios {
 
   edge = "outward 0 50 91 33 15"
   expect couder_report([edge]).ends_with(expected)
-  with_notebook(couder_session([edge]), () => {
+  with_notebook(couder_header + couder_session([edge]), () => {
     expect run_command("chart book").stdout
       .contains(">Polish rings 1 (outer side), 2, 3, 4, 5 (inner side).<")
-  }, couder_header)
+  })
 }
 
 test "an edge that's exactly at the goal meets it" with scenarios {
@@ -498,8 +453,8 @@ test "an edge that's exactly at the goal meets it" with scenarios {
 }
 
 test "a sphere isn't polished beside its lowest zone" with scenarios {
-  session = couder_session(["outward 31 33 32 35 34", "inward 39 38 37 36 36"], expected: 0)
-  expect report_on(session, top: couder_header)
+  session = couder_session(["outward 31 33 32 35 34", "inward 39 38 37 36 36"], correction: 0)
+  expect report_on(couder_header + session)
     .ends_with("\nPolish rings 1, 2 (inner side), 4 (outer side), 5.\n")
 }
 
@@ -508,17 +463,12 @@ test "each session's advice names its own sides" with scenarios {
     + couder_session(["outward 0 50 91 33 6"], "2026-11-09")
     + couder_session(["outward 0 50 91 33 50"], "2026-11-16")
 
-  expect report_on(sessions, top: couder_header).lines().filter(line => line.starts_with("Polish"))
-    == [
-      "Polish rings 2 (outer side), 3, 4, 5 (inner side).",
-      "Polish rings 2 (outer side), 3, 4, 5 (inner side).",
-      "Polish ring 5 (outer side).",
-    ]
+  expect report_on(couder_header + sessions).lines().filter(line => line.starts_with("Polish")) == [
+    "Polish rings 2 (outer side), 3, 4, 5 (inner side).",
+    "Polish rings 2 (outer side), 3, 4, 5 (inner side).",
+    "Polish ring 5 (outer side).",
+  ]
 }
-
-// The step between rings 2 and 3 is a tie both ways, so each pass keeps the ring that the other
-// drops.
-const tied_both_ways = ["outward 0 50 41 85 28", "inward 28 85 41 50 98"]
 
 test "a step that no pass could settle is to be measured again" with scenarios {
   expected = """
@@ -536,31 +486,31 @@ test "a step that no pass could settle is to be measured again" with scenarios {
 
     """
 
-  expect couder_report(tied_both_ways).ends_with(expected)
-  with_notebook(couder_session(tied_both_ways), () => {
+  expect couder_report(couder_ties).ends_with(expected)
+  with_notebook(couder_header + couder_session(couder_ties), () => {
     picture = run_command("chart book").stdout
     expect picture.contains(">Measure rings 2, 3 again") and picture.count("fill='#d9d9d9'") == 2
-  }, couder_header)
+  })
 }
 
 test "a shape with an unsure step has no effect, and is passed over" with scenarios {
-  sessions = couder_session(["outward 72 2 22 38 51"], expected: 50)
-    + couder_session(tied_both_ways, "2026-11-09")
+  sessions = couder_session(["outward 72 2 22 38 51"], correction: 50)
+    + couder_session(couder_ties, "2026-11-09")
     + couder_session(["outward 15 60 96 27 51"], "2026-11-16", 80)
 
-  output = report_on(sessions, top: couder_header)
+  output = report_on(couder_header + sessions)
   expect output.count("Since") == 1 and output.contains("Since session 1: 132 to 58 nm")
   expect output.ends_with("\nPolish rings 1 (inner side), 5 (outer side).\n")
 }
 
 test "one pass that kept both rings settles their step" with scenarios {
-  output = couder_report([tied_both_ways[0], tied_both_ways[1], "outward 0 48 44 86 28"])
+  output = couder_report([couder_ties[0], couder_ties[1], "outward 0 48 44 86 28"])
   expect output.count("Left out") == 2 and not output.contains("step unsure")
   expect output.ends_with("\nPolish rings 1, 2 (inner side), 4 (outer side), 5.\n")
 }
 
 test "a ring with no reading doesn't put its neighbors in doubt" with scenarios {
-  output = couder_report([tied_both_ways[0]])
+  output = couder_report([couder_ties[0]])
   expect not output.contains("step unsure")
   expect output.ends_with("\nMeasure ring 3 again before trusting this shape.\n")
 }
@@ -600,9 +550,9 @@ test "readings counts a pinned pass's turns from what I wrote" with scenarios {
 
     """
 
-  with_notebook(session, () => {
+  with_notebook(couder_header + session, () => {
     expect run_command("readings book") == CommandResult { stdout: expected }
-  }, couder_header)
+  })
 }
 
 test "unpinned passes go by the average of the guides" with scenarios {
@@ -659,16 +609,14 @@ test "unpinned passes go by the average of the guides" with scenarios {
 
     """
 
-  with_notebook(session + each("", "\nexpect 0", "\nexpect 1000"), () => {
+  with_notebook(couder_header + session + each("", "\nexpect 0", "\nexpect 1000"), () => {
     expect run_command("readings book") == CommandResult { stdout: expected }
-  }, couder_header)
+  })
 }
 
 test "a pinned pass takes the place of an expect line" with scenarios {
-  expect report_on(
-    "{f8_sphere}{each("", "expect 100\n")}pass m outward 2:5 5 5 5 2:5",
-    top: f8_header,
-  ).ends_with("high\nPolish rings 1 (inner side), 5 (outer side).\n")
+  expect report_on(f8_header + "{f8_sphere}{each("", "expect 100\n")}pass m outward 2:5 5 5 5 2:5")
+    .ends_with("high\nPolish rings 1 (inner side), 5 (outer side).\n")
 }
 
 test "a pinned pass settles a 300 mm f/5 with no expect line" with scenarios {
@@ -703,7 +651,7 @@ test "a pinned pass settles a 300 mm f/5 with no expect line" with scenarios {
 
     """
 
-  expect report_on(book, top: "") == expected
+  expect report_on(book) == expected
 }
 
 test "a pinned pass leaves other masks and sessions alone, and has effects with them"
@@ -782,14 +730,14 @@ test "a pinned pass leaves other masks and sessions alone, and has effects with 
 
     """
 
-  expect report_on(sessions, top: couder_header).ends_with(expected)
-  with_notebook(sessions, () => {
+  expect report_on(couder_header + sessions).ends_with(expected)
+  with_notebook(couder_header + sessions, () => {
     picture = run_command("chart book").stdout
     expect picture.contains(
       ">Mask couder, 2 passes, 1 pinned: 88% corrected, 37 nm peak to valley<"
     )
     expect picture.count("pinned") == 2 and picture.count("assume a near parabola") == 1
-  }, couder_header)
+  })
 }
 
 test "short readings that don't fit the barrel are left out" with scenarios {
@@ -831,11 +779,11 @@ test "full readings settle a step that was a tie both ways" with scenarios {
 }
 
 test "a full reading in a pass that isn't pinned refuses the notebook" with scenarios {
-  with_notebook(couder_session(["outward 12:88 39 80 14:17 39"]), () => {
+  with_notebook(couder_header + couder_session(["outward 12:88 39 80 14:17 39"]), () => {
     message = "mirror: line 9: a pass with a full reading has to begin and end with one\n"
     expect run_command("{each("report", "chart", "readings", "check")} book")
       == CommandResult { exit_code: 2, stderr: message }
-  }, couder_header)
+  })
 }
 
 const finished = "The mirror is finished."
@@ -843,11 +791,11 @@ const unfinished = "The mirror isn't finished yet."
 const unknown = "Can't tell yet whether the mirror is finished."
 const unmeasured = "Measure the whole mirror before calling it finished."
 
-fn expect_progress(sessions: Str, lines: [Str], options: Str = "", top: Str = couder_header) {
-  with_notebook(sessions, () => {
+fn expect_progress(book: Str, lines: [Str], options: Str = "") {
+  with_notebook(book, () => {
     expect run_command("progress book {options}".trim())
       == CommandResult { stdout: lines.join("\n") + "\n" }
-  }, top)
+  })
 }
 
 test "progress rates each session, and says when the mirror is finished" with scenarios {
@@ -869,7 +817,7 @@ test "progress rates each session, and says when the mirror is finished" with sc
     pass couder inward 13:82 42 2 61 12:10
     """
 
-  expect_progress(sessions, [
+  expect_progress(couder_header + sessions, [
     "Session 1, 2027-01-02, mask couder: 227 nm, 1/1.2 wave, keep polishing",
     "Session 2, 2027-01-04, mask couder: 132 nm, 1/2.0 wave, keep polishing",
     "Session 3, 2027-01-08, mask couder: 37 nm, 1/7.4 wave, keep polishing",
@@ -886,7 +834,7 @@ test "progress goes by the last session, and 34 nm just meets the goal" with sce
     pass couder outward 7:54 7:97 8:34 8:70 9:02
     """
 
-  expect_progress(sessions, [
+  expect_progress(couder_header + sessions, [
     "Session 1, 2027-01-04, mask couder: 34 nm, 1/8.0 wave, meets the goal",
     "Session 2, 2027-01-05, mask couder: 35 nm, 1/7.8 wave, keep polishing",
     unfinished,
@@ -908,7 +856,7 @@ test "progress has the report's order and numbers, and follows the goal" with sc
     """
 
   expect_progress(
-    sessions,
+    couder_header + sessions,
     [
       "Session 1, 2027-01-02, mask couder: 132 nm, 1/2.0 wave, keep polishing",
       "Session 1, 2027-01-02, mask coarse: 114 nm, 1/2.4 wave, keep polishing",
@@ -938,17 +886,13 @@ test "progress counts whole waves above 275 nm" with scenarios {
     pass seven outward 5:19 6:20 7:19 8:14 9:16 10:14 11:11
     """
 
-  expect_progress(
-    book,
-    [
-      "Session 1, 2027-01-02, mask seven: 551 nm, 2.1 waves, keep polishing",
-      "Session 2, 2027-01-03, mask seven: 550 nm, 2.0 waves, keep polishing",
-      "Session 3, 2027-01-04, mask seven: 276 nm, 1.1 waves, keep polishing",
-      "Session 4, 2027-01-05, mask seven: 275 nm, 1/1.0 wave, keep polishing",
-      unfinished,
-    ],
-    top: "",
-  )
+  expect_progress(book, [
+    "Session 1, 2027-01-02, mask seven: 551 nm, 2.1 waves, keep polishing",
+    "Session 2, 2027-01-03, mask seven: 550 nm, 2.0 waves, keep polishing",
+    "Session 3, 2027-01-04, mask seven: 276 nm, 1.1 waves, keep polishing",
+    "Session 4, 2027-01-05, mask seven: 275 nm, 1/1.0 wave, keep polishing",
+    unfinished,
+  ])
 }
 
 test "progress rates a perfect shape, and can't tell without one" with scenarios {
@@ -966,60 +910,54 @@ test "progress rates a perfect shape, and can't tell without one" with scenarios
     pass two outward 100 600
     """
 
-  expect_progress(
-    book,
-    [
-      "Session 1, 2027-01-04, mask two: 0 nm, 1/275.0 wave, meets the goal",
-      "Session 2, 2027-01-05, mask two: can't tell",
-      unknown,
-    ],
-    top: "",
-  )
+  expect_progress(book, [
+    "Session 1, 2027-01-04, mask two: 0 nm, 1/275.0 wave, meets the goal",
+    "Session 2, 2027-01-05, mask two: can't tell",
+    unknown,
+  ])
 }
 
 test "progress says if there are no passes" with scenarios {
-  expect_progress(each("", "session 2027-01-04\n"), ["There are no passes yet."])
+  expect_progress(couder_header + each("", "session 2027-01-04\n"), ["There are no passes yet."])
 }
 
 test "progress fails as the report does" with scenarios {
   arguments = each("book", "missing", "good --wave 0", "good --wave 276", "good --wave", "")
-  with_notebook("session 2027-01-04\nexpect 50\npass couder outward 72 2 22 38\n", () => {
-    write_file("good", header + sphere)
+  book = couder_header + "session 2027-01-04\nexpect 50\npass couder outward 72 2 22 38\n"
+  with_notebook(book, () => {
+    write_file("good", round_header + round_sphere)
     result = run_command("progress {arguments}".trim())
     expect result.exit_code == 2 and result.stdout == ""
     expect result.stderr.replace("progress", "report")
       == run_command("report {arguments}".trim()).stderr
 
     if arguments == "book" { expect result.stderr.contains("line 9") }
-  }, couder_header)
+  })
 }
 
 test "progress can't tell from turn counts that were only assumed" with scenarios {
   expect_progress(
-    f8_sphere,
+    f8_header + f8_sphere,
     ["Session 1, 2026-11-02, mask m: 3 nm, 1/91.6 wave, can't tell", unknown],
     each("", "--wave 275"),
-    f8_header,
   )
 
-  expect_progress(
-    "{f8_sphere}expect 0",
-    ["Session 1, 2026-11-02, mask m: 87 nm, 1/3.1 wave, keep polishing", unfinished],
-    top: f8_header,
-  )
+  expect_progress(f8_header + "{f8_sphere}expect 0", [
+    "Session 1, 2026-11-02, mask m: 87 nm, 1/3.1 wave, keep polishing",
+    unfinished,
+  ])
 }
 
 test "progress can't tell while a ring is unmeasured" with scenarios {
-  expect_progress(
-    "session 2026-11-02\nexpect 100\npass m inward 60 40 40 10",
-    ["Session 1, 2026-11-02, mask m: 0 nm, 1/275.0 wave, can't tell", unknown],
-    top: header,
-  )
+  expect_progress(round_header + "session 2026-11-02\nexpect 100\npass m inward 60 40 40 10", [
+    "Session 1, 2026-11-02, mask m: 0 nm, 1/275.0 wave, can't tell",
+    unknown,
+  ])
 }
 
 test "progress can't tell while a step is unsure" with scenarios {
   expect_progress(
-    couder_session(tied_both_ways),
+    couder_header + couder_session(couder_ties),
     ["Session 1, 2026-11-02, mask couder: 107 nm, 1/2.5 wave, can't tell", unknown],
     each("", "--wave 2"),
   )
@@ -1028,17 +966,16 @@ test "progress can't tell while a step is unsure" with scenarios {
 test "progress can't tell from passes that disagree" with scenarios {
   // These two average to a parabola, though each shows high rings.
   expect_progress(
-    "session 2026-11-02\nexpect 100\npass m outward 10 60 90 40\npass m outward 10 20 90 80",
+    round_header
+      + "session 2026-11-02\nexpect 100\npass m outward 10 60 90 40\npass m outward 10 20 90 80",
     ["Session 1, 2026-11-02, mask m: 0 nm, 1/275.0 wave, can't tell", unknown],
-    top: header,
   )
 
   // This mirror is a parabola, and one misread pass makes it look high.
-  expect_progress(
-    "{parabola}pass m outward 10 40 90 0",
-    ["Session 1, 2026-11-09, mask m: 48 nm, 1/5.7 wave, can't tell", unknown],
-    top: header,
-  )
+  expect_progress(round_header + "{round_parabola}pass m outward 10 40 90 0", [
+    "Session 1, 2026-11-09, mask m: 48 nm, 1/5.7 wave, can't tell",
+    unknown,
+  ])
 }
 
 test "one mask can't finish the mirror while another of its session says otherwise" with scenarios {
@@ -1049,13 +986,13 @@ test "one mask can't finish the mirror while another of its session says otherwi
   )
 
   high = "Session 1, 2026-11-02, mask m: 87 nm, 1/3.1 wave, keep polishing"
-  expect_progress("{f8_sphere}expect 0\n{rim}", [high, rim_line, unfinished], top: top)
+  expect_progress(top + "{f8_sphere}expect 0\n{rim}", [high, rim_line, unfinished])
 
   assumed = "Session 1, 2026-11-02, mask m: 3 nm, 1/91.6 wave, can't tell"
-  expect_progress("{f8_sphere}{rim}", [assumed, rim_line, unknown], top: top)
+  expect_progress(top + "{f8_sphere}{rim}", [assumed, rim_line, unknown])
 
   level = "Session 1, 2026-11-02, mask m: 3 nm, 1/91.6 wave, meets the goal"
-  expect_progress("{f8_sphere}expect 100\n{rim}", [level, rim_line, finished], top: top)
+  expect_progress(top + "{f8_sphere}expect 100\n{rim}", [level, rim_line, finished])
 }
 
 const couder_parabola = "expect 100\npass couder outward 10 60 2 43 86\n"
@@ -1071,7 +1008,7 @@ test "a mask over the center alone doesn't finish the mirror" with scenarios {
     pass c outward 30 30
     """
 
-  expect_progress(sessions, [
+  expect_progress(couder_header + sessions, [
     "Session 1, 2027-01-04, mask couder: 231 nm, 1/1.1 wave, keep polishing",
     "Session 2, 2027-01-05, mask c: 26 nm, 1/10.5 wave, meets the goal",
     unmeasured,
@@ -1079,10 +1016,10 @@ test "a mask over the center alone doesn't finish the mirror" with scenarios {
 }
 
 test "polishing that wasn't measured doesn't leave the mirror finished" with scenarios {
-  expect_progress("session 2027-01-04\n{couder_parabola}session 2027-01-05 30 more minutes\n", [
-    "Session 1, 2027-01-04, mask couder: 1 nm, 1/275.0 wave, meets the goal",
-    unmeasured,
-  ])
+  expect_progress(
+    couder_header + "session 2027-01-04\n{couder_parabola}session 2027-01-05 30 more minutes\n",
+    ["Session 1, 2027-01-04, mask couder: 1 nm, 1/275.0 wave, meets the goal", unmeasured],
+  )
 }
 
 test "narrow masks don't add up to one that spans the mirror" with scenarios {
@@ -1097,7 +1034,7 @@ test "narrow masks don't add up to one that spans the mirror" with scenarios {
     pass rim outward 30 30
     """
 
-  expect_progress(sessions, [
+  expect_progress(couder_header + sessions, [
     "Session 1, 2027-01-04, mask c: 26 nm, 1/10.5 wave, meets the goal",
     "Session 1, 2027-01-04, mask zone: 19 nm, 1/14.4 wave, meets the goal",
     "Session 1, 2027-01-04, mask rim: 31 nm, 1/8.8 wave, meets the goal",
@@ -1105,7 +1042,7 @@ test "narrow masks don't add up to one that spans the mirror" with scenarios {
   ])
 }
 
-const six_inch_header = "mirror M\ndiameter 150\nradius 2400\nsource moving\ndial 100 1\n"
+const six_inch_header = header(diameter: 150, radius: 2400)
 
 test "a mask from exactly 30% to exactly 95% spans the mirror" with scenarios {
   sessions = """
@@ -1123,7 +1060,7 @@ test "a mask from exactly 30% to exactly 95% spans the mirror" with scenarios {
     finished,
   ]
 
-  expect_progress(sessions, lines, top: six_inch_header)
+  expect_progress(six_inch_header + sessions, lines)
 }
 
 test "a mask that just misses either limit doesn't span the mirror" with scenarios {
@@ -1142,14 +1079,14 @@ test "a mask that just misses either limit doesn't span the mirror" with scenari
     unmeasured,
   ]
 
-  expect_progress(sessions, lines, top: six_inch_header)
+  expect_progress(six_inch_header + sessions, lines)
 }
 
 test "the last session is the last as they're numbered" with scenarios {
-  expect_progress("session 2027-01-05\nsession 2027-01-05\n{couder_parabola}session 2027-01-04\n", [
-    "Session 3, 2027-01-05, mask couder: 1 nm, 1/275.0 wave, meets the goal",
-    finished,
-  ])
+  expect_progress(
+    couder_header + "session 2027-01-05\nsession 2027-01-05\n{couder_parabola}session 2027-01-04\n",
+    ["Session 3, 2027-01-05, mask couder: 1 nm, 1/275.0 wave, meets the goal", finished],
+  )
 }
 
 const rim_session = "mask rim 80 90 100\nsession 2027-01-05\nexpect 0\npass rim outward 30 30\n"
@@ -1161,12 +1098,16 @@ test "an earlier session's mask doesn't count as spanning the mirror" with scena
     unmeasured,
   ]
 
-  expect_progress("session 2027-01-04\n{couder_parabola}{rim_session}", lines, "--wave 4")
+  expect_progress(
+    couder_header + "session 2027-01-04\n{couder_parabola}{rim_session}",
+    lines,
+    "--wave 4",
+  )
 }
 
 test "a narrow mask can still show that the mirror isn't finished" with scenarios {
   expect_progress(
-    "{rim_session}session 2027-01-06\n",
+    couder_header + "{rim_session}session 2027-01-06\n",
     ["Session 1, 2027-01-05, mask rim: 31 nm, 1/8.8 wave, keep polishing", unfinished],
     "--wave 10",
   )
@@ -1193,7 +1134,7 @@ test "check compares the simple sessions, and says why it skips the others" with
 
     """
 
-  with_notebook(sphere + parabola + others, () => {
+  with_notebook(round_header + round_sphere + round_parabola + others, () => {
     expect run_command("check book") == CommandResult { stdout: expected }
   })
 }
@@ -1228,27 +1169,27 @@ test "check compares passes that are all full, and skips those that are partly s
 
     """
 
-  with_notebook(sessions, () => {
+  with_notebook(couder_header + sessions, () => {
     expect run_command("check book") == CommandResult { stdout: expected }
-  }, couder_header)
+  })
 }
 
 test "both readers skip a line that only looks empty" with scenarios {
-  with_notebook("\u{a0}\n{sphere}", () => {
+  with_notebook(round_header + "\u{a0}\n{round_sphere}", () => {
     expect run_command("check book")
       == CommandResult { stdout: "2026-11-02 agrees\n1 agreed, 0 differed, 0 skipped\n" }
   })
 }
 
 test "the year 0 is refused, as Python refuses it" with scenarios {
-  with_notebook(sphere.replace("2026", "0000"), () => {
+  with_notebook(round_header + round_sphere.replace("2026", "0000"), () => {
     message = "mirror: line 7: \"0000-11-02\" isn't a date such as 2026-11-02\n"
     expect run_command("report book") == CommandResult { exit_code: 2, stderr: message }
   })
 }
 
 test "check exits with 1 if the old reader disagrees" with scenarios {
-  with_notebook(sphere, () => {
+  with_notebook(round_header + round_sphere, () => {
     OldReader.read.answer_next([])
     expect run_command("check book") == CommandResult {
       exit_code: 1,
@@ -1259,7 +1200,7 @@ test "check exits with 1 if the old reader disagrees" with scenarios {
 }
 
 test "check exits with 1 if the old reader refuses the notebook" with scenarios {
-  with_notebook(sphere, () => {
+  with_notebook(round_header + round_sphere, () => {
     OldReader.read.answer_next(glue.LibraryError { message: "line 3" })
     expect run_command("check book") == CommandResult {
       exit_code: 1,
@@ -1270,7 +1211,7 @@ test "check exits with 1 if the old reader refuses the notebook" with scenarios 
 
 test "a bad command line exits with 2" with scenarios {
   arguments = each("report", "polish book", "report book --wave 0", "chart book --wave 276")
-  with_notebook(sphere, () => {
+  with_notebook(round_header + round_sphere, () => {
     result = run_command(arguments)
     expect result.exit_code == 2 and result.stdout == ""
   })
@@ -1306,7 +1247,7 @@ test "a refusal names the damaged line, or a later one that relies on it" (
   at = Int(position) % bytes.size
   bytes[at] = new_byte
   damaged = bytes[..at].count(byte => byte == '\n') + 1
-  with_notebook("", () => {
+  with_notebook(round_header, () => {
     write_file("book", bytes)
     result = run_command("readings book")
     if result.exit_code == 0 {
@@ -1347,9 +1288,6 @@ test "the ends of every range give numbers" {
   expect notebook.parse(text).sessions.size == 3
   run_every_command(text)
 }
-
-const plain_header = "mirror M\ndiameter 200\nradius 2400\nsource moving\ndial 100 1\n"
-const m_header = "{plain_header}mask m 0 45 63 77 89 100\n"
 
 test "a session can make the mirror worse, or no different" with scenarios {
   sessions = """
@@ -1418,7 +1356,7 @@ test "a session can make the mirror worse, or no different" with scenarios {
 
     """
 
-  expect report_on(sessions, top: m_header) == expected
+  expect report_on(m_header + sessions) == expected
 }
 
 test "just the ring whose passes disagree is to be measured again" with scenarios {
@@ -1447,7 +1385,7 @@ test "just the ring whose passes disagree is to be measured again" with scenario
 
     """
 
-  expect report_on(sessions, top: m_header) == expected
+  expect report_on(m_header + sessions) == expected
 }
 
 test "an untidy notebook gets a tidy report, in order of date" with scenarios {
@@ -1505,7 +1443,7 @@ test "an untidy notebook gets a tidy report, in order of date" with scenarios {
 
     """
 
-  expect report_on(lines.join("\r\n") + "\r\n", "--wave 4", top: "") == expected
+  expect report_on(lines.join("\r\n") + "\r\n", "--wave 4") == expected
 }
 
 test "a session with only an expect line has no passes" with scenarios {
@@ -1517,7 +1455,7 @@ test "a session with only an expect line has no passes" with scenarios {
 
     """
 
-  expect report_on("session 2027-01-04\nexpect 50\n", top: m_header) == expected
+  expect report_on(m_header + "session 2027-01-04\nexpect 50\n") == expected
 }
 
 test "check goes in the notebook's order" with scenarios {
@@ -1541,9 +1479,9 @@ test "check goes in the notebook's order" with scenarios {
 
     """
 
-  with_notebook(sessions, () => {
+  with_notebook(m_header + sessions, () => {
     expect run_command("check book") == CommandResult { stdout: expected }
-  }, m_header)
+  })
 }
 
 test "a full reading's sign belongs to its turns alone" with scenarios {
@@ -1573,9 +1511,9 @@ test "a full reading's sign belongs to its turns alone" with scenarios {
 
     """
 
-  with_notebook(session, () => {
+  with_notebook(m_header + session, () => {
     expect run_command("readings book") == CommandResult { stdout: expected }
-  }, m_header)
+  })
 }
 
 test "a mask has to come before its passes" with scenarios {
@@ -1587,10 +1525,10 @@ test "a mask has to come before its passes" with scenarios {
 
     """
 
-  with_notebook(session, () => {
+  with_notebook(m_header + session, () => {
     message = "mirror: line 9: no mask named \"late\" comes before this line\n"
     expect run_command("chart book") == CommandResult { exit_code: 2, stderr: message }
-  }, m_header)
+  })
 }
 
 const wrapped_note: Str = embed "golden/wrapped-note.svg"
@@ -1607,7 +1545,7 @@ test "a long note wraps, and moves the rest of its row down" with scenarios {
 
     """
 
-  with_notebook(sessions, () => {
+  with_notebook(header(radius: 2400) + sessions, () => {
     expect run_command("chart book") == CommandResult { stdout: wrapped_note }
-  }, plain_header)
+  })
 }
