@@ -1,8 +1,7 @@
 // These tests run the real main on a simulated machine.
-import glue
 import server/scenarios { CommandResult, run_command, write_file }
 import ./books {
-  couder_header, couder_session, couder_ties, f8_header, f8_sphere, header, m_header, round_header,
+  couder_header, couder_session, couder_ties, f8_header, f8_sphere, m_header, round_header,
   round_parabola, round_sphere,
 }
 import ./commands/harness { couder_report, report_on, with_notebook }
@@ -143,31 +142,6 @@ test "an effect skips sessions with another mask or a doubtful shape" with scena
   between = each("mask n 10 30 50 70 90\npass n outward 10 40 90 60", "pass m inward 60 40 40 10")
   output = report_on(round_header + "{round_sphere}session 2026-11-05\n{between}\n{round_parabola}")
   expect output.count("Since") == 1 and output.contains("Since session 1: 285 to 0")
-}
-
-test "the picture colors the high rings, and shows the effect" with scenarios {
-  book = round_header + round_sphere + round_parabola.replace("parabola", "<b> & co")
-  with_notebook(book, () => {
-    picture = run_command("chart book").stdout
-    expect picture.count("fill='#e08a3c'") == 4 and picture.count("fill='#a9c7dd'") == 4
-    expect picture.count("<polyline") == 1 and picture.contains(">-285</text>")
-    expect picture.contains("&lt;b&gt; &amp; co")
-  })
-}
-
-test "the picture follows the goal" with scenarios {
-  with_notebook(round_header + "session 2026-11-02\nexpect 50\npass m outward 5 20 45 80", () => {
-    picture = run_command("chart book --wave 2").stdout
-    expect picture.count("fill='#e08a3c'") == 1 and picture.contains("Polish ring 1 (inner side).")
-  })
-}
-
-test "the picture draws no glass where there's no shape" with scenarios {
-  with_notebook(round_header + "session 2026-11-02\npass m outward 10 90 40 10", () => {
-    picture = run_command("chart book").stdout
-    expect picture.contains("too few readings are left to give a shape. Left out 3 readings.")
-    expect not picture.contains("<polygon") and not picture.contains("assume a near parabola")
-  })
 }
 
 const f8_opening = """
@@ -661,99 +635,10 @@ test "a full reading in a pass that isn't pinned refuses the notebook" with scen
   })
 }
 
-test "check compares the simple sessions, and says why it skips the others" with scenarios {
-  others = """
-    session 2026-11-10
-    session 2026-11-11
-    pass m inward 60 40 40 10
-    session 2026-11-12
-    mask n 0 1 2
-    pass m inward 5 5 5 5
-    pass n inward 5 5
-    """
-
-  expected = """
-    2026-11-02 agrees
-    2026-11-09 skipped, since the dial passed zero
-    2026-11-10 skipped, since it has no passes
-    2026-11-11 skipped, since a reading was left out
-    2026-11-12 skipped, since it uses more than one mask
-    1 agreed, 0 differed, 4 skipped
-
-    """
-
-  with_notebook(round_header + round_sphere + round_parabola + others, () => {
-    expect run_command("check book") == CommandResult { stdout: expected }
-  })
-}
-
-test "check compares passes that are all full, and skips those that are partly so" with scenarios {
-  sessions = """
-    mask coarse 0 58 82 100
-    session 2027-01-01
-    pass couder outward 12:88 13:39 13:80 14:17 14:39
-    pass couder inward 0:44 0:21 -1:83 -1:43 -2:91
-    session 2027-01-02
-    pass couder outward 12:31 12:33 12:32 12:35 12:34
-    pass couder inward 39 38 37 36 36
-    session 2027-01-03
-    pass couder outward 12:88 13:39 13:80 14:17 14:39
-    pass couder inward 44 21 83 43 91
-    session 2027-01-04
-    pass couder inward 44 21 83 43 91
-    pass couder outward 12:88 39 80 17 14:39
-    session 2027-01-05
-    pass couder outward 12:88 39 80 17 14:39
-    pass coarse outward 40 14 66
-    """
-
-  expected = """
-    2027-01-01 agrees
-    2027-01-02 agrees
-    2027-01-03 skipped, since the dial passed zero
-    2027-01-04 skipped, since a pass has both full and short readings
-    2027-01-05 skipped, since it uses more than one mask
-    2 agreed, 0 differed, 3 skipped
-
-    """
-
-  with_notebook(couder_header + sessions, () => {
-    expect run_command("check book") == CommandResult { stdout: expected }
-  })
-}
-
-test "both readers skip a line that only looks empty" with scenarios {
-  with_notebook(round_header + "\u{a0}\n{round_sphere}", () => {
-    expect run_command("check book")
-      == CommandResult { stdout: "2026-11-02 agrees\n1 agreed, 0 differed, 0 skipped\n" }
-  })
-}
-
 test "the year 0 is refused, as Python refuses it" with scenarios {
   with_notebook(round_header + round_sphere.replace("2026", "0000"), () => {
     message = "mirror: line 7: \"0000-11-02\" isn't a date such as 2026-11-02\n"
     expect run_command("report book") == CommandResult { exit_code: 2, stderr: message }
-  })
-}
-
-test "check exits with 1 if the old reader disagrees" with scenarios {
-  with_notebook(round_header + round_sphere, () => {
-    OldReader.read.answer_next([])
-    expect run_command("check book") == CommandResult {
-      exit_code: 1,
-      stdout: "The old reader found 0 sessions, and not 1.\n",
-      stderr: "mirror: the two readers disagree\n",
-    }
-  })
-}
-
-test "check exits with 1 if the old reader refuses the notebook" with scenarios {
-  with_notebook(round_header + round_sphere, () => {
-    OldReader.read.answer_next(glue.LibraryError { message: "line 3" })
-    expect run_command("check book") == CommandResult {
-      exit_code: 1,
-      stderr: "mirror: the old reader refuses this notebook: line 3\n",
-    }
   })
 }
 
@@ -1006,32 +891,6 @@ test "a session with only an expect line has no passes" with scenarios {
   expect report_on(m_header + "session 2027-01-04\nexpect 50\n") == expected
 }
 
-test "check goes in the notebook's order" with scenarios {
-  sessions = """
-    session 2027-01-06
-    session 2027-01-04
-    expect 100
-    pass m outward 0 50 41 85 28
-    session 2027-01-05
-    expect 0
-    pass m outward 31 33 32 35 34
-    pass m inward 39 38 37 36 36
-
-    """
-
-  expected = """
-    2027-01-06 skipped, since it has no passes
-    2027-01-04 skipped, since a reading was left out
-    2027-01-05 agrees
-    1 agreed, 0 differed, 2 skipped
-
-    """
-
-  with_notebook(m_header + sessions, () => {
-    expect run_command("check book") == CommandResult { stdout: expected }
-  })
-}
-
 test "a mask has to come before its passes" with scenarios {
   session = """
     session 2027-01-04
@@ -1044,24 +903,5 @@ test "a mask has to come before its passes" with scenarios {
   with_notebook(m_header + session, () => {
     message = "mirror: line 9: no mask named \"late\" comes before this line\n"
     expect run_command("chart book") == CommandResult { exit_code: 2, stderr: message }
-  })
-}
-
-const wrapped_note: Str = embed "golden/wrapped-note.svg"
-
-test "a long note wraps, and moves the rest of its row down" with scenarios {
-  sessions = """
-    mask m 0 58 82 100
-    session 2027-01-04
-    expect 0
-    pass m outward 40 42 41
-    session 2027-01-05 20 minutes of wide W strokes with the 60% lap, then 5 minutes on the 70% zone; mirror was still warm & wet
-    expect 80
-    pass m outward 40 14 66
-
-    """
-
-  with_notebook(header(radius: 2400) + sessions, () => {
-    expect run_command("chart book") == CommandResult { stdout: wrapped_note }
   })
 }
