@@ -1,4 +1,5 @@
 // These tests start from the glass, so they know what the report and the chart ought to say of it.
+import ./books { header }
 import ./chart
 import ./listing
 import ./notebook { Direction, Source }
@@ -18,7 +19,7 @@ table Zones | first_edge: Int | width: Int {
 data Evening { correction: Correction, has_expect: Bool, zones: Zones, way: Direction, zero: u8 }
 
 fn opening(radius: Radius) -> Text {
-  var text = "mirror M\ndiameter 200\nradius {radius}\nsource moving\ndial 25 0.635\n"
+  var text = header(radius: radius, dial: "25 0.635")
   for zones in Zones.all {
     edges = List.filled_by(5, at => "{zones.first_edge + at * zones.width}")
     text.add("mask {zones.name} {edges.join(" ")}\n")
@@ -121,16 +122,8 @@ test "an offset changes neither the report nor the chart" (
 }
 
 // A 300 mm f/5 with an inch micrometer. A parabola's steps are nearly two turns each.
-const f5_opening = """
-  mirror M
-  diameter 300
-  radius 3000
-  source fixed
-  dial 25 0.635
-  mask m 0 57 80 98 113 127 139 150
-  session 2027-01-04
-
-  """
+const f5_opening = header(diameter: 300, radius: 3000, source: :fixed, dial: "25 0.635")
+  + "mask m 0 57 80 98 113 127 139 150\nsession 2027-01-04\n"
 
 const f5_middles = [28.5, 68.5, 89.0, 105.5, 120.0, 133.0, 144.5]
 
@@ -212,7 +205,7 @@ test "with a pinned pass, neither offsets nor a guess change what's found" (
 // Writes a session from where the knife really was. Each pass has a position for each ring.
 fn session_of(divisions: Int, passes: [List<Int>]) -> Notebook {
   edges = List.filled_by(passes[0].size + 1, at => "{10 + 10 * at}")
-  var text = "mirror M\ndiameter 200\nradius 2000\nsource moving\ndial {divisions} 1\n"
+  var text = header(dial: "{divisions} 1")
   text.add("mask m {edges.join(" ")}\nsession 2026-11-02\nexpect 0\n")
   for pass in passes {
     digits = pass.map(position => "{position.floor_mod(divisions)}")
@@ -299,15 +292,12 @@ test "a shape is trusted just when every step was kept in some pass" (
   // The drawn passes come between two sessions that are beyond doubt.
   start = "session 2026-11-02\nexpect 0\n"
   sound = "{start}pass m outward 0 0 0 0 0\n"
-  book = notebook.parse("""
-    mirror M
-    diameter 200
-    radius 2000
-    source moving
-    dial 100 1
-    mask m 0 20 40 60 80 100
-    {sound}{start}{passes.map(pass => pass.written()).join("")}{sound}
-    """)
+  book = notebook.parse(
+    header() + """
+      mask m 0 20 40 60 80 100
+      {sound}{start}{passes.map(pass => pass.written()).join("")}{sound}
+      """
+  )
 
   found = findings(book)
   sections = report.text(book.mirror, found, 8).split_text("\nSession ")
@@ -352,17 +342,14 @@ fn Glass.focus(self, ring: Int) -> F64 {
 fn Glass.tested(self) -> Notebook {
   edges = List.filled_by(5, at => "{@edge(at)}")
   digits = List.filled_by(4, ring => "{(@focus(ring) * 5000.0).round().floor_mod(100_000.0)}")
-  notebook.parse("""
-    mirror M
-    diameter 200
-    radius 2000
-    source {@source.name}
-    dial 100000 20
-    mask m {edges.join(" ")}
-    session 2026-11-02
-    expect 100
-    pass m {@way.name} {@way.reorder(digits).join(" ")}
-    """)
+  notebook.parse(
+    header(source: @source, dial: "100000 20") + """
+      mask m {edges.join(" ")}
+      session 2026-11-02
+      expect 100
+      pass m {@way.name} {@way.reorder(digits).join(" ")}
+      """
+  )
 }
 
 // Returns each edge's height above the lowest, once the best parabola by area is taken out.
