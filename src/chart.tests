@@ -1,5 +1,7 @@
 import time
 import ./figure { Measured }
+import ./helpers { last_line }
+import ./zones { Zone, finding_of }
 
 const mirror = Mirror { name: "M", diameter: 200, radius: 2000, source: :moving }
 
@@ -47,6 +49,24 @@ test "a shape is warned of just when its turn counts were assumed" {
   assumes_parabola = each(true, false)
   picture = svg(mirror, [Finding { ..finding(), assumes_parabola, effect: none }], 8)
   expect picture.contains("The turn counts assume a near parabola.") == assumes_parabola
+}
+
+test "each ring's color is its own, and the advice is the report's" (
+  rings: [Zone; 4],
+  is_assumed: Bool,
+  wave: Wave,
+) {
+  (found, glass) = finding_of(rings, is_assumed)
+  picture = svg(glass, [found], wave)
+  expect picture.contains(">{last_line(report.text(glass, [found], wave))}</text>")
+
+  polygons = picture.split_text("<polygon")
+  expect polygons.size == 5
+  for at, ring in rings {
+    color = if is_assumed { "#d9d9d9" } else { ring.state(wave).color }
+    expect polygons[at + 1].cut('>').0.contains("fill='{color}'")
+    expect polygons[at + 1].contains(">{at + 1}</text>")
+  }
 }
 
 type Center = Int where 0 <= it <= 150

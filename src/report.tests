@@ -4,6 +4,7 @@ import ./chart
 import ./glass { Glass }
 import ./helpers { last_line }
 import ./notebook { Direction, Notebook }
+import ./zones { Zone, finding_of }
 
 // On a dial of 12 divisions, none of these is flagged, and passes often differ by exactly 3.
 type Step = Int where -5 <= it <= 5
@@ -161,5 +162,15 @@ test "the advice polishes all the glass that misses the goal, and none that meet
       beyond_goal = height - 550.0 / 2.0 / F64(wave)
       if beyond_goal.abs() >= 1.0 { expect is_polished == (beyond_goal > 0.0) }
     }
+  }
+}
+
+test "each ring's mark is its own" (rings: [Zone; 4], is_assumed: Bool, wave: Wave) {
+  (finding, mirror) = finding_of(rings, is_assumed)
+  page = text(mirror, [finding], wave)
+  for at, ring in rings {
+    cells = page.lines()[7 + at].words().list()
+    expect cells[0] == "{at + 1}"
+    expect cells[7..].filter(cell => not cell.has('#')).join(" ") == ring.state(wave).mark
   }
 }

@@ -1,10 +1,7 @@
-// These tests start from the glass, so they know what the report and the chart ought to say of it.
+// These tests start from the glass, so they know what ought to be found.
 import ./books { header }
-import ./chart
 import ./glass { Glass }
-import ./helpers { last_line }
 import ./notebook { Direction }
-import ./report
 import ./verdict { Wave }
 
 // A 300 mm f/5 with an inch micrometer. A parabola's steps are nearly two turns each.
@@ -108,51 +105,5 @@ test "heights, slopes and advice are those of the glass" (glass: Glass, wave: Wa
     // Heights are whole nanometers, so a ring that's within one of the goal may go either way.
     beyond_goal = real - 550.0 / 2.0 / F64(wave)
     if beyond_goal.abs() >= 1.0 { expect to_polish.has(at) == (beyond_goal > 0.0) }
-  }
-}
-
-// Four rings in any state. Small heights and spreads often fall near their limits.
-type Height = Int where 0 <= it <= 80
-type Eighths = Int where 0 <= it <= 4
-data Zone { inner: Height, outer: Height, spread: Eighths?, has_unsure_step: Bool }
-
-test "each ring's mark and color are its own" (zones: [Zone; 4], is_assumed: Bool, wave: Wave) {
-  book = notebook.parse(
-    header() + "mask m 10 20 30 40 50\nsession 2026-11-02\nexpect 0\npass m outward 0 0 0 0"
-  )
-  rings = zones.map(zone => figure.Ring {
-    measured: zone.spread.map(eighths => figure.Measured {
-      focus: 0.0,
-      ideal: 0.0,
-      spread: F64(eighths) / 8.0,
-      readings: 2,
-      has_unsure_step: zone.has_unsure_step,
-    }),
-    slope: 0.0,
-    inner: zone.inner,
-    outer: zone.outer,
-  })
-
-  shape = Figure { rings, profile: List.filled(5, 0.0), correction: 0.0 }
-  finding = Finding { ..findings(book)[0], figure: shape, assumes_parabola: is_assumed }
-  page = report.text(book.mirror, [finding], wave)
-  picture = chart.svg(book.mirror, [finding], wave)
-  (rows, polygons) = (page.lines(), picture.split_text("<polygon"))
-  expect polygons.size == 5 and picture.contains(">{last_line(page)}</text>")
-
-  for at, zone in zones {
-    (mark, color) = match zone.spread {
-      none => ("not measured", "#d9d9d9")
-      some(eighths) if eighths > 2 => ("passes disagree", "#d9d9d9")
-      some(_) if zone.has_unsure_step => ("step unsure", "#d9d9d9")
-      some(_) if F64(max(zone.inner, zone.outer)) > 275.0 / F64(wave) => ("high", "#e08a3c")
-      some(_) => ("", "#a9c7dd")
-    }
-
-    cells = rows[7 + at].words().list()
-    expect cells[0] == "{at + 1}" and cells[7..].filter(cell => not cell.has('#')).join(" ") == mark
-    expect polygons[at + 1].cut('>').0
-      .contains("fill='{if is_assumed { "#d9d9d9" } else { color }}'")
-    expect polygons[at + 1].contains(">{at + 1}</text>")
   }
 }
