@@ -5,27 +5,19 @@ import ctypes
 import ctypes.util
 import functools
 import itertools
-import os
 import random
 import re
 import shutil
-import subprocess
-import sys
 import time
 import unittest
-from pathlib import Path
 from typing import NamedTuple
 from xml.etree import ElementTree
 
-
-def output(*command):
-    return subprocess.run(command, check=True, capture_output=True).stdout.decode()
-
+from support import output, run, skip
 
 LIBRARY = ctypes.util.find_library("rsvg-2")
 if not LIBRARY or not shutil.which("fc-match") or output("fc-match", "-f%{family}", "DejaVu Sans") != "DejaVu Sans":
-    Path(os.environ["SKIP_FILE"]).write_text("it needs librsvg and DejaVu Sans")
-    sys.exit()
+    skip("it needs librsvg and DejaVu Sans")
 rsvg = ctypes.CDLL(LIBRARY)
 rsvg.rsvg_handle_new_from_data.restype = ctypes.c_void_p
 ElementTree.register_namespace("", "http://www.w3.org/2000/svg")
@@ -71,11 +63,6 @@ class Picture:
 
     def visible_words(self):
         return " ".join(line.text for line in self.prose if line.right <= self.width)
-
-
-def run(command, book):
-    Path("book").write_bytes(book.encode())
-    return output(os.environ["PROGRAM"], command, "book")
 
 
 NOTE = "20 minutes of wide W strokes with the 60% lap, then 5 minutes on the 70% zone; mirror was still warm, don't trust"

@@ -11,12 +11,10 @@ import datetime
 import itertools
 import pickle
 import random
-import sys
 import unittest
 from pathlib import Path
 
-sys.path.insert(0, str(Path(__file__).resolve().parent.parent / "legacy"))
-import mirror_notebook as old
+from support import old
 
 HEADER = ["mirror M #1", "diameter 200", "radius 2000", "source fixed", "dial 1000 1"]
 REMARKS = ["", " two  spaces ", "# pass m inward 1 2", " 18\xb0C\u2028\x85\v", "\rsession 2026-01-01"]

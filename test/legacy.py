@@ -16,9 +16,7 @@ from concurrent.futures import ThreadPoolExecutor
 from pathlib import Path
 from unittest import mock
 
-PROJECT = Path(__file__).resolve().parent.parent
-sys.path.insert(0, str(PROJECT / "legacy"))
-import mirror_notebook as old
+from support import PROJECT, old
 
 
 def sample(*passes, note="first light #1"):

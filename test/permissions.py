@@ -15,8 +15,7 @@ from contextlib import nullcontext
 from pathlib import Path
 from unittest import mock
 
-sys.path.insert(0, str(Path(__file__).resolve().parent.parent / "legacy"))
-import mirror_notebook as old
+from support import old, skip
 
 BEFORE, AFTER = (old.Notebook(name, 200, 2000, "moving", 100, 1) for name in ["Before", "After"])
 LIST, FOLDER_LIST = "system.posix_acl_access", "system.posix_acl_default"
@@ -162,13 +161,11 @@ class EveryKindOfFile(unittest.TestCase):
 
 
 if sys.platform != "linux" or os.geteuid() != 0:
-    Path(os.environ["SKIP_FILE"]).write_text("it needs root on Linux")
-    sys.exit()
+    skip("it needs root on Linux")
 try:
     new_book(1234, 1234, listed=access_list(1234))
 except OSError as error:
     if error.errno not in (errno.EPERM, errno.EINVAL, errno.ENOTSUP):
         raise
-    Path(os.environ["SKIP_FILE"]).write_text("files here can't have other owners and access lists")
-    sys.exit()
+    skip("files here can't have other owners and access lists")
 unittest.main()

@@ -7,16 +7,11 @@ The model follows README.md's words in exact fractions, so it notices if roundin
 import datetime
 import itertools
 import math
-import os
 import random
-import subprocess
-import sys
 import unittest
 from fractions import Fraction
-from pathlib import Path
 
-sys.path.insert(0, str(Path(__file__).resolve().parent.parent / "legacy"))
-import mirror_notebook as old
+from support import old, run
 
 HALF = Fraction(1, 2)
 
@@ -109,11 +104,6 @@ def draw_notebook(rng, source, divisions):
     return book
 
 
-def run(command, book):
-    old.save(book, "book")
-    return subprocess.run([os.environ["PROGRAM"], command, "book"], check=True, capture_output=True, text=True).stdout
-
-
 class Drawn(unittest.TestCase):
     def notebooks(self):
         rng = random.Random(1)
@@ -123,7 +113,8 @@ class Drawn(unittest.TestCase):
     def test_the_listing_has_the_turns_that_the_model_counts(self):
         for book in self.notebooks():
             passes = [(session, taken) for session in book.sessions for taken in session.passes]
-            for (session, taken), block in zip(passes, run("readings", book).split("\n\n"), strict=True):
+            blocks = run("readings", old.dumps(book)).split("\n\n")
+            for (session, taken), block in zip(passes, blocks, strict=True):
                 rows = block.splitlines()[2:]
                 for row, reading, position in zip(rows, taken.readings, positions(book, session, taken), strict=True):
                     turns, digits = ("?", reading) if position is None else divmod(position, book.divisions)
@@ -141,7 +132,7 @@ class Drawn(unittest.TestCase):
                 for (ring, reading), position in zip(by_ring(taken).items(), positions(book, session, taken))
                 if position is None
             ]
-            lines = run("report", book).splitlines()
+            lines = run("report", old.dumps(book)).splitlines()
             self.assertEqual([line.split(" on line")[0] for line in lines if line.startswith("Left out")], expected)
 
 

@@ -2,22 +2,19 @@
 """Saves large notebooks with the Python module, and reads them with the built program, $PROGRAM."""
 
 import datetime
-import os
 import random
 import re
-import subprocess
-import sys
 import unittest
 from pathlib import Path
 
-sys.path.insert(0, str(Path(__file__).resolve().parent.parent / "legacy"))
-import mirror_notebook as old
+from support import old, run
 
 
-def save_history(path, rings, corrections, turn, lowest_zero, highest_zero, is_pinned=False):
+def saved_history(rings, corrections, turn, lowest_zero, highest_zero, is_pinned=False):
     """Simulates a session for each correction, with a micron to a division and a new zero each pass.
 
     If the sessions are pinned, each has a wild guess, and its second pass has its ends in full.
+    Returns the text that was saved.
     """
     rng = random.Random(1)
     edges = [round(150 * (at / rings) ** 0.5, 2) for at in range(rings + 1)]
@@ -36,12 +33,8 @@ def save_history(path, rings, corrections, turn, lowest_zero, highest_zero, is_p
                     readings[end] = old.Full(*divmod(positions[end], notebook.divisions))
             session.passes.append(old.Pass("m", direction, readings[::order]))
         notebook.sessions.append(session)
-    old.save(notebook, path)
-
-
-def run(*arguments):
-    command = [os.environ["PROGRAM"], *arguments]
-    return subprocess.run(command, check=True, capture_output=True, text=True).stdout
+    old.save(notebook, "history")
+    return Path("history").read_text()
 
 
 def corrections_in(report):
@@ -51,32 +44,32 @@ def corrections_in(report):
 class Saved(unittest.TestCase):
     def test_thousands_of_sessions_that_pass_zero(self):
         corrections = [day % 121 for day in range(3000)]
-        save_history("long", 12, corrections, turn=1, lowest_zero=0, highest_zero=999)
-        report = run("report", "long")
+        book = saved_history(12, corrections, turn=1, lowest_zero=0, highest_zero=999)
+        report = run("report", book)
         self.assertEqual(corrections_in(report), corrections)
         peaks = re.findall(r"(\d+) nm peak to valley\n", report)
-        self.assertEqual(re.findall(r"(\d+) nm", run("progress", "long")), peaks)
-        self.assertEqual(run("chart", "long").count("<polyline"), 2999)
-        self.assertEqual(run("readings", "long").count("with mask m"), 18000)
+        self.assertEqual(re.findall(r"(\d+) nm", run("progress", book)), peaks)
+        self.assertEqual(run("chart", book).count("<polyline"), 2999)
+        self.assertEqual(run("readings", book).count("with mask m"), 18000)
 
     def test_thousands_of_simple_sessions_agree(self):
-        save_history("simple", 12, [day % 121 for day in range(3000)], 25, 0, 20000)
-        self.assertIn("3000 agreed, 0 differed, 0 skipped", run("check", "simple"))
+        book = saved_history(12, [day % 121 for day in range(3000)], 25, 0, 20000)
+        self.assertIn("3000 agreed, 0 differed, 0 skipped", run("check", book))
 
     def test_a_mask_with_a_thousand_rings(self):
-        save_history("wide", 1000, [0, 100], turn=1, lowest_zero=0, highest_zero=999)
-        report = run("report", "wide")
+        book = saved_history(1000, [0, 100], turn=1, lowest_zero=0, highest_zero=999)
+        report = run("report", book)
         self.assertEqual(corrections_in(report), [0, 100])
         self.assertTrue(report.endswith("Every ring of this mask meets the goal.\n"))
-        self.assertTrue(run("progress", "wide").endswith("\nThe mirror is finished.\n"))
+        self.assertTrue(run("progress", book).endswith("\nThe mirror is finished.\n"))
 
     def test_large_notebooks_with_pinned_passes(self):
         for rings, corrections in [(12, [day % 121 for day in range(3000)]), (1000, [0, 100])]:
-            save_history("pinned", rings, corrections, 1, -900_000, 900_000, is_pinned=True)
-            self.assertEqual(corrections_in(run("report", "pinned")), corrections)
-            self.assertEqual(run("chart", "pinned").count("6 passes, 1 pinned"), len(corrections))
-            self.assertEqual(run("readings", "pinned").count(" full\n"), 2 * len(corrections))
-            self.assertEqual(run("check", "pinned").count("both full and short"), len(corrections))
+            book = saved_history(rings, corrections, 1, -900_000, 900_000, is_pinned=True)
+            self.assertEqual(corrections_in(run("report", book)), corrections)
+            self.assertEqual(run("chart", book).count("6 passes, 1 pinned"), len(corrections))
+            self.assertEqual(run("readings", book).count(" full\n"), 2 * len(corrections))
+            self.assertEqual(run("check", book).count("both full and short"), len(corrections))
 
 
 unittest.main()
