@@ -41,7 +41,7 @@ def corrections_in(report):
     return [int(percent) for percent in re.findall(r"(-?\d+)% corrected", report)]
 
 
-class Saved(unittest.TestCase):
+class Large(unittest.TestCase):
     def test_thousands_of_sessions_that_pass_zero(self):
         corrections = [day % 121 for day in range(3000)]
         book = saved_history(12, corrections, turn=1, lowest_zero=0, highest_zero=999)
