@@ -1,118 +1,9 @@
 #!/usr/bin/env python3
-"""Tests the Python module by itself. It runs in an empty folder."""
+"""Tests how the Python module reads a notebook, and its optics. comments.py and saving.py have its other jobs."""
 
-import copy
-import dataclasses
-import datetime
-import itertools
 import unittest
-from pathlib import Path
 
-from support import HEADER, PROJECT, old, sample
-
-
-class Comments(unittest.TestCase):
-    def test_the_example_keeps_its_first_line(self):
-        example = PROJECT / "examples/eight-inch.txt"
-        notebook = old.load(example)
-        notebook.sessions.append(old.Session(datetime.date(2026, 11, 30)))
-        old.save(notebook, "example.txt")
-        tidied = example.read_text().replace(" 02 ", " 2 ").replace(" 05 ", " 5 ")
-        self.assertEqual(Path("example.txt").read_text(), tidied + "\nsession 2026-11-30\n")
-
-    def test_a_comment_moves_with_a_line_that_is_tidied(self):
-        text = "session 2026-11-02\n# cold\npass m inward 07  1\n#a guess\n\nexpect +5\n # new\nmask n 0 1 2.0"
-        tidied = " # new\nmask n 0 1 2\n\nsession 2026-11-02\n#a guess\nexpect 5\n# cold\npass m inward 7 1\n"
-        self.assertEqual(old.dumps(old.loads(HEADER + text)), HEADER + tidied)
-
-    def test_the_last_comments_stay_ahead_of_a_new_session(self):
-        notebook = old.loads(HEADER + "session 2026-11-02\n# next, the edge")
-        notebook.sessions[0].passes.append(old.Pass("m", "inward", [1, 2]))
-        notebook.sessions.append(old.Session(datetime.date(2026, 11, 9)))
-        expected = "\nsession 2026-11-02\npass m inward 1 2\n\n# next, the edge\nsession 2026-11-09\n"
-        self.assertEqual(old.dumps(notebook), HEADER + expected)
-
-    def test_a_notebook_can_be_read_without_them(self):
-        notebook = old.loads("# first\n" + HEADER + "# last", keep_comments=False)
-        self.assertEqual(old.dumps(notebook), HEADER)
-
-    def test_a_comment_outlives_its_line(self):
-        passes = "# first\npass m inward 1 2\n# second\npass m inward 1 2\n"
-        notebook = old.loads(HEADER + "session 2026-11-02\n" + passes)
-        del notebook.sessions[0].passes[0]
-        expected = "\nsession 2026-11-02\n# first\n# second\npass m inward 1 2\n"
-        self.assertEqual(old.dumps(notebook), HEADER + expected)
-        notebook.sessions.clear()
-        self.assertEqual(old.dumps(notebook), HEADER + "# first\n# second\n")
-
-
-class CommentsOfEditedLines(unittest.TestCase):
-    def test_two_sessions_that_each_move_a_day_later(self):
-        text = "\n# cold room, don't trust\nsession 2027-01-0{}\npass m outward 10 60\n"
-        text += "\n# steady air\nsession 2027-01-0{}\npass m outward 11 61\n"
-        notebook = old.loads(HEADER + text.format(4, 5))
-        for session in notebook.sessions:
-            session.date += datetime.timedelta(1)
-        self.assertEqual(old.dumps(notebook), HEADER + text.format(5, 6))
-
-    def test_a_session_whose_old_date_goes_to_a_new_one(self):
-        notebook = old.loads(HEADER + "# cold\nsession 2027-01-04")
-        notebook.sessions[0].date = datetime.date(2027, 1, 3)
-        notebook.sessions.append(old.Session(datetime.date(2027, 1, 4)))
-        self.assertEqual(old.dumps(notebook), HEADER + "\n# cold\nsession 2027-01-03\n\nsession 2027-01-04\n")
-
-    def test_a_pass_whose_old_readings_go_to_a_new_one(self):
-        notebook = old.loads(HEADER + "session 2027-01-04\n# bumped\npass m outward 10 60")
-        notebook.sessions[0].passes[0].readings[1] = 61
-        notebook.sessions[0].passes.append(old.Pass("m", "outward", [10, 60]))
-        expected = "\nsession 2027-01-04\n# bumped\npass m outward 10 61\npass m outward 10 60\n"
-        self.assertEqual(old.dumps(notebook), HEADER + expected)
-
-    def test_a_mask_that_follows_a_deleted_one(self):
-        notebook = old.loads(HEADER + "# cardboard\nmask a 0 1 2\n# brass\nmask b 0 1 3\nsession 2027-01-04")
-        del notebook.masks["a"]
-        notebook.masks["b"][2] = 4
-        self.assertEqual(old.dumps(notebook), HEADER + "# cardboard\n# brass\nmask b 0 1 4\n\nsession 2027-01-04\n")
-
-
-class CommentsOfOtherLines(unittest.TestCase):
-    def cold(self):
-        notebook = old.loads(HEADER + "# cold\nsession 2027-01-04\n# bumped\npass m outward 10 60")
-        return notebook, notebook.sessions[0]
-
-    def commented(self, notebook):
-        """Returns the line that follows each comment, with its session's number."""
-        blocks = enumerate(old.dumps(notebook).split("\n\n"))
-        pairs = [(at, pair) for at, block in blocks for pair in itertools.pairwise(block.split("\n"))]
-        return [(at, line) for at, (comment, line) in pairs if comment.startswith("#")]
-
-    def test_of_several_copies_the_first_that_reads_the_same_gets_them_or_else_the_first(self):
-        for notes, at, title in [(["a", "", ""], 2, "session 2027-01-04"), (["a", "b"], 1, "session 2027-01-04 a")]:
-            notebook, session = self.cold()
-            notebook.sessions = [dataclasses.replace(copy.deepcopy(session), note=note) for note in notes]
-            self.assertEqual(self.commented(notebook), [(at, title), (at, "pass m outward 10 60")])
-
-    def test_a_line_that_is_rebuilt_around_its_contents_keeps_them(self):
-        notebook, session = self.cold()
-        session.passes[0] = old.Pass("m", "inward", session.passes[0].readings)
-        notebook.sessions = [old.Session(session.date), old.Session(session.date, "a", list(session.passes))]
-        self.assertEqual(self.commented(notebook), [(2, "session 2027-01-04 a"), (2, "pass m inward 10 60")])
-
-    def test_a_line_from_another_notebook_is_a_new_one(self):
-        notebook, session = self.cold()
-        other = old.loads(HEADER + "# warm\nsession 2020-01-01\npass m inward 1 2")
-        notebook.sessions = [*other.sessions, dataclasses.replace(copy.deepcopy(session), note="a")]
-        self.assertEqual(self.commented(notebook), [(2, "session 2027-01-04 a"), (2, "pass m outward 10 60")])
-
-    def test_a_new_line_takes_the_place_of_a_deleted_one_that_read_the_same(self):
-        notebook, session = self.cold()
-        notebook.sessions = [old.Session(session.date, note, [old.Pass("m", "outward", [10, 60])]) for note in ["a", ""]]
-        self.assertEqual(self.commented(notebook), [(2, "session 2027-01-04"), (2, "pass m outward 10 60")])
-
-    def test_a_new_mask_takes_the_place_of_a_deleted_one(self):
-        notebook = old.loads(HEADER + "# brass\nmask a 0 1 2\nsession 2027-01-04")
-        notebook.masks["b"] = notebook.masks.pop("a")
-        self.assertEqual(self.commented(notebook), [(0, "mask b 0 1 2")])
+from support import HEADER, old, sample
 
 
 class Reading(unittest.TestCase):
