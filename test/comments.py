@@ -13,6 +13,7 @@ import itertools
 import pickle
 import random
 import unittest
+from enum import Enum, auto
 from pathlib import Path
 
 from support import HEADER, PROJECT, old
@@ -157,40 +158,71 @@ def tagged(value, tag):
     return value
 
 
+class Edit(Enum):
+    ADD_SESSION = auto()
+    ADD_PASS = auto()
+    DELETE_SESSION = auto()
+    DELETE_PASS = auto()
+    SHUFFLE = auto()
+    CHANGE_SESSION = auto()
+    CHANGE_READING = auto()
+    CHANGE_MASKS = auto()
+    COPY_NOTEBOOK = auto()
+    MOVE_PASS = auto()
+    COPY_SESSIONS = auto()
+    REBUILD_PASSES = auto()
+    REPLACE_SESSIONS = auto()
+
+
 def edit(rng, notebook, are_alike):
     """Makes one change. Only lines that differ are copied, since nobody could tell twins' copies apart."""
     sessions = notebook.sessions
     session = rng.choice(sessions) if sessions else old.Session(datetime.date(2026, 1, 1))
     passes, at = session.passes, rng.randrange(len(session.passes) or 1)
-    match rng.randrange(10 if are_alike else 13):
-        case 0:
+    left_out = [Edit.COPY_SESSIONS, Edit.REBUILD_PASSES, Edit.REPLACE_SESSIONS] if are_alike else []
+    match rng.choice([kind for kind in Edit if kind not in left_out]):
+        case Edit.ADD_SESSION:
             sessions.append(tagged(old.Session(datetime.date(2027, 1, 1), expect=0), "new"))
-        case 1:
+        case Edit.ADD_PASS:
             passes.insert(at, tagged(old.Pass("m", "inward", [0, 1 if are_alike else 999]), "new"))
-        case 2:
+        case Edit.DELETE_SESSION:
             notebook.sessions = [each for each in sessions if each is not session]
-        case 3:
+        case Edit.DELETE_PASS:
             del passes[at : at + 1]
-        case 4:
+        case Edit.SHUFFLE:
             rng.shuffle(rng.choice([sessions, passes]))
-        case 5:
+        case Edit.CHANGE_SESSION:
             session.note, session.expect = "changed", rng.choice([session.expect, None, -1])
-        case 6 if passes:
+        case Edit.CHANGE_READING if passes:
             passes[at].readings[0] += 1
-        case 7:
+        case Edit.CHANGE_MASKS:
             notebook.masks = {"added": [0, 1, 2], **notebook.masks}
             notebook.masks.pop(f"n{rng.randrange(3)}", None)
-        case 8:
+        case Edit.COPY_NOTEBOOK:
             return dataclasses.replace(copy.deepcopy(notebook), radius=2001)
-        case 9 if passes:
+        case Edit.MOVE_PASS if passes:
             rng.choice(sessions).passes.append(passes.pop(at))
-        case 10:
+        case Edit.COPY_SESSIONS:
             notebook.sessions = copy.deepcopy(sessions)
-        case 11:
+        case Edit.REBUILD_PASSES:
             session.passes = [tagged(old.Pass(p.mask, p.direction, p.readings), p.tag) for p in passes]
-        case 12:
+        case Edit.REPLACE_SESSIONS:
             notebook.sessions = [tagged(dataclasses.replace(each), each.tag) for each in sessions]
     return notebook
+
+
+class Rewrite(Enum):
+    NOTE = auto()
+    EXPECT = auto()
+    READINGS = auto()
+    INSERT_SESSION = auto()
+    INSERT_PASS = auto()
+    MASKS = auto()
+    COPY_SESSIONS = auto()
+    PLAIN_EDIT = auto()
+
+
+REWRITE_WEIGHTS = {Rewrite.NOTE: 2, Rewrite.READINGS: 2, Rewrite.PLAIN_EDIT: 3}  # The rest have 1.
 
 
 def rewrite(rng, notebook, _are_alike):
@@ -205,23 +237,23 @@ def rewrite(rng, notebook, _are_alike):
 
     sessions, number = notebook.sessions, rng.randint(1, 4)
     passes = rng.choice(sessions).passes if sessions else []
-    match rng.randrange(12):
-        case 0 | 1 if sessions:
+    match rng.choice([kind for kind in Rewrite for _ in range(REWRITE_WEIGHTS.get(kind, 1))]):
+        case Rewrite.NOTE if sessions:
             change(sessions, lambda session: {"note": str(number), "passes": rng.choice(COPIERS)(session.passes)})
-        case 2 if sessions:
+        case Rewrite.EXPECT if sessions:
             change(sessions, lambda _: {"expect": number})
-        case 3 | 4 if passes:
+        case Rewrite.READINGS if passes:
             change(passes, lambda _: {"readings": [0, number]})
-        case 5:
+        case Rewrite.INSERT_SESSION:
             sessions.insert(number - 1, tagged(old.Session(datetime.date(2026, 11, 2), str(number), [], number), "new"))
-        case 6:
+        case Rewrite.INSERT_PASS:
             passes.insert(number - 1, tagged(old.Pass("m", "inward", [0, number]), "new"))
-        case 7:
+        case Rewrite.MASKS:
             names = rng.sample(list(notebook.masks), len(notebook.masks))
             notebook.masks = {name: [0, 1, rng.randint(2, 3)] for name in names if name == "m" or rng.random() < 0.7}
-        case 8:
+        case Rewrite.COPY_SESSIONS:
             notebook.sessions = rng.choice(COPIERS)(sessions)
-        case _:
+        case _:  # It's a plain edit, or there's no line to rewrite.
             return edit(rng, notebook, are_alike=True)
     return notebook
 
