@@ -175,11 +175,13 @@ class Edit(Enum):
 
 
 def edit(rng, notebook, are_alike):
-    """Makes one change. Only lines that differ are copied, since nobody could tell twins' copies apart."""
+    """Makes one change."""
     sessions = notebook.sessions
     session = rng.choice(sessions) if sessions else old.Session(datetime.date(2026, 1, 1))
     passes, at = session.passes, rng.randrange(len(session.passes) or 1)
-    left_out = [Edit.COPY_SESSIONS, Edit.REBUILD_PASSES, Edit.REPLACE_SESSIONS] if are_alike else []
+
+    # A pass that's rebuilt from a copy is known only by how it reads, so twins aren't rebuilt.
+    left_out = [Edit.REBUILD_PASSES] if are_alike else []
     match rng.choice([kind for kind in Edit if kind not in left_out]):
         case Edit.ADD_SESSION:
             sessions.append(tagged(old.Session(datetime.date(2027, 1, 1), expect=0), "new"))
@@ -345,11 +347,8 @@ class Drawn(unittest.TestCase):
         for seed, lines, comments, saved in self.saves():
             starts = [(tag, *line) for tag, line in saved if tag == "end" or tag[1:] == ("session",)]
             past_old = max((at + 1 for at, (tag, _, _) in enumerate(starts) if tag in lines), default=0)
-            past_same = max((at + 1 for at, (tag, text, _) in enumerate(starts) if lines.get(tag) == text), default=0)
-
-            # A session that was both copied and given another title can't be told from a new one.
-            endings = [ahead[len(ahead) - len(comments["end"]) :] for _, _, ahead in starts]
-            self.assertIn(comments["end"], endings[past_same : past_old + 1], seed)
+            _, _, ahead = starts[past_old]
+            self.assertEqual(ahead[len(ahead) - len(comments["end"]) :], comments["end"], seed)
 
 
 unittest.main()
