@@ -4,10 +4,17 @@ import ./rating
 import ./survey { Finding }
 import ./verdict { Wave }
 
-table Standing   | words: Str       | closing_line: Str {
-  meets_goal     | "meets the goal" | "The mirror is finished."
-  keep_polishing | "keep polishing" | "The mirror isn't finished yet."
-  cant_tell      | "can't tell"     | "Can't tell yet whether the mirror is finished."
+table Standing   | words: Str {
+  meets_goal     | "meets the goal"
+  keep_polishing | "keep polishing"
+  cant_tell      | "can't tell"
+}
+
+table Closing | line: Str {
+  finished    | "The mirror is finished.\n"
+  unmeasured  | "Measure the whole mirror before calling it finished.\n"
+  unfinished  | "The mirror isn't finished yet.\n"
+  unknown     | "Can't tell yet whether the mirror is finished.\n"
 }
 
 // This goes by the report's verdict and not by the peak alone, since a shape that's in doubt tells
@@ -88,15 +95,20 @@ fn overall(findings: [Finding], wave: Wave) -> Standing {
   if standings.has(:cant_tell) { :cant_tell } else { :meets_goal }
 }
 
-// The limits allow for a diagonal over the center, and a bevel at the rim.
+// How far from the center to the rim a mask has to begin and end, to span the mirror. These allow
+// for a diagonal over the center, and a bevel at the rim.
+const latest_start_percent = 30
+const earliest_end_percent = 95
+
 fn spans(mask: Mask, mirror: Mirror) -> Bool {
-  (first, last) = (mask.edges[0], mask.edges[mask.ring_count()])
-  first * 20 <= mirror.diameter * 3 and last * 40 >= mirror.diameter * 19
+  (hole_diameter, outer_diameter) = (mask.edges[0] * 2, mask.edges[mask.ring_count()] * 2)
+  hole_diameter * 100 <= mirror.diameter * latest_start_percent
+    and outer_diameter * 100 >= mirror.diameter * earliest_end_percent
 }
 
 // The last session, even if it has no passes, has one whose mask begins within 30% of the way to
 // the rim, and ends at 95% or beyond.
-spec fn was_last_measured_whole(book: Notebook) -> Bool {
+spec fn last_session_spans_mirror(book: Notebook) -> Bool {
   survey.by_date(book.sessions).last() is some(session) and any pass in session.passes {
     edges = pass.mask.edges
     edges[0] * 2 * 100 <= book.mirror.diameter * 30
@@ -104,9 +116,10 @@ spec fn was_last_measured_whole(book: Notebook) -> Bool {
   }
 }
 
-fn is_measured_whole(book: Notebook, findings: [Finding]) -> Bool {
+// Returns whether one of the last session's findings has a mask that spans the mirror.
+fn has_spanning_finding(book: Notebook, findings: [Finding]) -> Bool {
   proved require survey.findings(book) returns _ and identical(findings, survey.findings(book))
-  claim result == was_last_measured_whole(book)
+  claim result == last_session_spans_mirror(book)
 
   // So it's that very session that `overall` goes by.
   claim if result {
@@ -128,43 +141,49 @@ fn is_measured_whole(book: Notebook, findings: [Finding]) -> Bool {
   findings.any(each => each.session == book.sessions.size and spans(each.mask, book.mirror))
 }
 
-fn closing_line(outcome: Standing, is_whole: Bool) -> Str {
-  if outcome is :meets_goal and not is_whole {
-    "Measure the whole mirror before calling it finished."
-  } else {
-    outcome.closing_line
-  }
+table closing_for(outcome: Standing, is_spanned: Bool) -> Closing {
+  :meets_goal     | true  => :finished
+  :meets_goal     | false => :unmeasured
+  :keep_polishing | _     => :unfinished
+  :cant_tell      | _     => :unknown
 }
 
-fn with_closing_line(lines: Str, outcome: Standing, is_whole: Bool) -> Text {
-  claim result == lines + closing_line(outcome, is_whole) + "\n"
-  claim result.ends_with("The mirror is finished.\n") == (outcome is :meets_goal and is_whole)
+fn with_closing_line(lines: Str, outcome: Standing, is_spanned: Bool) -> Text {
+  claim result == lines + closing_for(outcome, is_spanned).line
+  claim result.ends_with("The mirror is finished.\n") == (outcome is :meets_goal and is_spanned)
 
-  out = "{lines}{closing_line(outcome, is_whole)}\n"
+  closing = closing_for(outcome, is_spanned)
+  out = "{lines}{closing.line}"
 
-  // The T of "The" and the s of "is" tell that line from the other three.
-  prove if out.ends_with("The mirror is finished.\n") {
-    out[out.size - 24] == 'T' and out[out.size - 12] == 's'
+  // Only one closing line ends in those words. None is shorter than they are, so the lines above it
+  // have no part in the match.
+  prove every each: Closing {
+    each.line.ends_with(Closing.finished.line) == (each is :finished)
   }
 
+  proof ending_is_in_tail(out, closing.line, Closing.finished.line)
   out
+}
+
+proof fn ending_is_in_tail(whole: [u8], tail: [u8], ending: [u8]) {
+  require whole.ends_with(tail), ending.size <= tail.size
+  claim whole.ends_with(ending) == tail.ends_with(ending)
 }
 
 pub fn text(book: Notebook, wave: Wave) -> Text {
   // Nobody is told that the mirror is finished on the strength of glass that wasn't measured.
-  claim if result.ends_with("The mirror is finished.\n") { was_last_measured_whole(book) }
+  claim if result.ends_with("The mirror is finished.\n") { last_session_spans_mirror(book) }
 
   // The list is a line for each finding, and then the closing line.
   spec found = survey.findings(book)
   claim if found.size > 0 {
     result
       == found.map(finding => line(finding, wave)).join("")
-        + closing_line(overall(found, wave), was_last_measured_whole(book))
-        + "\n"
+        + closing_for(overall(found, wave), last_session_spans_mirror(book)).line
   }
 
   findings = survey.findings(book)
   if findings.is_empty() { return "There are no passes yet.\n" }
   lines = findings.map(finding => line(finding, wave))
-  with_closing_line(lines.join(""), overall(findings, wave), is_measured_whole(book, findings))
+  with_closing_line(lines.join(""), overall(findings, wave), has_spanning_finding(book, findings))
 }
