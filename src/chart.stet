@@ -12,17 +12,27 @@ const page_width = 960
 const margin = 20
 const right_margin = page_width - margin
 
-// These heights, and the others below, are for text that doesn't wrap. Each line more adds to them.
-const heading_height = 100
-const row_height = 290
+// Each gap is how far down a baseline or a plot is from the last thing above it.
+const name_gap = 30
+const title_gap = 24
+const summary_gap = 20
+const legend_gap = 20
+const advice_gap = 18
+const plot_gap = 18
+const edge_label_gap = 34
+const warning_gap = 22
+const bottom_gap = 14
 
+// Where the two plots begin, from the left of the picture.
+const cross_section_left = 70
 const effect_left = 535
 
-// Both plots have this size. Their tops are measured from the top of the row.
+// Both plots have this size. They're drawn for a row whose words don't wrap, and then moved down.
 const plot_width = 400.0
-const plot_height = 140.0
-const plot_top = 80.0
-const plot_bottom = plot_top + plot_height
+const plot_height = 140
+const unwrapped_words_height = title_gap + summary_gap + advice_gap
+const plot_top = F64(unwrapped_words_height + plot_gap)
+const plot_bottom = plot_top + F64(plot_height)
 
 const high_color = "#e08a3c"
 const level_color = "#a9c7dd"
@@ -35,7 +45,7 @@ data Scale { outer_edge: F64, tallest: F64 }
 
 fn Scale.x(self, edge: Length) -> F64 { F64(edge) / @outer_edge * plot_width }
 
-fn Scale.y(self, height: F64) -> F64 { plot_bottom - height / @tallest * plot_height }
+fn Scale.y(self, height: F64) -> F64 { plot_bottom - height / @tallest * F64(plot_height) }
 
 fn pixel(value: F64) -> Text { report.fixed(value, 1) }
 
@@ -43,34 +53,46 @@ fn label(x: F64, y: F64, anchor: Str, text: Str) -> Html {
   "<text x='{pixel(x)}' y='{pixel(y)}' text-anchor='{anchor}'>{text}</text>"
 }
 
-// Text that's drawn in lines, and how much taller it is than one plain line.
-data Paragraph { lines: List<Html>, overhang: Int }
+fn moved(x: Int, y: Int, parts: [Html]) -> Html { "<g transform='translate({x} {y})'>{parts}</g>" }
 
-fn paragraph(
+// Parts that are stacked downward from y = 0. Each one that's added moves `height` down past it.
+data Band { parts: List<Html> = [], height: Int = 0 }
+
+fn Band.add_paragraph(
+  edit self,
+  gap: Int,
   text: Str,
   style: Style,
-  y: Int,
   left: Int = margin,
   right: Int = right_margin,
-) -> Paragraph {
+) {
   weight = if style.is_bold { "bold" } else { "normal" }
-  var lines = List<Html>(), overhang = 0
   for at, line in style.wrap(text, F64(right - left)) {
     padding = style.padding(line)
-    overhang += padding + if at > 0 { style.line_height } else { 0 }
+    baseline = @height + padding + if at == 0 { gap } else { style.line_height }
     words = line.trim_suffix(" ")
-    lines.push(
-      "<text x='{left}' y='{y + overhang}' font-size='{style.size}' font-weight='{weight}'>{words}</text>"
+    @parts.push(
+      "<text x='{left}' y='{baseline}' font-size='{style.size}' font-weight='{weight}'>{words}</text>"
     )
 
-    overhang += padding
+    @height = baseline + padding
   }
-
-  Paragraph { lines, overhang }
 }
 
-// Parts that are drawn downward from y = 0.
-data Band { parts: List<Html>, height: Int }
+// Adds a plain paragraph over each plot, side by side.
+fn Band.add_columns(edit self, gap: Int, on_left: Str, on_right: Str) {
+  top = @height
+  @add_paragraph(gap, on_left, :plain, right: effect_left - margin)
+  left_bottom = replace(edit @height, top)
+  @add_paragraph(gap, on_right, :plain, left: effect_left)
+  @height = max(@height, left_bottom)
+}
+
+// Adds one of the chart's own lines, which is known to fit.
+fn Band.add_line(edit self, gap: Int, text: Str) {
+  @height += gap
+  @parts.push(label(F64(margin), F64(@height), "start", text))
+}
 
 fn ring_color(finding: Finding, ring: Ring, wave: Wave) -> Str {
   // The chart's heading says that gray rings are in doubt, and that orange ones are high.
@@ -116,9 +138,10 @@ fn uncrowded(labels: [EdgeLabel]) -> List<EdgeLabel> {
 }
 
 fn edge_labels(scale: Scale, mask: Mask) -> List<Html> {
+  y = plot_bottom + F64(edge_label_gap)
   var labels = List<Html>()
   for each in uncrowded(mask.edges.map(edge => EdgeLabel(scale, edge))) {
-    labels.push(label((each.left + each.right) / 2.0, plot_bottom + 34.0, "middle", each.text))
+    labels.push(label((each.left + each.right) / 2.0, y, "middle", each.text))
   }
 
   labels
@@ -162,10 +185,10 @@ fn cross_section(scale: Scale, finding: Finding, figure: Figure, wave: Wave) -> 
 // The bars go both ways from the middle of the plot, so they have half the cross-section's scale.
 fn effect_bars(scale: Scale, mask: Mask, effect: Effect) -> List<Html> {
   var parts = edge_labels(scale, mask)
-  level = plot_top + plot_height / 2.0
+  level = plot_top + F64(plot_height) / 2.0
   for at, change in effect.changes {
     (left, right) = (scale.x(mask.edges[at]), scale.x(mask.edges[at + 1]))
-    tip = level - F64(change) / scale.tallest * plot_height / 2.0
+    tip = level - F64(change) / scale.tallest * F64(plot_height) / 2.0
     path = "M{pixel(left)} {pixel(level)}V{pixel(tip)}H{pixel(right)}V{pixel(level)}Z"
     color = if change > 0 { high_color } else { lowered_color }
     parts.push("<path d='{path}' fill='{color}' stroke='white'/>")
@@ -178,67 +201,71 @@ fn effect_bars(scale: Scale, mask: Mask, effect: Effect) -> List<Html> {
   parts
 }
 
-fn row(scale: Scale, finding: Finding, wave: Wave) -> Band {
-  var notes = report.advice(finding, wave)
+data RowWords { title: Text, summary: Text, effect: Text?, advice: Text }
+
+fn RowWords.new(finding: Finding, wave: Wave) -> RowWords {
+  var advice = report.advice(finding, wave)
   if not finding.flags.is_empty() {
-    notes.add(" Left out {finding.flags.size.with_noun("reading", "readings")}.")
+    advice.add(" Left out {finding.flags.size.with_noun("reading", "readings")}.")
   }
 
-  title = paragraph("Session {finding.session}: {finding.title}", :title, 24)
-  var parts: List<Html> = ["<path d='M{margin} 0H{right_margin}' stroke='#ddd'/>"]
-  parts += title.lines
-
-  // The summary shares its lines with the effect, if there is one.
-  summary_right = if finding.effect is none { right_margin } else { effect_left - margin }
-  summary =
-    paragraph(report.describe_finding(finding), :plain, 44 + title.overhang, right: summary_right)
-  var since = ""
-  if finding.figure is some(figure) and finding.effect is some(effect) {
-    since = report.describe_effect(effect, figure)
+  RowWords {
+    title: "Session {finding.session}: {finding.title}",
+    summary: report.describe_finding(finding),
+    effect: describe_effect(finding),
+    advice,
   }
-
-  outcome = paragraph(since, :plain, 44 + title.overhang, left: effect_left)
-  above_advice = title.overhang + max(summary.overhang, outcome.overhang)
-  advice = paragraph(notes, :strong, 62 + above_advice)
-  parts += summary.lines + outcome.lines + advice.lines
-
-  drop = above_advice + advice.overhang
-  if finding.figure is some(figure) {
-    parts.push(
-      "<g transform='translate(70 {drop})'>{cross_section(scale, finding, figure, wave)}</g>"
-    )
-    if finding.assumes_parabola {
-      parts.push(label(F64(margin), F64(276 + drop), "start", report.parabola_warning))
-    }
-
-    if finding.effect is some(effect) {
-      bars = effect_bars(scale, finding.mask, effect)
-      parts.push("<g transform='translate({effect_left} {drop})'>{bars}</g>")
-    }
-  }
-
-  Band { parts, height: row_height + drop }
 }
 
-const legend = [
-  "Left: the glass above a parabola, by mm from the center. Right: the change in each ring's height, in nm.",
-  "Orange rings are high, gray ones are in doubt, and dashes show the earlier shape.",
-]
+fn describe_effect(finding: Finding) -> Text? {
+  report.describe_effect(try finding.effect, try finding.figure)
+}
 
-fn heading(mirror: Mirror, wave: Wave) -> Band {
-  name = paragraph(mirror.name, :name, 30)
-  setup = paragraph(
-    "{report.describe_mirror(mirror)}. {report.describe_goal(wave)}.",
-    :plain,
-    50 + name.overhang,
-  )
-  drop = name.overhang + setup.overhang
-  var parts = name.lines + setup.lines
-  for at, line in legend {
-    parts.push(label(F64(margin), F64(70 + 16 * at + drop), "start", line))
+fn Band.add_words(edit self, words: RowWords) {
+  @add_paragraph(title_gap, words.title, :title)
+  if words.effect is some(effect) {
+    @add_columns(summary_gap, words.summary, effect)
+  } else {
+    @add_paragraph(summary_gap, words.summary, :plain)
   }
 
-  Band { parts, height: heading_height + drop }
+  @add_paragraph(advice_gap, words.advice, :strong)
+}
+
+// The plots take up the same room even if there's no shape to draw.
+fn Band.add_plots(edit self, scale: Scale, finding: Finding, wave: Wave) {
+  drop = @height - unwrapped_words_height
+  @height += plot_gap + plot_height + edge_label_gap + warning_gap
+  figure = finding.figure else return
+  @parts.push(moved(cross_section_left, drop, cross_section(scale, finding, figure, wave)))
+  if finding.assumes_parabola { @add_line(0, report.parabola_warning) }
+  if finding.effect is some(effect) {
+    @parts.push(moved(effect_left, drop, effect_bars(scale, finding.mask, effect)))
+  }
+}
+
+fn row(scale: Scale, finding: Finding, wave: Wave) -> Band {
+  var band = Band { parts: ["<path d='M{margin} 0H{right_margin}' stroke='#ddd'/>"] }
+  band.add_words(RowWords(finding, wave))
+  band.add_plots(scale, finding, wave)
+  band.height += bottom_gap
+  band
+}
+
+const plots_legend = "Left: the glass above a parabola, by mm from the center. Right: the change in each ring's height, in nm."
+
+const colors_legend =
+  "Orange rings are high, gray ones are in doubt, and dashes show the earlier shape."
+
+fn heading(mirror: Mirror, wave: Wave) -> Band {
+  var band = Band {}
+  band.add_paragraph(name_gap, mirror.name, :name)
+  setup = "{report.describe_mirror(mirror)}. {report.describe_goal(wave)}."
+  band.add_paragraph(summary_gap, setup, :plain)
+  band.add_line(legend_gap, plots_legend)
+  band.add_line(Style.plain.line_height, colors_legend)
+  band.height += bottom_gap
+  band
 }
 
 pub fn svg(mirror: Mirror, findings: [Finding], wave: Wave) -> Text {
