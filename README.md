@@ -1,16 +1,63 @@
 # Mirror Test Notebook Reader
 
-Reads a notebook of Foucault tests in which mostly just the micrometer's last digits were written
-down. It restores the dial's full turns, combines repeated passes, compares the slopes with a
-parabola, and shows which rings are high and what each polishing session did.
+This program is for people who polish their own telescope mirrors. It reads a notebook of your
+measurements, and tells you which rings of the glass are still too high.
 
-It replaces the reader in legacy/mirror_notebook.py. That module still saves notebooks, and `check`
-runs it in a sandbox to compare the two.
+## A first report
 
-## Running it
+Here is a small notebook, which is in examples/first-test.txt:
 
-Build it with `stet build -o tmp/mirror`, which needs Python 3.11 or later and a C compiler. Keep
-the folder mirror.foreign beside the program.
+    mirror My first mirror
+    diameter 200
+    radius 2400
+    source moving
+    dial 100 1
+    mask couder 0 45 63 77 89 100
+
+    session 2026-11-23 5 minutes on the outer rings
+    expect 95
+    pass couder outward 88 39 80 17 39
+    pass couder inward 44 21 83 43 91
+
+Build the program, and ask it for a report. Building needs Stet, Python 3.11 or later and a C
+compiler. If you move the program, keep the folder mirror.foreign beside it.
+
+    stet build -o tmp/mirror
+    tmp/mirror report examples/first-test.txt
+
+The report says that only the outside of the outermost ring needs more polishing:
+
+    My first mirror: 200 mm, radius of curvature 2400 mm, moving source
+    Goal: 1/8 wave, so no ring more than 34 nm above the lowest glass
+
+    Session 1: 2026-11-23 5 minutes on the outer rings
+    Mask couder, 2 passes: 88% corrected, 37 nm peak to valley
+    ring  radius  used  focus  parabola  slope  height
+              mm           mm        mm  nm/mm      nm
+       1    0-45     2  0.000     0.000  -0.13      20  ###########
+       2   45-63     2  0.515     0.502  -0.43      14  ########
+       3   63-77     2  0.920     0.915  -0.45       6  ####
+       4   77-89     2  1.295     1.330   0.03       0
+       5  89-100     2  1.520     1.755   3.32      37  #################### high
+    Polish ring 5 (outer side).
+
+The notebook records a *Foucault test*. You shine a light at the mirror, and slide a blade, the
+*knife*, toward it or away from it to find where the light comes to a focus. A *mask* is a card over
+the mirror that divides it into *rings*, so that you can find each ring's focus by itself. This mask
+is named `couder`, and has five rings.
+
+A micrometer moves the knife, and a *reading* is the number on its dial. A *pass* is one reading for
+each ring, going outward from the center or inward from the edge. A *session* is all the passes from
+one sitting. A mirror starts as a sphere, and is *corrected* until it's a parabola, so `expect 95`
+says that you think it's about 95% of the way there.
+
+The dial goes round and round, and you usually write down only its digits, and not its whole turns.
+The program restores those turns, averages the passes, and compares the result with a parabola.
+Read the [warnings](#warnings) before you polish by it.
+
+## The commands
+
+The notebook examples/eight-inch.txt has four sessions, so it shows more of what the program does.
 
     tmp/mirror report examples/eight-inch.txt                 # high rings, and each session's effect
     tmp/mirror report examples/eight-inch.txt --wave 4        # aim for 1/4 wave, and not 1/8
@@ -19,35 +66,31 @@ the folder mirror.foreign beside the program.
     tmp/mirror readings examples/eight-inch.txt               # each reading, with its turns restored
     tmp/mirror check examples/eight-inch.txt                  # compare with the Python reader
 
-The report has a section like this for each mask in each session:
+The program replaces an older reader, legacy/mirror_notebook.py. That Python module still
+[saves notebooks](#saving-from-python). `check` runs it in a sandbox, and compares the two on the
+sessions that are simple enough for it. It skips the others, and says why.
 
-    Session 4: 2026-11-23 5 minutes on the outer rings
-    Mask couder, 2 passes: 88% corrected, 37 nm peak to valley
-    ring  radius  used  focus  parabola  slope  height
-              mm           mm        mm  nm/mm      nm
-       1    0-45     2  0.000     0.000  -0.13      20  ##
-       2   45-63     2  0.515     0.502  -0.43      14  ##
-       3   63-77     2  0.920     0.915  -0.45       6  #
-       4   77-89     2  1.295     1.330   0.03       0
-       5  89-100     2  1.520     1.755   3.32      37  #### high
-    Since session 3: 57 to 37 nm peak to valley, better
-    ring   nm                 lower|higher
-       1  -25                   ###|
-       2   -6                     #|
-       3   +1                      |#
-       4  -11                     #|
-       5  -20                    ##|
-    Polish ring 5 (outer side).
+The program exits with 1 if `check` finds a difference, with 2 for a bad command line or notebook,
+and with 3 if output was lost.
 
-`used` counts the readings that went into the ring. `focus` is where it focuses, and `parabola` is
-where it should. `slope` is how fast the glass climbs toward the edge, against the parabola that
-fits best, and `height` is how far the ring's highest point stands above the lowest glass.
+### The report
 
-If just one of a ring's two edges misses the goal, the advice says `(inner side)` or `(outer side)`,
-for the edge that misses. The other side is low enough already, so leave it alone.
+The report has a section for each mask in each session, and numbers the sessions by date. Its *goal*
+is a fraction of a *wave* of green light, which is 550 nanometers (nm). Reflection doubles a fault
+in the glass, so 1/8 wave allows 34 nm of it, and a ring that has more is marked `high`. *Peak to
+valley* is the height of the highest glass above the lowest. Glass outside the mask isn't judged.
 
-A ring that's in doubt has one of these remarks in place of `high`, and the advice is to measure it
-again:
+In the table, `used` counts the readings that went into the ring. `focus` is where it focuses, and
+`parabola` is where it should. `slope` is how fast the glass climbs toward the edge, against the
+parabola that fits best by area, and `height` is how far the ring's highest point stands above the
+lowest glass. Together, these are the mirror's *shape*.
+
+The section ends with advice. If just one of a ring's two edges misses the goal, it says
+`(inner side)` or `(outer side)`, for the edge that misses. The other side is low enough already, so
+leave it alone.
+
+A ring that's *in doubt* has one of these remarks in place of `high`. The shape is still shown, but
+the only advice is to measure that ring again.
 
 | Remark | Meaning |
 |-|-|
@@ -55,22 +98,33 @@ again:
 | `passes disagree` | Its passes differ by over a quarter of a turn. This wins over `step unsure`. |
 | `step unsure` | It and a neighbor each have a reading that's used, but no pass kept both of them. |
 
-It exits with 1 if `check` finds a difference, with 2 for a bad command line or notebook, and with 3
-if output was lost.
+The section also shows the *effect* of your polishing, which is the change in each ring's height
+since the last session with the same mask. Shapes that are in doubt are passed over.
 
-## The chart
+    Since session 3: 57 to 37 nm peak to valley, better
+    ring   nm                 lower|higher
+       1  -25                   ###|
+       2   -6                     #|
+       3   +1                      |#
+       4  -11                     #|
+       5  -20                    ##|
+
+### The chart
+
+The chart has a row for each section of the report, with a cross-section of the glass on the left
+and the effect on the right.
 
 Long headings, notes and advice wrap at spaces, or within a word that's too long for a line, and the
-plots move down to make room. Fonts differ, so the layout goes by **DejaVu Sans**. The picture asks
-for the viewer's own sans-serif font, and a wider one may not fit. A character beyond the common
-Latin, Greek and Cyrillic ones is given as much room as the font's widest, so such text wraps early.
+plots move down to make room. Fonts differ, so the layout goes by DejaVu Sans. A character beyond
+the common Latin, Greek and Cyrillic ones is given as much room as the font's widest, so such text
+wraps early.
 
 Where the edges' labels would come within a space of each other, just enough are left out to keep
 the rest apart. The first is always kept, and so is the last where both fit.
 
-## Progress at a glance
+### Progress at a glance
 
-`progress` has a line for each section of the report, and takes `--wave` as `report` does:
+`progress` has a line for each section of the report. It takes `--wave`, as `report` and `chart` do.
 
     Session 1, 2026-11-02, mask couder: 227 nm, 1/1.2 wave, keep polishing
     Session 2, 2026-11-09, mask couder: 132 nm, 1/2.0 wave, keep polishing
@@ -104,8 +158,8 @@ Without such a mask, `The mirror is finished.` becomes:
 
 ## The notebook
 
-It's a UTF-8 text file that begins with these five lines, in this order. Lengths are in millimeters.
-Blank lines, and lines that begin with #, are skipped.
+A notebook is a UTF-8 text file that begins with these five lines, in this order. Lengths are in
+millimeters. Blank lines are skipped, and so are comments, which are lines that begin with #.
 
 | Line | Meaning |
 |-|-|
@@ -125,7 +179,46 @@ Any number of these follow:
 | `pass couder outward 72 02 22 38 51` | One whole number from the dial for each ring, in the order taken. `outward` starts at the center, and `inward` at the edge. The numbers have to rise as the knife moves away from the mirror. |
 | `pass couder outward 12:88 39 80 17 14:39` | A [pinned pass](#pinning-the-turns), whose first and last readings have their whole turns too. |
 
-To write one from Python, run this with `PYTHONPATH=legacy`:
+## Counting turns
+
+The digits alone can't say how many turns lie between two rings, so a sphere can read just like a
+parabola. The program puts each reading on the turn that's nearest to where it expects that ring. If
+two turns are equally plausible, it flags the reading and leaves it out. Each pass has its own zero,
+so backlash or a reset dial between passes does no harm.
+
+The surest way to get the turns right is to [pin a pass](#pinning-the-turns). Where a mask has no
+pinned pass in a session, its turns are counted for the `expect` line, or else for a parabola. If
+there's no such line, and a sphere would give other counts, that mask's shape in that session is in
+doubt:
+
+- It's still shown, with a warning, but the advice is "Add an expect line before trusting this
+  shape." Any advice to measure again is given instead.
+- It shows no effect since an earlier session, and later sessions pass over it.
+- The chart draws all of its rings gray.
+
+### Pinning the turns
+
+A *short* reading has only the digits. A *full* one is `TURNS:DIGITS`, with the whole turns from the
+micrometer's barrel, from -999 to 999. It lies at that many turns plus the digits, so on a dial of
+100, `-1:76` is 24 divisions below `0:00`. A pass is *pinned* if its first and last readings are
+full, and only then may those between be full too. Each pass still has its own zero.
+
+- A pinned pass has a *guide*, which expects a ring with a full reading right there. It expects any
+  other between the nearest full readings on either side, at the same fraction of the way as its
+  parabola focus is between theirs.
+- Each short reading in that pass is counted twice by that guide: onward from the full reading
+  before it, and back from the one after it. It's left out unless both counts keep it on one turn.
+- That mask's unpinned passes in that session are counted once, by the average of its guides.
+- That mask in that session ignores `expect`, and is never asked for one.
+
+The report and the chart say how many passes are pinned, as in `Mask couder, 3 passes, 1 pinned`.
+`readings` counts a pinned pass's turns from what was written, and ends a full reading's row with
+`full`. The Python reader takes every reading at face value, so it puts a short one on turn 0. That
+lets `check` compare passes that are all full, but it skips a session if a pass has both kinds.
+
+## Saving from Python
+
+To add a session to a notebook from Python, run this with `PYTHONPATH=legacy`:
 
     import datetime, mirror_notebook as m
     book = m.load("examples/eight-inch.txt")
@@ -150,64 +243,53 @@ once all succeed, and leave all of one version.
 Saving keeps the file's mode, group and access list, and its owner too where the saver is allowed
 to. Otherwise the saver becomes the owner. If the mode, the group or the list can't be kept, it
 raises `OSError`, and leaves the file as it was. The list is the one that `getfacl` shows on Linux.
-Other kinds, as on macOS, Windows or NFSv4, aren't seen, and so aren't kept.
 
-## Counting turns
+## Warnings
 
-The digits alone can't say how many turns lie between two rings, so a sphere can read just like a
-parabola. The remedy is to [pin a pass](#pinning-the-turns). Where a mask has no pinned pass in a
-session, its turns are counted for the `expect` line, or else for a parabola. If there's no such
-line, and a sphere would give other counts, that mask's shape in that session is in doubt:
+The program can't tell when these give you a wrong shape:
 
-- It's still shown, with a warning, but the advice is "Add an expect line before trusting this
-  shape." Any advice to measure again is given instead.
-- It shows no effect since an earlier session, and later sessions pass over it.
-- The chart draws all of its rings gray.
+- **An `expect` line is always believed,** if there's no pinned pass. The shape can be wrong if the
+  line puts a step between rings about half a turn or more from the real one. With no line, it can
+  be if a real step is that far from both a sphere's and a parabola's. Nothing warns of a shape
+  that's far from its `expect` line.
+- **A full reading is always believed,** even from a misread barrel. `-0:24` is the same as `0:24`,
+  since the sign belongs to the turns alone.
+- **A lumpy mirror can fool a pass with only its ends in full,** since its guide expects a smooth
+  curve. Write one whole pass in full, and leave the others short, since a pass with only its ends
+  in full still goes by its own guide, and still counts in the average.
+- **A dial that runs backward gives a wrong shape.**
+- **A reading belongs midway between its ring's edges.** A perfect 400 mm parabola that's read where
+  each ring's area is halved can show 67 nm.
+- **A few wide rings can hide a fault,** and the fit by area is approximate.
 
-**With no pinned pass, an `expect` line is always believed.** If it puts a step between rings about
-half a turn or more from the real one, the shape can be wrong with no warning. So can a shape with
-no `expect` line, if a real step is that far from both a sphere's and a parabola's.
+There are other limits too:
 
-**A dial that runs backward gives a wrong shape.** There's no warning of that, or of any shape
-that's far from its `expect` line.
-
-## Pinning the turns
-
-A *short* reading has only the digits. A *full* one is `TURNS:DIGITS`, with the whole turns from the
-barrel, from -999 to 999. It lies at that many turns plus the digits, so on a dial of 100, `-1:76`
-is 24 divisions below `0:00`. A pass is *pinned* if its first and last readings are full, and only
-then may those between be full too. Each pass still has its own zero.
-
-- A pinned pass has a *guide*, which expects a ring with a full reading right there. It expects any
-  other between the nearest full readings on either side, at the same fraction of the way as its
-  parabola focus is between theirs.
-- Each short reading in that pass is counted twice by that guide: onward from the full reading
-  before it, and back from the one after it. It's left out unless both counts keep it on one turn.
-- That mask's unpinned passes in that session are counted once, by the average of its guides.
-- That mask in that session ignores `expect`, and is never asked for one.
-
-The report and the chart say how many passes are pinned, as in `Mask couder, 3 passes, 1 pinned`.
-`readings` counts a pinned pass's turns from what was written, and ends a full reading's row with
-`full`. The Python reader takes every reading at face value, turns included. So `check` can compare
-passes that are all full, but skips a session if a pass has both full and short readings.
-
-**A full reading is always believed.** A misread barrel can give a wrong shape with no warning.
-
-**So can a lumpy mirror with only its ends in full,** since the guide expects a smooth curve between
-them. The remedy is to write one whole pass in full, and leave the others short. A pass with only
-its ends in full still goes by its own guide, and still counts in the average.
+- **Dates are believed,** so a mistyped year puts a session out of order. An `expect` line belongs
+  to the session above it, and only a newline ends a line.
+- **Polish by the advice, and not by the marks.** A ring can be marked `high` in a shape that's in
+  doubt.
+- **`readings` and `check` don't say when turns were only assumed.** The report does.
+- **Saving overwrites whatever changed since loading,** and parts a hard link, so the file's other
+  name keeps the old text. It goes ahead where it can't see an access list, as on macOS, Windows or
+  NFSv4, and that list is lost.
+- **The chart's numbers can crowd on very narrow rings.** The picture also asks for the viewer's own
+  sans-serif font, and one that's wider than DejaVu Sans may not fit.
 
 ## What's proved
 
-These hold for any run that doesn't stop with an internal error. They begin with the notebook and
-the goal as they were read, and end before the output is laid out.
+The program is written in Stet, whose compiler proves claims about the code. What's *proved* holds
+for every notebook, while what's *only tested* has been tried on examples and on random inputs. To
+run both, use `stet prove --thorough` and then `stet test --thorough --scripts`.
+
+The statements below hold for any run that doesn't stop with an internal error. They begin with the
+notebook and the goal as they were read, and end before the output is laid out.
 
 Three pieces of arithmetic in between are only tested:
 
-- The step that's expected between two rings, which is rounded to a whole division. That includes
-  where a guide puts the rings between full readings, and the average of the guides.
-- Averaging the passes, how far apart they are, and whether they can be lined up at all.
-- Turning that average into heights, slopes and a percentage of correction.
+- The first works out the step that's expected between two rings, and rounds it to a whole division.
+  That includes where a guide puts the rings between full readings, and the average of the guides.
+- The second averages the passes, and finds how far apart they are and whether they can be lined up.
+- The third turns that average into heights, slopes and a percentage of correction.
 
 So it's proved that the advice, the effects and whether the mirror is finished follow from the
 heights that were worked out. That those are the heights of the real glass is only tested.
@@ -254,7 +336,7 @@ just when it's unmeasured, has an unsure step, or its passes differ by over a qu
 - A ring is to be polished whole only if both of its edges miss the goal. Otherwise the advice names
   the side that misses, and never the one that meets it.
 - A ring's row is marked `high` just when it's too high, and isn't itself in doubt. It's marked even
-  if another ring or the turn counts are in doubt, so polish by the advice, and not by the marks.
+  if another ring or the turn counts are in doubt.
 - In the chart, a ring is gray just when it or the turn counts are in doubt, and otherwise orange
   just when it's too high. That each row and color is put in its ring's place is only tested.
 
@@ -287,8 +369,9 @@ notices when they don't.
 
 ## What's only tested
 
-The parts that are named above, and also reading the notebook and the command line, the `readings`
-listing, the layout of the report and the chart, the exit codes and the Python module.
+Besides the parts that are named above, these are only tested: reading the notebook and the command
+line, the `readings` listing, the layout of the report and the chart, the exit codes and the Python
+module.
 
 | Part | It's compared with |
 |-|-|
@@ -305,5 +388,7 @@ listing, the layout of the report and the chart, the exit codes and the Python m
 | The whole report and chart | Simulated mirrors from a sphere to a parabola |
 
 The largest notebooks in the tests have 3,000 sessions, or 1,000 rings in a mask, or a note of 5 MB.
-test/chart.py needs librsvg and DejaVu Sans, and test/permissions.py needs root on Linux. Without
-those, they're skipped.
+
+A module's own tests are beside it in src/, and each command's are in src/commands/. The scripts in
+test/ try the built program and the Python module. test/chart.py needs librsvg and DejaVu Sans, and
+test/permissions.py needs root on Linux. Without those, they're skipped.
