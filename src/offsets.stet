@@ -186,9 +186,7 @@ proof fn same_examination(
   positions = turns.count(book.mirror, book.dial, correction, series)
   figure.only_positions_matter(book.mirror, book.dial, series, positions, moved_series, positions)
   same_flags(series.passes, moved_series.passes, positions, book.dial.divisions)
-  prove a.assumes_parabola == b.assumes_parabola
   same_pins(series.passes, moved_series.passes, book.dial.divisions)
-  guide.same_pinned(series.passes, moved_series.passes, book.dial.divisions)
   prove a.title == b.title
 }
 

@@ -161,13 +161,7 @@ fn with_closing_line(lines: Str, outcome: Standing, is_spanned: Bool) -> Text {
     each.line.ends_with(Closing.finished.line) == (each is :finished)
   }
 
-  proof ending_is_in_tail(out, closing.line, Closing.finished.line)
   out
-}
-
-proof fn ending_is_in_tail(whole: [u8], tail: [u8], ending: [u8]) {
-  require whole.ends_with(tail), ending.size <= tail.size
-  claim whole.ends_with(ending) == tail.ends_with(ending)
 }
 
 pub fn text(book: Notebook, wave: Wave) -> Text {
