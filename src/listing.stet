@@ -4,18 +4,20 @@ import ./combine
 import ./notebook { Dial, Notebook, Pass, Session }
 import ./turns
 
-// Returns the positions for each of the session's passes, by the pass's line.
-fn positions_by_line(book: Notebook, session: Session) -> Map<Int, List<Int?>> {
+// Returns the positions for each of the session's passes, in the notebook's order.
+fn count_session(book: Notebook, session: Session) -> List<List<Int?>> {
   correction = turns.expected_correction(session)
-  var by_line = Map<Int, List<Int?>>()
-  for _, passes in session.passes.group_by(pass => pass.mask.name) {
+  indexes = List.filled_by(session.passes.size, at => at)
+  var all = List.filled(session.passes.size, List<Int?>())
+  for _, with_one_mask in indexes.group_by(at => session.passes[at].mask.name) {
+    passes = with_one_mask.map(at => session.passes[at])
     series = combine.with_mask(passes, passes[0].mask)
-    for at, positions in take turns.count(book.mirror, book.dial, correction, series) {
-      by_line[series.passes[at].line] = positions
+    for done, positions in take turns.count(book.mirror, book.dial, correction, series) {
+      all[with_one_mask[done]] = positions
     }
   }
 
-  by_line
+  all
 }
 
 fn pass_table(dial: Dial, pass: Pass, positions: [Int?]) -> Text {
@@ -41,10 +43,10 @@ fn pass_table(dial: Dial, pass: Pass, positions: [Int?]) -> Text {
 pub fn text(book: Notebook) -> Text {
   var blocks = List<Text>()
   for session in book.sessions {
-    positions = positions_by_line(book, session)
-    for pass in session.passes {
+    positions = count_session(book, session)
+    for at, pass in session.passes {
       title = "{session.date}, line {pass.line}: {pass.direction.name} with mask {pass.mask.name}"
-      blocks.push("{title}\n{pass_table(book.dial, pass, positions[pass.line])}")
+      blocks.push("{title}\n{pass_table(book.dial, pass, positions[at])}")
     }
   }
 
